@@ -1,0 +1,16 @@
+# Notes
+
+## Open questions about the spec
+- **Does "preserves" mean the same bytes?** We take it to mean the same cases and contents. Whitespace and string escapes aren't kept, and a tag field comes back first in its object.
+- **Should an inner tag be allowed in an object that may have unlisted fields?** One of them could have the tag's name, so we refuse the style, unless the record declares that name `:absent`. The alternative is to accept the style and then fail on some valid documents.
+
+## Rules that must always hold
+1. A document that's converted to an accepted style and back has the same cases and the same contents.
+2. An untagged style is refused if two cases overlap, and the refusal shows a value that really fits both.
+3. A tag never overwrites a real field.
+4. No two cases of a variant share a tag.
+5. A style in which nothing can be confused is accepted.
+6. A document that doesn't fit the schema is rejected. No case is guessed, and no field is dropped.
+
+## Other rules
+- Documents are JSON.

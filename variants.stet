@@ -1,0 +1,3 @@
+// Rewrites JSON documents from one way of tagging variants to another.
+
+pub module
