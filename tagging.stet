@@ -1,0 +1,85 @@
+// The four ways to write one case of a variant, and how each adds and removes a tag.
+import json { Tree }
+
+pub type Tagging =
+  | wrapper                                 // {"circle": {"radius": 1}}
+  | inner(tag: Text)                        // {"type": "circle", "radius": 1}
+  | side_by_side(tag: Text, content: Text)  // {"type": "circle", "value": {"radius": 1}}
+  | untagged                                // {"radius": 1}
+
+pub data Detached { tag: Text, contents: Tree? }
+
+// Whether a tag can be added to these contents without overwriting anything.
+pub fn Tagging.has_room(self, contents: Tree?) -> Bool {
+  match self {
+    :wrapper | :untagged => true
+    :inner(name) => contents is not some(value) or (value is :object(_) and value.get(name) is none)
+    :side_by_side(tag, content) => tag != content
+  }
+}
+
+// Writes a case. `contents` is none if the case is bare.
+pub fn Tagging.attach(self, tag: Str, take contents: Tree?) -> Tree {
+  require @has_room(contents)
+
+  match self {
+    :wrapper => match take contents {
+      some(value) => object_of(tag, value)
+      none => :text(tag)
+    }
+    :inner(name) => {
+      var object = object_of(name, :text(tag))
+      if edit contents is some(:object(fields)) {
+        fields.edit_each((field, edit value) => {
+          _ = object.put(field, replace(edit value, :null))
+        })
+      }
+
+      object
+    }
+    :side_by_side(name, content) => {
+      var object = object_of(name, :text(tag))
+      if take contents is some(value) { _ = object.put(content, value) }
+      object
+    }
+    :untagged => contents else :null
+  }
+}
+
+// Splits a value into its tag and its contents, or returns none if it isn't tagged in this way.
+pub fn Tagging.detach(self, take value: Tree) -> Detached? {
+  match self {
+    :wrapper => {
+      if value is :text(tag) { return Detached { tag, contents: none } }
+      :object(fields) = value else return none
+      if fields.names.size != 1 { return none }
+      tag = copy fields.names[0]
+      contents = value.remove(tag)
+      Detached { tag, contents }
+    }
+    :inner(name) => {
+      :text(tag) = try value.remove(name) else return none
+      Detached { tag, contents: value }
+    }
+    :side_by_side(name, content) => {
+      :text(tag) = try value.remove(name) else return none
+      contents = value.remove(content)
+      if is_empty_object(value) { Detached { tag, contents } } else { none }
+    }
+    :untagged => none
+  }
+}
+
+// Whether what came with a tag says nothing, as it must for a bare case.
+pub fn Tagging.is_blank(self, contents: Tree?) -> Bool {
+  value = contents else return true
+  if self is :inner(_) { is_empty_object(value) } else { value is :null }
+}
+
+fn object_of(name: Str, take value: Tree) -> Tree {
+  var object = json.from_members([])
+  _ = object.put(name, value)
+  object
+}
+
+fn is_empty_object(value: Tree) -> Bool { value is :object(fields) and fields.names.is_empty() }
