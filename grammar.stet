@@ -1,0 +1,52 @@
+// Describes sets of JSON values, with no variants or tags left in the description. A rule is a
+// choice of forms, and a form gives the rule for each item or member of a value.
+import json { Tree }
+
+// A position in a Grammar's rules.
+pub type Rule = Size
+
+// Every grammar begins with these rules.
+pub const anything: Rule = 0
+pub const nothing: Rule = 1
+pub const only_null: Rule = 2
+
+pub type Form =
+  | null
+  | bool(Bool)
+  | integer
+  | number
+  | text
+  | exact_text(Text)
+  | array(Array)
+  | object(Object)
+
+// An array has an item for each of the `leading` rules, and then any number that fit `rest`.
+pub data Array { leading: List<Rule> = [], rest: Rule = nothing }
+
+// `others` is the rule for a member whose name isn't in `fields`.
+pub data Object {
+  fields: Map<Text, Rule> = Map(),
+  required: List<Text> = [],
+  others: Rule = nothing,
+}
+
+pub fn Array.item(self, index: Size) -> Rule { @leading.get(index) else @rest }
+
+pub fn Object.member(self, name: Str) -> Rule { @fields.get(name) else @others }
+
+// Whether a value has this form, leaving aside what its items or members are.
+pub fn Form.admits(self, value: Tree) -> Bool {
+  match self {
+    :null => value is :null
+    :bool(expected) => value is :bool(actual) and actual == expected
+    :integer => value is :number(number) and is_integer(number.source)
+    :number => value is :number(_)
+    :text => value is :text(_)
+    :exact_text(expected) => value is :text(actual) and actual == expected
+    :array(array) => value is :list(items) and items.size >= array.leading.size
+    :object(object) =>
+      value is :object(_) and object.required.all(name => value.get(name) is not none)
+  }
+}
+
+fn is_integer(number: Str) -> Bool { number.bytes.all(byte => byte is '0'..='9' | '-') }

@@ -1,0 +1,176 @@
+// Says what documents hold, whichever way their variants are tagged.
+import json
+import ./grammar { Array, Form, Object, Rule, anything, nothing, only_null }
+
+pub type Shape =
+  | anything  // Any JSON, which is passed on as it is.
+  | null
+  | bool
+  | exact_bool(Bool)
+  | integer  // A number of any size that's written with no fraction or exponent.
+  | number
+  | text
+  | text_in(List<Text>)  // One of these strings.
+  | list(Shape)
+  | tuple(List<Shape>)
+  | record(List<Field>)
+  | nullable(Shape)
+  | named(Text)  // One of the schema's definitions.
+
+// A record has only the fields that it lists, unless one of them is `:others`.
+pub type Field =
+  | required(Text, Shape)
+  | optional(Text, Shape)
+  | others(Shape)  // Any number of fields with names that aren't listed.
+  | absent(Text)   // A name that `:others` doesn't cover.
+
+pub type Case = bare(Text) | holding(Text, Shape)
+
+pub type Definition = variant(Text, List<Case>) | record(Text, List<Field>)
+
+pub type SchemaError =
+  | undefined(Text)
+  | repeated_definition(Text)
+  | repeated_case(variant: Text, case: Text)
+  | repeated_field(Text)
+  | repeated_others
+
+SchemaError is Shown {
+  fn text(self) -> Text {
+    match self {
+      :undefined(name) => "{json.quote(name)} isn't defined"
+      :repeated_definition(name) => "{json.quote(name)} is defined twice"
+      :repeated_case(variant, case) => "{variant} has two cases named {json.quote(case)}"
+      :repeated_field(name) => "a record has two fields named {json.quote(name)}"
+      :repeated_others => "a record gives the shape of its other fields twice"
+    }
+  }
+}
+
+// A shape whose names have been resolved. It refers to other nodes by their positions, which are
+// also their rules in each style's grammar.
+internal type Node =
+  | plain(List<Form>)  // There's nothing inside it to check or to convert.
+  | array(Array)
+  | object(Object)
+  | nullable(Rule)
+  | variant(Variant)
+
+// Each case has the rule for its contents, or none if it's bare.
+internal data Variant { name: Text, cases: Map<Text, Rule?> }
+
+pub type Schema { internal nodes: List<Node>, internal root: Rule }
+
+// `root` is the shape of a whole document. Definitions may refer to each other in any order.
+pub fn Schema.new(root: Shape, definitions: [Definition]) -> Schema fails SchemaError {
+  var builder = Builder.new()
+  rules = definitions.map(definition => builder.declare(definition.title()))
+  for index, definition in definitions {
+    node = match definition {
+      :variant(name, cases) => Node.variant(builder.variant(name, cases))
+      :record(_, fields) => Node.object(builder.object(fields))
+    }
+
+    builder.nodes[rules[index]] = node
+  }
+
+  root_rule = builder.rule_for(root)
+  Schema { nodes: take builder.nodes, root: root_rule }
+}
+
+fn Definition.title(self) -> Str {
+  match self {
+    :variant(name, _) | :record(name, _) => name
+  }
+}
+
+// Equal shapes get one rule, so that there are fewer pairs of rules to compare.
+type Builder { nodes: List<Node>, rules: Map<Shape, Rule> }
+
+fn Builder.new() -> Builder {
+  var nodes = List.filled(3, Node.plain([]))
+  nodes[only_null] = :plain([:null])
+  nodes[anything] = :plain([
+    :null,
+    :bool(false),
+    :bool(true),
+    :number,
+    :text,
+    :array(Array { rest: anything }),
+    :object(Object { others: anything }),
+  ])
+
+  Builder { nodes, rules: Map() }
+}
+
+// Reserves a rule for a definition, so that shapes can refer to it before it's built.
+fn Builder.declare(edit self, name: Str) -> Rule {
+  if @rules.has(:named(name)) { fail SchemaError.repeated_definition(name) }
+  @add(:named(name), :plain([]))
+}
+
+fn Builder.add(edit self, shape: Shape, take node: Node) -> Rule {
+  rule = @nodes.size
+  @nodes.push(node)
+  @rules[shape] = rule
+  rule
+}
+
+fn Builder.rule_for(edit self, shape: Shape) -> Rule {
+  if @rules.get(shape) is some(rule) { return rule }
+
+  node: Node = match shape {
+    :anything => return anything
+    :null => return only_null
+    :bool => :plain([:bool(false), :bool(true)])
+    :exact_bool(value) => :plain([:bool(value)])
+    :integer => :plain([:integer])
+    :number => :plain([:number])
+    :text => :plain([:text])
+    :text_in(texts) => :plain(Set.of(texts).map(text => Form.exact_text(text)))
+    :list(item) => :array(Array { rest: @rule_for(item) })
+    :tuple(items) => :array(Array { leading: items.map(item => @rule_for(item)) })
+    :record(fields) => :object(@object(fields))
+    :nullable(inner) => :nullable(@rule_for(inner))
+    :named(name) => fail SchemaError.undefined(name)
+  }
+
+  @add(shape, node)
+}
+
+fn Builder.object(edit self, fields: [Field]) -> Object {
+  if fields.count(field => field is :others(_)) > 1 { fail SchemaError.repeated_others }
+
+  var object = Object {}
+  for field in fields {
+    (name, rule) = match field {
+      :required(name, shape) | :optional(name, shape) => (name, @rule_for(shape))
+      :absent(name) => (name, nothing)
+      :others(shape) => {
+        object.others = @rule_for(shape)
+        continue
+      }
+    }
+
+    if object.fields.has(name) { fail SchemaError.repeated_field(name) }
+    object.fields[name] = rule
+    if field is :required(_, _) { object.required.push(name) }
+  }
+
+  object
+}
+
+fn Builder.variant(edit self, variant: Str, cases: [Case]) -> Variant {
+  var rules = Map<Text, Rule?>()
+  for case in cases {
+    (name, contents): (Str, Rule?) = match case {
+      :bare(name) => (name, none)
+      :holding(name, shape) => (name, @rule_for(shape))
+    }
+
+    if rules.has(name) { fail SchemaError.repeated_case(variant, name) }
+    rules[name] = contents
+  }
+
+  Variant { name: variant, cases: rules }
+}
