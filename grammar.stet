@@ -30,6 +30,8 @@ pub data Object {
   others: Rule = nothing,
 }
 
+pub data Grammar { rules: List<List<Form>> }
+
 pub fn Array.item(self, index: Size) -> Rule { @leading.get(index) else @rest }
 
 pub fn Object.member(self, name: Str) -> Rule { @fields.get(name) else @others }
