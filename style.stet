@@ -1,0 +1,190 @@
+// Applies a style to a schema, and refuses it if that would lose or confuse anything.
+import json
+import ./grammar { Form, Grammar, Object, Rule, nothing, only_null }
+import ./schema { Schema, Variant }
+import ./tagging { Tagging }
+
+pub data Style {
+  tagging: Tagging,
+  overrides: Map<Text, Tagging> = Map(),  // For variants that are tagged in another way, by name.
+  tags: Map<(Text, Text), Text> = Map(),  // By variant and case. The default is the case's name.
+}
+
+pub type Refusal =
+  | unknown_variant(Text)
+  | unknown_case(variant: Text, case: Text)
+  | same_tag(variant: Text, first: Text, second: Text, tag: Text)
+  | tag_is_content(variant: Text, field: Text)
+  | tag_is_field(variant: Text, case: Text, field: Text)
+  | not_an_object(variant: Text, case: Text)
+
+Refusal is Shown {
+  fn text(self) -> Text {
+    match self {
+      :unknown_variant(variant) => "the schema has no variant {variant}"
+      :unknown_case(variant, case) => "the schema has no case {variant}.{case}"
+      :same_tag(variant, first, second, tag) =>
+        "{variant}.{first} and {variant}.{second} are both tagged {json.quote(tag)}"
+      :tag_is_content(variant, field) =>
+        "{variant} would have both its tag and its contents in the field {json.quote(field)}"
+      :tag_is_field(variant, case, field) =>
+        "{variant}.{case} may have a field {json.quote(field)}, which its tag would overwrite"
+      :not_an_object(variant, case) =>
+        "{variant}.{case} doesn't always hold an object, so it can't take an inner tag"
+    }
+  }
+}
+
+// How a schema's documents are written in a style that has been accepted. The variants are found
+// by their rules.
+internal type Layout {
+  pub readonly grammar: Grammar,
+  pub readonly variants: Map<Rule, StyledVariant>,
+}
+
+// The cases are in the schema's order, so a position means the same case in every style.
+internal data StyledVariant {
+  name: Text,
+  tagging: Tagging,
+  cases: List<StyledCase>,
+  positions: Map<Text, Size>,  // By tag.
+}
+
+internal data StyledCase { name: Text, tag: Text, contents: Rule? }
+
+internal fn Layout.new(schema: Schema, style: Style) -> Layout fails Refusal {
+  style.check_names(schema)
+
+  var variants = Map<Rule, StyledVariant>()
+  for rule, node in schema.nodes {
+    if node is :variant(variant) { variants[rule] = style.apply(variant) }
+  }
+
+  grammar = grammar_of(schema, variants)
+  Layout { grammar, variants }
+}
+
+// A misspelled name would otherwise leave its variant silently in the default style.
+fn Style.check_names(self, schema: Schema) {
+  var known = Map<Text, read Variant>()
+  for node in schema.nodes {
+    if node is :variant(variant) { known[variant.name] = variant }
+  }
+
+  for name, _ in @overrides {
+    if not known.has(name) { fail Refusal.unknown_variant(name) }
+  }
+
+  for (name, case), _ in @tags {
+    variant = known.get(name) else fail Refusal.unknown_variant(name)
+    if not variant.cases.has(case) { fail Refusal.unknown_case(name, case) }
+  }
+}
+
+fn Style.apply(self, variant: Variant) -> StyledVariant {
+  tagging = @overrides.get(variant.name) else @tagging
+  if tagging is :side_by_side(tag, content) and tag == content {
+    fail Refusal.tag_is_content(variant.name, tag)
+  }
+
+  var cases = List<StyledCase>(), positions = Map<Text, Size>()
+  for name, contents in variant.cases {
+    tag = @tags.get((variant.name, name)) else name
+    if tagging is not :untagged and positions.get(tag) is some(earlier) {
+      fail Refusal.same_tag(variant.name, cases[earlier].name, name, tag)
+    }
+
+    positions[tag] = cases.size
+    cases.push(StyledCase { name, tag, contents })
+  }
+
+  StyledVariant { name: variant.name, tagging, cases, positions }
+}
+
+// The rule that a case's value fits when it has no tag.
+internal fn StyledCase.untagged_rule(self) -> Rule { @contents else only_null }
+
+// Works out the forms that each node is written in. A node can take its forms from others, even in
+// a cycle, so this repeats until none gains a form. A cycle can't keep adding inner tags, since the
+// second of them would be refused.
+fn grammar_of(schema: Schema, variants: Map<Rule, StyledVariant>) -> Grammar {
+  var builder = Builder { rules: List.filled(schema.nodes.size, []), tag_rules: Map() }
+  loop {
+    var has_grown = false
+    for rule, node in schema.nodes {
+      forms: List<Form> = match node {
+        :plain(plain) => plain
+        :array(array) => [:array(array)]
+        :object(object) => [:object(object)]
+        :nullable(inner) => builder.union([only_null, inner])
+        :variant(_) => builder.variant_forms(variants[rule])
+      }
+
+      if forms.size > builder.rules[rule].size { has_grown = true }
+      builder.rules[rule] = forms
+    }
+
+    if not has_grown { return Grammar { rules: take builder.rules } }
+  }
+}
+
+// The rules of a schema's nodes, followed by a rule for each tag.
+type Builder { rules: List<List<Form>>, tag_rules: Map<Text, Rule> }
+
+fn Builder.union(self, rules: [Rule]) -> List<Form> {
+  var forms = List<Form>()
+  for rule in rules {
+    for form in @rules[rule] { _ = forms.push_unique(form) }
+  }
+
+  forms
+}
+
+fn Builder.variant_forms(edit self, variant: StyledVariant) -> List<Form> {
+  var forms = List<Form>()
+  match variant.tagging {
+    :wrapper => for case in variant.cases {
+      if case.contents is none { forms.push(:exact_text(case.tag)) }
+      forms.push(:object(with_required(Object {}, case.tag, case.untagged_rule())))
+    }
+    :inner(field) => for case in variant.cases {
+      tag = @tag_rule(case.tag)
+      for object in @objects_to_tag(variant.name, case, field) {
+        forms.push(:object(with_required(object, field, tag)))
+      }
+    }
+    :side_by_side(field, content) => for case in variant.cases {
+      var object = with_required(Object {}, field, @tag_rule(case.tag))
+      object.fields[content] = case.untagged_rule()
+      if case.contents is not none { object.required.push(content) }
+      forms.push(:object(object))
+    }
+    :untagged => return @union(variant.cases.map(case => case.untagged_rule()))
+  }
+
+  forms
+}
+
+// Returns the forms of a case's contents, if each has room for an inner tag in `field`.
+fn Builder.objects_to_tag(self, variant: Str, case: StyledCase, field: Str) -> List<Object> {
+  contents = case.contents else return [Object {}]
+  @rules[contents].map(form => {
+    :object(object) = form else fail Refusal.not_an_object(variant, case.name)
+    if object.member(field) != nothing { fail Refusal.tag_is_field(variant, case.name, field) }
+    object
+  })
+}
+
+fn Builder.tag_rule(edit self, tag: Str) -> Rule {
+  if @tag_rules.get(tag) is some(rule) { return rule }
+  rule = @rules.size
+  @rules.push([:exact_text(tag)])
+  @tag_rules[tag] = rule
+  rule
+}
+
+fn with_required(take object: Object, name: Str, rule: Rule) -> Object {
+  object.fields[name] = rule
+  object.required.push(name)
+  object
+}

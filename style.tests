@@ -1,0 +1,69 @@
+import ./schema { Case, Definition, Field, Shape }
+
+const inner = Style { tagging: :inner("type") }
+
+// Tries a style on a variant V with these cases.
+fn try_style(style: Style, cases: List<Case>, others: List<Definition> = []) {
+  _ = Layout.new(Schema.new(:named("V"), [Definition.variant("V", cases)] + others), style)
+}
+
+fn holding(fields: List<Field>) -> List<Case> { [:holding("a", :record(fields))] }
+
+test "two cases can't share a tag" {
+  tagging = each(Tagging.wrapper, Tagging.inner("type"), Tagging.side_by_side("t", "c"))
+  clashing = Style { tagging, tags: Map.of_pairs([(("V", "b"), "a")]) }
+  expect try_style(clashing, [:bare("a"), :bare("b")]) fails Refusal.same_tag("V", "a", "b", "a")
+
+  swapped = Style { tagging, tags: Map.of_pairs([(("V", "a"), "b"), (("V", "b"), "a")]) }
+  try_style(swapped, [:bare("a"), :bare("b")])
+}
+
+test "a tag and its contents can't share a field" {
+  style = Style { tagging: :side_by_side("t", "t") }
+  expect try_style(style, [:holding("a", :text)]) fails Refusal.tag_is_content("V", "t")
+}
+
+test "an inner tag can't have the name of a field that may be there" {
+  field = each(Field.required("type", :text), Field.optional("type", :null), Field.others(:integer))
+  expect try_style(inner, holding([field])) fails Refusal.tag_is_field("V", "a", "type")
+}
+
+test "a field that's absent, or deeper down, leaves room for an inner tag" {
+  try_style(inner, holding([:others(:anything), :absent("type")]))
+  try_style(inner, holding([:required("part", :record([:required("type", :text)]))]))
+}
+
+test "an inner tag needs an object" {
+  shape = each(Shape.integer, Shape.list(:text), Shape.anything, Shape.nullable(:record([])))
+  expect try_style(inner, [:holding("a", shape)]) fails Refusal.not_an_object("V", "a")
+}
+
+test "an inner tag can't overwrite the tag of a variant that it holds" {
+  cases: List<Case> = [:holding("a", :named("W"))]
+  held: List<Definition> = [:variant("W", [:holding("type", :record([]))])]
+  tagging = each(Tagging.wrapper, Tagging.inner("type"), Tagging.side_by_side("t", "type"))
+  clashing = Style { ..inner, overrides: Map.of_pairs([("W", tagging)]) }
+  expect try_style(clashing, cases, held) fails Refusal.tag_is_field("V", "a", "type")
+
+  try_style(Style { ..inner, overrides: Map.of_pairs([("W", Tagging.inner("kind"))]) }, cases, held)
+}
+
+test "an inner tag can't overwrite itself by way of an untagged variant" {
+  style = Style { ..inner, overrides: Map.of_pairs([("W", Tagging.untagged)]) }
+  held: List<Definition> = [
+    :variant("W", [:holding("back", :named("V")), :holding("end", :record([]))]),
+  ]
+  expect try_style(style, [:holding("a", :named("W"))], held) fails Refusal.tag_is_field(
+    "V",
+    "a",
+    "type",
+  )
+}
+
+test "a style can't name what the schema doesn't have" {
+  overriding = Style { ..inner, overrides: Map.of_pairs([("X", Tagging.wrapper)]) }
+  expect try_style(overriding, [:bare("a")]) fails Refusal.unknown_variant("X")
+
+  renaming = Style { ..inner, tags: Map.of_pairs([(("V", "x"), "X")]) }
+  expect try_style(renaming, [:bare("a")]) fails Refusal.unknown_case("V", "x")
+}
