@@ -1,6 +1,7 @@
 // Applies a style to a schema, and refuses it if that would lose or confuse anything.
-import json
+import json { Tree }
 import ./grammar { Form, Grammar, Object, Rule, nothing, only_null }
+import ./overlap { Pair, find_overlap }
 import ./schema { Schema, Variant }
 import ./tagging { Tagging }
 
@@ -17,6 +18,8 @@ pub type Refusal =
   | tag_is_content(variant: Text, field: Text)
   | tag_is_field(variant: Text, case: Text, field: Text)
   | not_an_object(variant: Text, case: Text)
+  | overlap(variant: Text, first: Text, second: Text, value: Tree)  // The value fits both cases.
+  | null_overlap(variant: Text, case: Text)
 
 Refusal is Shown {
   fn text(self) -> Text {
@@ -31,6 +34,10 @@ Refusal is Shown {
         "{variant}.{case} may have a field {json.quote(field)}, which its tag would overwrite"
       :not_an_object(variant, case) =>
         "{variant}.{case} doesn't always hold an object, so it can't take an inner tag"
+      :overlap(variant, first, second, value) =>
+        "{value.json()} fits both {variant}.{first} and {variant}.{second}"
+      :null_overlap(variant, case) =>
+        "null fits {variant}.{case}, and is also a nullable {variant} that has no value"
     }
   }
 }
@@ -61,7 +68,46 @@ internal fn Layout.new(schema: Schema, style: Style) -> Layout fails Refusal {
   }
 
   grammar = grammar_of(schema, variants)
+  for _, variant in variants {
+    if variant.tagging is :untagged { check_cases_differ(grammar, variant) }
+  }
+
+  for node in schema.nodes {
+    if node is :nullable(rule) and variants.get(rule) is some(variant) {
+      check_never_null(grammar, variant)
+    }
+  }
+
   Layout { grammar, variants }
+}
+
+fn check_cases_differ(grammar: Grammar, variant: StyledVariant) {
+  var pairs = List<Pair>(), positions = List<(Size, Size)>()
+  for first in 0..variant.cases.size {
+    for second in first + 1..variant.cases.size {
+      pairs.push((variant.cases[first].untagged_rule(), variant.cases[second].untagged_rule()))
+      positions.push((first, second))
+    }
+  }
+
+  overlap = find_overlap(grammar, pairs) else return
+  (first, second) = positions[overlap.index]
+  fail Refusal.overlap(
+    variant.name,
+    variant.cases[first].name,
+    variant.cases[second].name,
+    overlap.value,
+  )
+}
+
+// Where a variant is nullable, null is in effect one more untagged case.
+fn check_never_null(grammar: Grammar, variant: StyledVariant) {
+  if variant.tagging is not :untagged { return }
+  for case in variant.cases {
+    if grammar.rules[case.untagged_rule()].has(:null) {
+      fail Refusal.null_overlap(variant.name, case.name)
+    }
+  }
 }
 
 // A misspelled name would otherwise leave its variant silently in the default style.

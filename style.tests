@@ -1,6 +1,8 @@
+import ./helpers { tree }
 import ./schema { Case, Definition, Field, Shape }
 
 const inner = Style { tagging: :inner("type") }
+const untagged = Style { tagging: :untagged }
 
 // Tries a style on a variant V with these cases.
 fn try_style(style: Style, cases: List<Case>, others: List<Definition> = []) {
@@ -66,4 +68,50 @@ test "a style can't name what the schema doesn't have" {
 
   renaming = Style { ..inner, tags: Map.of_pairs([(("V", "x"), "X")]) }
   expect try_style(renaming, [:bare("a")]) fails Refusal.unknown_case("V", "x")
+}
+
+test "untagged cases that overlap are refused, with a value that fits both" {
+  cases: List<Case> = [
+    :holding("name", :text),
+    :holding("circle", :record([:required("size", :number), :optional("fill", :text)])),
+    :holding("square", :record([:required("size", :integer), :optional("turn", :number)])),
+  ]
+
+  expect try_style(untagged, cases) fails Refusal.overlap(
+    "V",
+    "circle",
+    "square",
+    tree(`{"size":0}`),
+  )
+  expect try_style(untagged, [:bare("a"), :bare("b")]) fails Refusal.overlap("V", "a", "b", :null)
+}
+
+test "a difference at any depth tells untagged cases apart" {
+  try_style(untagged, [
+    :bare("empty"),
+    :holding("a", :tuple([:named("V"), :record([:required("ok", :exact_bool(true))])])),
+    :holding("b", :tuple([:named("V"), :record([:required("ok", :exact_bool(false))])])),
+  ])
+}
+
+test "whether cases overlap depends on how the variants inside them are tagged" {
+  cases: List<Case> = [:holding("word", :text), :holding("switch", :named("W"))]
+  held: List<Definition> = [:variant("W", [:bare("on"), :bare("off")])]
+  wrapped = Style { ..untagged, overrides: Map.of_pairs([("W", Tagging.wrapper)]) }
+  expect try_style(wrapped, cases, held) fails Refusal.overlap("V", "word", "switch", :text("on"))
+
+  try_style(Style { ..untagged, overrides: Map.of_pairs([("W", Tagging.inner("t"))]) }, cases, held)
+}
+
+test "an untagged variant that holds itself overlaps with its other cases" {
+  cases: List<Case> = [:holding("negate", :named("V")), :holding("number", :integer)]
+  expect try_style(untagged, cases) fails Refusal.overlap("V", "negate", "number", tree("0"))
+}
+
+test "a nullable variant can't have a case that's written as null" {
+  case =
+    each(Case.bare("a"), Case.holding("a", :anything), Case.holding("a", :nullable(:named("V"))))
+  user: List<Definition> = [:record("User", [:required("v", :nullable(:named("V")))])]
+  expect try_style(untagged, [case], user) fails Refusal.null_overlap("V", "a")
+  try_style(Style { tagging: :wrapper }, [case], user)
 }
