@@ -51,4 +51,17 @@ pub fn Form.admits(self, value: Tree) -> Bool {
   }
 }
 
+pub fn Form.description(self) -> Text {
+  match self {
+    :null => "null"
+    :bool(value) => "{value}"
+    :integer => "an integer"
+    :number => "a number"
+    :text => "a string"
+    :exact_text(text) => json.quote(text)
+    :array(_) => "an array"
+    :object(_) => "an object"
+  }
+}
+
 fn is_integer(number: Str) -> Bool { number.bytes.all(byte => byte is '0'..='9' | '-') }

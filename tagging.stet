@@ -7,10 +7,10 @@ pub type Tagging =
   | side_by_side(tag: Text, content: Text)  // {"type": "circle", "value": {"radius": 1}}
   | untagged                                // {"radius": 1}
 
-pub data Detached { tag: Text, contents: Tree? }
+internal data Detached { tag: Text, contents: Tree? }
 
 // Whether a tag can be added to these contents without overwriting anything.
-pub fn Tagging.has_room(self, contents: Tree?) -> Bool {
+internal fn Tagging.has_room(self, contents: Tree?) -> Bool {
   match self {
     :wrapper | :untagged => true
     :inner(name) => contents is not some(value) or (value is :object(_) and value.get(name) is none)
@@ -19,7 +19,7 @@ pub fn Tagging.has_room(self, contents: Tree?) -> Bool {
 }
 
 // Writes a case. `contents` is none if the case is bare.
-pub fn Tagging.attach(self, tag: Str, take contents: Tree?) -> Tree {
+internal fn Tagging.attach(self, tag: Str, take contents: Tree?) -> Tree {
   require @has_room(contents)
 
   match self {
@@ -47,7 +47,7 @@ pub fn Tagging.attach(self, tag: Str, take contents: Tree?) -> Tree {
 }
 
 // Splits a value into its tag and its contents, or returns none if it isn't tagged in this way.
-pub fn Tagging.detach(self, take value: Tree) -> Detached? {
+internal fn Tagging.detach(self, take value: Tree) -> Detached? {
   match self {
     :wrapper => {
       if value is :text(tag) { return Detached { tag, contents: none } }
@@ -71,9 +71,29 @@ pub fn Tagging.detach(self, take value: Tree) -> Detached? {
 }
 
 // Whether what came with a tag says nothing, as it must for a bare case.
-pub fn Tagging.is_blank(self, contents: Tree?) -> Bool {
+internal fn Tagging.is_blank(self, contents: Tree?) -> Bool {
   value = contents else return true
   if self is :inner(_) { is_empty_object(value) } else { value is :null }
+}
+
+// The field that holds a case's contents, if they have one of their own.
+internal fn Tagging.contents_field(self, tag: Str) -> Str? {
+  match self {
+    :wrapper => tag
+    :side_by_side(_, content) => content
+    :inner(_) | :untagged => none
+  }
+}
+
+// What `detach` expects, for a message.
+internal fn Tagging.description(self) -> Text {
+  match self {
+    :wrapper => "a tag, or an object with a tag as its only field"
+    :inner(name) => "an object with a tag in {json.quote(name)}"
+    :side_by_side(name, content) =>
+      "an object with a tag in {json.quote(name)} and no other field but {json.quote(content)}"
+    :untagged => "a value with no tag"
+  }
 }
 
 fn object_of(name: Str, take value: Tree) -> Tree {

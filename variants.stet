@@ -1,3 +1,84 @@
-// Rewrites JSON documents from one way of tagging variants to another.
+// Rewrites JSON documents from one way of tagging variants to another, and refuses any style in
+// which two cases could be confused.
+//
+//     schema = Schema.new(:named("Pet"), [:variant("Pet", [:holding("cat", :text), :bare("fish")])])
+//     converter = Converter.new(schema, Style { tagging: :wrapper }, Style { tagging: :untagged })
+//     converter.convert(`{"cat":"Tom"}`)  // "Tom"
 
 pub module
+
+import json { Tree }
+import ./rewrite { Rewriter, max_nesting }
+import ./schema as schemas
+import ./style as styles { Layout }
+import ./tagging
+
+// The most levels that the json package reads.
+const max_levels = 10_000
+
+pub type Schema = schemas.Schema
+pub type Shape = schemas.Shape
+pub type Field = schemas.Field
+pub type Case = schemas.Case
+pub type Definition = schemas.Definition
+pub type SchemaError = schemas.SchemaError
+pub type Style = styles.Style
+pub type Tagging = tagging.Tagging
+pub type Refusal = styles.Refusal
+pub type Mismatch = rewrite.Mismatch
+
+// Says which of a converter's two styles was refused, and why.
+pub type Refused = source(Refusal) | target(Refusal)
+
+Refused is Shown {
+  fn text(self) -> Text {
+    match self {
+      :source(refusal) => "the source style is refused: {refusal}"
+      :target(refusal) => "the target style is refused: {refusal}"
+    }
+  }
+}
+
+// Fails if the style would overwrite a field, or let two cases be confused.
+pub fn check_style(schema: Schema, style: Style) fails Refusal { _ = Layout.new(schema, style) }
+
+pub type Converter { schema: Schema, source: Layout, target: Layout }
+
+// Checks both styles, once for all the documents that will be converted.
+pub fn Converter.new(schema: Schema, source: Style, target: Style) -> Converter fails Refused {
+  source_layout = Layout.new(schema, source) catch refusal { fail Refused.source(refusal) }
+  target_layout = Layout.new(schema, target) catch refusal { fail Refused.target(refusal) }
+  Converter { schema, source: source_layout, target: target_layout }
+}
+
+// Returns the converter that goes the other way.
+pub fn Converter.reversed(self) -> Converter {
+  Converter { schema: @schema, source: @target, target: @source }
+}
+
+// Converts JSON text, and returns it with no whitespace.
+pub fn Converter.convert(self, document: [u8]) -> Text fails json.Error | Mismatch {
+  tree = json.parse_with(document, json.Options { max_depth: max_levels }).tree()
+
+  // The parser would replace it with U+FFFD, and so change the document's contents.
+  if json.has_lone_surrogate(document) { fail Mismatch { reason: "has half a surrogate pair" } }
+  @convert_tree(tree).json()
+}
+
+pub fn Converter.convert_tree(self, take document: Tree) -> Tree fails Mismatch {
+  if not is_readable(document) { fail too_large() }
+  rewriter = Rewriter { schema: @schema, source: @source, target: @target }
+  rewriter.rewrite(@schema.root, edit document) catch TooDeep(_) {
+    fail Mismatch { reason: "has shapes nested over {max_nesting} deep" }
+  }
+
+  // Tags add bytes and levels, and what can't be read couldn't be converted back.
+  if not is_readable(document) { fail too_large() }
+  document
+}
+
+fn is_readable(document: Tree) -> Bool { document.is_within(json.max_size, max_levels) }
+
+fn too_large() -> Mismatch {
+  Mismatch { reason: "must be under 1 GiB and at most {max_levels} levels deep, in both styles" }
+}

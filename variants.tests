@@ -1,0 +1,109 @@
+const wrapper = Style { tagging: :wrapper }
+const inner = Style { tagging: :inner("type") }
+const side_by_side = Style { tagging: :side_by_side("t", "c") }
+
+fn drawings() -> Schema {
+  Schema.new(:list(:named("Figure")), [
+    :variant("Figure", [
+      :holding("circle", :record([:required("radius", :number), :optional("note", :anything)])),
+      :holding("line", :record([:required("to", :tuple([:integer, :integer]))])),
+      :holding("group", :record([:required("parts", :record([:others(:named("Figure"))]))])),
+      :bare("blank"),
+    ]),
+  ])
+}
+
+// The same drawing in each style.
+const samples: List<(Style, Text)> = [
+  (
+    wrapper,
+    `[{"group":{"parts":{"a":{"circle":{"radius":1.50}},"b":"blank"}}},{"line":{"to":[1,2]}}]`,
+  ),
+  (
+    inner,
+    `[{"type":"group","parts":{"a":{"type":"circle","radius":1.50},"b":{"type":"blank"}}},`
+      + `{"type":"line","to":[1,2]}]`,
+  ),
+  (
+    side_by_side,
+    `[{"t":"group","c":{"parts":{"a":{"t":"circle","c":{"radius":1.50}},"b":{"t":"blank"}}}},`
+      + `{"t":"line","c":{"to":[1,2]}}]`,
+  ),
+]
+
+fn convert(document: Str, source: Style, target: Style = wrapper) -> Text {
+  Converter.new(drawings(), source, target).convert(document)
+}
+
+fn complaint(document: Str, source: Style) -> Text {
+  _ = convert(document, source) catch e { return "{e}" }
+  "none"
+}
+
+test "a drawing converts from any style to any other, and back" {
+  (source, before) = each(samples)
+  (target, after) = each(samples)
+  converter = Converter.new(drawings(), source, target)
+  expect converter.convert(before) == after
+  expect converter.reversed().convert(after) == before
+}
+
+test "what has no shape is passed on as it is, even if it looks like a variant" {
+  note = `{"type":"blank","z":[1e400,-0,12345678901234567890123],"a":"blank"}`
+  expect convert(`[{"circle":{"radius":1,"note":` + note + "}}]", wrapper, inner)
+    == `[{"type":"circle","radius":1,"note":` + note + "}]"
+}
+
+test "a tag is read from anywhere in its object" {
+  expect convert(`[{"radius":1,"type":"circle","note":2}]`, inner)
+    == `[{"circle":{"radius":1,"note":2}}]`
+  expect convert(`[{"c":{"radius":1},"t":"circle"}]`, side_by_side) == `[{"circle":{"radius":1}}]`
+}
+
+test "a bare case may have null for its contents" {
+  expect convert(`[{"blank":null}]`, wrapper) == `["blank"]`
+  expect convert(`[{"t":"blank","c":null}]`, side_by_side) == `["blank"]`
+}
+
+test "a style can rename tags" {
+  renamed = Style { ..inner, tags: Map.of_pairs([(("Figure", "blank"), "Empty")]) }
+  expect convert(`["blank"]`, wrapper, renamed) == `[{"type":"Empty"}]`
+  expect complaint(`[{"type":"blank"}]`, renamed)
+    == `"/0" has the tag "blank", which isn't a case of Figure`
+}
+
+test "a refusal says which style it's about" {
+  clashing = Style { tagging: :inner("radius") }
+  refusal = Refusal.tag_is_field("Figure", "circle", "radius")
+  expect check_style(drawings(), clashing) fails e and e == refusal
+  expect convert("[]", clashing, inner) fails Refused.source(
+    :tag_is_field("Figure", "circle", "radius")
+  )
+  expect convert("[]", inner, clashing) fails Refused.target(
+    :tag_is_field("Figure", "circle", "radius")
+  )
+}
+
+test "a document that doesn't fit is rejected, with the place in it" {
+  expect complaint("1", wrapper) == "the document must be an array"
+  expect complaint(`["circle"]`, wrapper) == `"/0" must have contents for Figure.circle`
+  expect complaint(`[{"circle":{}}]`, wrapper) == `"/0/circle" must have the field "radius"`
+  expect complaint(`[{"line":{"to":[1]}}]`, wrapper) == `"/0/line/to" must have 2 items`
+  expect complaint(`[{"line":{"to":[1,2,3]}}]`, wrapper) == `"/0/line/to/2" isn't allowed`
+  expect complaint(`[{"t":"line","c":{"to":[1,2.5]}}]`, side_by_side)
+    == `"/0/c/to/1" must be an integer`
+  expect complaint(`[{"type":"circle","radius":1,"a/~":2}]`, inner) == `"/0/a~1~0" isn't allowed`
+  expect complaint(`[{"type":"blank","x":1}]`, inner)
+    == `"/0" must have no contents for Figure.blank`
+  expect complaint(`["blank"]`, inner) == `"/0" must be an object with a tag in "type", for Figure`
+}
+
+test "text that a JSON parser would read with a loss is rejected" {
+  expect convert(`[{"type":"line","type":"blank"}]`, inner) fails json.Error {
+    cause: :duplicate_name,
+    ..,
+  }
+
+  expect complaint(`[{"circle":{"radius":1,"note":"\ud83d"}}]`, wrapper)
+    == "the document has half a surrogate pair"
+}
