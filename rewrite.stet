@@ -1,6 +1,7 @@
 // Walks a document by its schema, and moves each variant in it from one layout to another.
 import json { Tree }
-import ./grammar { Array, Form, Object, Rule, anything, nothing }
+import ./choose { choose }
+import ./grammar { Array, Form, Grammar, Object, Rule, anything, nothing }
 import ./schema { Schema }
 import ./style { Layout, StyledVariant }
 
@@ -58,7 +59,7 @@ fn Rewriter.rewrite_members(self, object: Object, edit value: Tree) {
 
 fn Rewriter.rewrite_variant(self, rule: Rule, take value: Tree) -> Tree {
   source = @source.variants[rule]
-  var (position, contents) = read_case(source, value)
+  var (position, contents) = read_case(@source.grammar, source, value)
   case = source.cases[position]
   if case.contents is some(contents_rule) {
     edit held = contents
@@ -79,7 +80,14 @@ fn Rewriter.rewrite_variant(self, rule: Rule, take value: Tree) -> Tree {
 }
 
 // Returns the position of the value's case, and the value without its tag.
-fn read_case(variant: StyledVariant, take value: Tree) -> (Size, Tree?) {
+fn read_case(grammar: Grammar, variant: StyledVariant, take value: Tree) -> (Size, Tree?) {
+  if variant.tagging is :untagged {
+    rules = variant.cases.map(case => case.untagged_rule())
+    chosen = choose(grammar, rules, value)
+      else fail Mismatch { reason: "fits no case of {variant.name}" }
+    return (chosen, value)
+  }
+
   detached = variant.tagging.detach(value)
     else fail Mismatch { reason: "must be {variant.tagging.description()}, for {variant.name}" }
 

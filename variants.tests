@@ -1,6 +1,7 @@
 const wrapper = Style { tagging: :wrapper }
 const inner = Style { tagging: :inner("type") }
 const side_by_side = Style { tagging: :side_by_side("t", "c") }
+const untagged = Style { tagging: :untagged }
 
 fn drawings() -> Schema {
   Schema.new(:list(:named("Figure")), [
@@ -29,6 +30,7 @@ const samples: List<(Style, Text)> = [
     `[{"t":"group","c":{"parts":{"a":{"t":"circle","c":{"radius":1.50}},"b":{"t":"blank"}}}},`
       + `{"t":"line","c":{"to":[1,2]}}]`,
   ),
+  (untagged, `[{"parts":{"a":{"radius":1.50},"b":null}},{"to":[1,2]}]`),
 ]
 
 fn convert(document: Str, source: Style, target: Style = wrapper) -> Text {
@@ -106,4 +108,78 @@ test "text that a JSON parser would read with a loss is rejected" {
 
   expect complaint(`[{"circle":{"radius":1,"note":"\ud83d"}}]`, wrapper)
     == "the document has half a surrogate pair"
+}
+
+test "an untagged value is rejected at the place in its case, if only one case is possible" {
+  expect complaint(`[{"radius":"1"}]`, untagged) == `"/0/radius" must be a number`
+  expect complaint(`[{"side":1}]`, untagged) == `"/0" fits no case of Figure`
+}
+
+test "variants in one document can be tagged in different ways" {
+  schema = Schema.new(:named("Event"), [
+    :variant("Event", [:holding("input", :named("Input"))]),
+    :variant("Input", [:holding("key", :record([:required("code", :nullable(:named("Code")))]))]),
+    :variant("Code", [:holding("number", :integer), :holding("name", :text)]),
+  ])
+
+  mixed = Style {
+    ..inner,
+    overrides: Map.of_pairs([("Input", Tagging.inner("kind")), ("Code", Tagging.untagged)]),
+  }
+
+  converter = Converter.new(schema, mixed, wrapper)
+  (before, after) = each(
+    (`{"type":"input","kind":"key","code":27}`, `{"input":{"key":{"code":{"number":27}}}}`),
+    (`{"type":"input","kind":"key","code":null}`, `{"input":{"key":{"code":null}}}`),
+  )
+
+  expect converter.convert(before) == after and converter.reversed().convert(after) == before
+}
+
+// Two cases that are told apart only by what comes after a nested value.
+fn chains() -> Schema {
+  Schema.new(:named("Chain"), [
+    :variant("Chain", [
+      :bare("end"),
+      :holding("a", :tuple([:named("Chain"), :integer])),
+      :holding("b", :tuple([:named("Chain"), :text])),
+    ]),
+  ])
+}
+
+fn chain(links: Size) -> Text { "[".repeat(links) + "null" + `,""]`.repeat(links) }
+
+test "nested untagged values are read without backtracking, as deep as the limit" {
+  converter = Converter.new(chains(), untagged, wrapper)
+  wrapped = converter.convert(chain(2047))
+  expect wrapped == `{"b":[`.repeat(2047) + `"end"` + `,""]}`.repeat(2047)
+  expect converter.reversed().convert(wrapped) == chain(2047)
+  expect converter.convert(chain(2048)) fails Mismatch {
+    reason: "has shapes nested over 4096 deep",
+    ..,
+  }
+}
+
+test "untagged cases that differ only at the bottom of the deepest JSON don't overflow the stack" {
+  schema = Schema.new(:named("Top"), [
+    :variant("Top", [:holding("a", :named("A")), :holding("b", :named("B"))]),
+    :variant("A", [:holding("end", :integer), :holding("more", :tuple([:named("A")]))]),
+    :variant("B", [:holding("end", :text), :holding("more", :tuple([:named("B")]))]),
+  ])
+
+  converter = Converter.new(schema, untagged, wrapper)
+  expect converter.convert(`[""]`) == `{"b":{"more":[{"end":""}]}}`
+  deepest = "[".repeat(10_000) + "1" + "]".repeat(10_000)
+  expect converter.convert(deepest) fails Mismatch {
+    reason: "has shapes nested over 4096 deep",
+    ..,
+  }
+}
+
+test "a result that would be too deep to convert back is rejected" {
+  schema = Schema.new(:named("Box"), [:variant("Box", [:holding("box", :anything)])])
+  converter = Converter.new(schema, untagged, wrapper)
+  deep = "[".repeat(9999) + "]".repeat(9999)
+  expect converter.reversed().convert(converter.convert(deep)) == deep
+  expect converter.convert("[{deep}]") fails Mismatch { .. }
 }
