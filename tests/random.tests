@@ -1,0 +1,250 @@
+// Compares the package with the model on random schemas, styles and documents. Cases, fields, tags
+// and strings all come from the same few words, so that they often collide.
+import json { Tree }
+import random { Rng }
+import variants { Case, Converter, Definition, Field, Refusal, Schema, Shape, Style, Tagging }
+import ./model { Meaning, Model, case_name, field_shape, max_hops }
+
+const words: List<Text> = ["a", "b", "c", "d"]
+
+fn word(edit rng: Rng) -> Text { words[rng.below(words.size)] }
+
+fn some_words(edit rng: Rng, count: Size) -> List<Text> {
+  var all = copy words
+  rng.shuffle(edit all)
+  copy all.first_items(count)
+}
+
+fn random_shape(edit rng: Rng, depth: Int) -> Shape {
+  match rng.below(if depth > 0 { 20 } else { 11 }) {
+    0 => if rng.below(2) == 0 { :anything } else { :null }
+    1 => :bool
+    2 => :exact_bool(rng.below(2) == 0)
+    3 => :integer
+    4 => :number
+    5 => :text
+    6 => :text_in(some_words(edit rng, 1 + rng.below(2)))
+    7 | 8 => :named("V")
+    9 => :named("W")
+    10 => :named("R")
+    11 => :list(random_shape(edit rng, depth - 1))
+    12 | 13 => :tuple(List.filled_by(rng.below(3), _ => random_shape(edit rng, depth - 1)))
+    14 => :nullable(random_shape(edit rng, depth - 1))
+    else => :record(random_fields(edit rng, depth - 1))
+  }
+}
+
+fn random_fields(edit rng: Rng, depth: Int) -> List<Field> {
+  var fields = some_words(edit rng, rng.below(3)).map(name => match rng.below(6) {
+    0 => Field.absent(name)
+    1 | 2 => Field.optional(name, random_shape(edit rng, depth))
+    else => Field.required(name, random_shape(edit rng, depth))
+  })
+
+  if rng.below(5) == 0 { fields.push(:others(random_shape(edit rng, depth))) }
+  fields
+}
+
+fn random_cases(edit rng: Rng) -> List<Case> {
+  some_words(edit rng, 1 + rng.below(3)).map(name => match rng.below(6) {
+    0 => Case.bare(name)
+    1 | 2 => Case.holding(name, :record(random_fields(edit rng, 1)))
+    3 => Case.holding(name, :named(["V", "W", "R"][rng.below(3)]))
+    else => Case.holding(name, random_shape(edit rng, 2))
+  })
+}
+
+fn random_tagging(edit rng: Rng) -> Tagging {
+  match rng.below(8) {
+    0 => :wrapper
+    1 => :side_by_side(word(edit rng), word(edit rng))
+    2..=4 => :inner(word(edit rng))
+    else => :untagged
+  }
+}
+
+fn random_style(edit rng: Rng, definitions: [Definition]) -> Style {
+  var style = Style { tagging: random_tagging(edit rng) }
+  if rng.below(3) > 0 { style.overrides["W"] = random_tagging(edit rng) }
+  if rng.below(4) == 0 and definitions[0] is :variant(name, cases) {
+    style.tags[(name, case_name(cases[0]))] = word(edit rng)
+  }
+
+  style
+}
+
+// Returns none if the value has grown too deep, as it must if the shape has no finite one.
+fn random_meaning(edit rng: Rng, model: Model, shape: Shape, depth: Int) -> Meaning? {
+  if depth == 0 { return none }
+  match shape {
+    :anything => :plain(random_json(edit rng, 2))
+    :null => :plain(:null)
+    :bool => :plain(:bool(rng.below(2) == 0))
+    :exact_bool(value) => :plain(:bool(value))
+    :integer => :plain(json.from_int(rng.below(3)))
+    :number => :plain(json.from_float(F64(rng.below(3)) / 2.0))
+    :text => :plain(:text(word(edit rng)))
+    :text_in(texts) => :plain(:text(texts[rng.below(texts.size)]))
+    :list(item) => random_meaning(edit rng, model, :tuple(List.filled(rng.below(3), item)), depth)
+    :tuple(shapes) => {
+      var items = List<Meaning>()
+      for item in shapes {
+        items.push(try random_meaning(edit rng, model, item, depth - 1))
+      }
+
+      :items(items)
+    }
+    :record(fields) => {
+      var members = List<(Text, Meaning)>()
+      for name in some_words(edit rng, words.size) {
+        member = field_shape(fields, name) else continue
+        if rng.below(2) == 0 or fields.has(:required(name, member)) {
+          members.push((name, try random_meaning(edit rng, model, member, depth - 1)))
+        }
+      }
+
+      :members(members)
+    }
+    :nullable(inner) =>
+      random_meaning(edit rng, model, if rng.below(3) == 0 { :null } else { inner }, depth)
+    :named(name) => match model.definition(name) {
+      :record(_, fields) => random_meaning(edit rng, model, :record(fields), depth)
+      :variant(_, cases) => match cases[rng.below(cases.size)] {
+        :bare(case) => :case(name, case, [])
+        :holding(case, held) =>
+          :case(name, case, [try random_meaning(edit rng, model, held, depth - 1)])
+      }
+    }
+  }
+}
+
+fn random_json(edit rng: Rng, depth: Int) -> Tree {
+  match rng.below(if depth > 0 { 7 } else { 4 }) {
+    0 => :null
+    1 => :bool(rng.below(2) == 0)
+    2 => json.from_float(F64(rng.below(3)) / 2.0)
+    3 => :text(word(edit rng))
+    4 => :list(List.filled_by(rng.below(3), _ => random_json(edit rng, depth - 1)))
+    else => json.from_members(
+      List.filled_by(
+        rng.below(3),
+        _ => (words[rng.below(words.size)][..], random_json(edit rng, depth - 1)),
+      )
+    )
+  }
+}
+
+// Changes, adds or removes one value somewhere inside.
+fn damage(edit rng: Rng, edit value: Tree) {
+  name = word(edit rng)
+  if rng.below(4) > 0 {
+    if edit value is :list(items) and not items.is_empty() {
+      return damage(edit rng, edit items[rng.below(items.size)])
+    }
+
+    if value.edit_at([name], member => damage(edit rng, edit member)) is not none { return }
+  }
+
+  if rng.below(3) == 0 and value.remove(name) is not none { return }
+  other = random_json(edit rng, 1)
+  if not value.put(name, other) and not value.push(other) { value = other }
+}
+
+// Whether a shape can be written as something other than an object, or as one with this field.
+fn resists_tag(model: Model, shape: Shape, field: Str, hops: Int) -> Bool {
+  if shape is :record(fields) { return field_shape(fields, field) is not none }
+  :named(name) = shape else return true
+  match model.definition(name) {
+    :record(_, fields) => resists_tag(model, :record(fields), field, hops)
+    :variant(_, cases) => hops > 0 and cases.any(case => {
+      passes_on = case is :holding(_, held) and resists_tag(model, held, field, hops - 1)
+      match model.tagging(name) {
+        :wrapper => case is :bare(_) or model.tag(name, case_name(case)) == field
+        :inner(tag) => tag == field or passes_on
+        :side_by_side(tag, content) => tag == field or content == field
+        :untagged => case is :bare(_) or passes_on
+      }
+    })
+  }
+}
+
+fn is_justified(model: Model, refusal: Refusal) -> Bool {
+  match refusal {
+    :unknown_variant(_) | :unknown_case(_, _) => false
+    :same_tag(variant, first, second, tag) => first != second
+      and model.tagging(variant) is not :untagged
+      and model.tag(variant, first) == tag
+      and model.tag(variant, second) == tag
+    :tag_is_content(variant, field) => model.tagging(variant) == :side_by_side(field, field)
+    :tag_is_field(variant, case, _) | :not_an_object(variant, case) => model.tagging(variant)
+        is :inner(field)
+      and model.case(variant, case) is :holding(_, held)
+      and resists_tag(model, held, field, max_hops)
+    :overlap(variant, first, second, value) => first != second
+      and [first, second].all(
+        case => model.read_case(variant, model.case(variant, case), value).size > 0
+      )
+    :null_overlap(variant, case) =>
+      model.read_case(variant, model.case(variant, case), :null).size > 0
+  }
+}
+
+// Tries one random schema, and counts what happened.
+fn try_schema(seed: Int, edit seen: Map<Text, Int>) {
+  var rng = random.new(seed)
+  definitions: List<Definition> = [
+    :variant("V", random_cases(edit rng)),
+    :variant("W", random_cases(edit rng)),
+    :record("R", random_fields(edit rng, 1)),
+  ]
+
+  schema = Schema.new(:named("V"), definitions)
+  var accepted = List<Model>()
+  for _ in 0..6 {
+    model = Model { definitions, style: random_style(edit rng, definitions) }
+    variants.check_style(schema, model.style) catch refusal {
+      expect is_justified(model, refusal)
+      seen.increment(refusal.name)
+      continue
+    }
+
+    accepted.push(model)
+  }
+
+  for index, source in accepted {
+    target = accepted[(index + 1) % accepted.size]
+    converter = Converter.new(schema, source.style, target.style)
+    for _ in 0..6 {
+      meaning = random_meaning(edit rng, source, :named("V"), 7) else continue
+      var document = source.write(meaning)
+      expect source.read(:named("V"), document) == [meaning]
+      expect converter.convert_tree(document) == target.write(meaning)
+      expect converter.reversed().convert_tree(target.write(meaning)) == document
+      seen.increment("from {source.tagging("V").name} to {target.tagging("V").name}")
+
+      damage(edit rng, edit document)
+      meanings = source.read(:named("V"), document)
+      if meanings.is_empty() {
+        expect converter.convert_tree(document) fails _
+        seen.increment("damaged and rejected")
+      } else {
+        expect meanings is [only] and converter.convert_tree(document) == target.write(only)
+        seen.increment("damaged and still valid")
+      }
+    }
+  }
+}
+
+test "the package agrees with the model, in every pair of styles and every kind of refusal" {
+  set_time_limit(120s)
+  var seen = Map<Text, Int>()
+  for seed in 0..12_000 { try_schema(seed, edit seen) }
+
+  // There are 16 pairs of styles, 6 kinds of refusal and 2 results of damage.
+  expect seen.size == 24 and seen.all((_, count) => count >= 100)
+}
+
+test "the package agrees with the model on fresh seeds" (seed: Int) {
+  var seen = Map<Text, Int>()
+  try_schema(seed, edit seen)
+}
