@@ -92,6 +92,7 @@ fn common_scalar(a: Form, b: Form) -> Tree? {
   }
 }
 
+// allow(may-not-terminate): each meeting needs only pairs that met in an earlier round
 fn common_value(grammar: Grammar, meetings: Meetings, pair: Pair) -> Tree {
   (i, j) = meetings[pair]
   a = grammar.rules[pair.0][i]

@@ -21,6 +21,7 @@ Mismatch is Shown {
 internal data Rewriter { schema: read Schema, source: read Layout, target: read Layout }
 
 // Leaves the value partly rewritten if it fails.
+// allow(deep-input): this many levels fit on a program's stack, and the tests go that deep
 internal fn Rewriter.rewrite(self, rule: Rule, edit value: Tree) fails Mismatch | TooDeep {
   max_depth max_nesting
 
@@ -45,6 +46,7 @@ fn Rewriter.rewrite_items(self, array: Array, edit value: Tree) {
   }
 }
 
+// allow(deep-input): `rewrite` limits the depth
 fn Rewriter.rewrite_members(self, object: Object, edit value: Tree) {
   if value is :object(_)
       and object.required.first_where(name => value.get(name) is none) is some(name) {

@@ -1,0 +1,51 @@
+// Runs large documents and schemas through a built program, and prints how long each takes.
+import variants { Case, Converter, Definition, Field, Mismatch, Schema, Shape, Style, Tagging }
+
+const wrapper = Style { tagging: :wrapper }
+const untagged = Style { tagging: :untagged }
+
+// Converts a wrapped document to a style and back.
+fn round_trip(title: Str, schema: Schema, style: Style, document: Str) {
+  start = Clock.monotonic()
+  converter = Converter.new(schema, wrapper, style)
+  checked = Clock.monotonic()
+  if converter.reversed().convert(converter.convert(document)) != document {
+    panic("{title} changed")
+  }
+
+  Console.print(
+    "{title}: checked in {checked - start}, and {document.size} bytes there and back in {Clock.monotonic() - checked}"
+  )
+}
+
+// Operators that have the same fields, and are told apart only by the string in the last one.
+fn expressions(operators: Size) -> Schema {
+  cases = List.filled_by(operators, index => Case.holding("op{index}", :record([
+    :required("left", :named("Expression")),
+    :required("right", :nullable(:integer)),
+    :required("sign", :text_in(["{index}"])),
+  ])))
+
+  Schema.new(:list(:named("Expression")), [:variant("Expression", cases + [Case.bare("end")])])
+}
+
+fn expression_list(count: Size, depth: Size) -> Text {
+  one = `{"op1":{"left":`.repeat(depth) + `"end"` + `,"right":7,"sign":"1"}}`.repeat(depth)
+  "[{List.filled(count, one).join(",")}]"
+}
+
+fn main() {
+  long = expression_list(100_000, 5)
+  for tagging in [Tagging.inner("type"), Tagging.side_by_side("t", "c"), Tagging.untagged] {
+    round_trip("long, {tagging.name}", expressions(4), Style { tagging }, long)
+  }
+
+  round_trip("deep", expressions(4), untagged, expression_list(100, 2046))
+  round_trip("many cases", expressions(1000), untagged, expression_list(100, 5))
+
+  members = List.filled_by(500_000, index => "\"{index}\":{index}").join(",")
+  counts = Schema.new(:named("V"), [
+    :variant("V", [:holding("a", :record([:others(:integer), :absent("type")]))]),
+  ])
+  round_trip("wide", counts, Style { tagging: :inner("type") }, "\{\"a\":\{{members}}}")
+}
