@@ -22,6 +22,15 @@ internal fn Tagging.has_room(self, contents: Tree?) -> Bool {
 internal fn Tagging.attach(self, tag: Str, take contents: Tree?) -> Tree {
   require @has_room(contents)
 
+  // An inner tag is the only field that's added, and every other keeps its value.
+  claim if self is :inner(name) {
+    member_of(old contents, name) is none
+      and result.member_named(name) == Tree.text(tag)
+      and every field: Text {
+        field == name or result.member_named(field) == member_of(old contents, field)
+      }
+  }
+
   match self {
     :wrapper => match take contents {
       some(value) => object_of(tag, value)
@@ -29,12 +38,7 @@ internal fn Tagging.attach(self, tag: Str, take contents: Tree?) -> Tree {
     }
     :inner(name) => {
       var object = object_of(name, :text(tag))
-      if edit contents is some(:object(fields)) {
-        fields.edit_each((field, edit value) => {
-          _ = object.put(field, replace(edit value, :null))
-        })
-      }
-
+      if take contents is some(value) { move_members(value, edit object) }
       object
     }
     :side_by_side(name, content) => {
@@ -96,6 +100,35 @@ internal fn Tagging.description(self) -> Text {
   }
 }
 
+// The members are moved, since copying them at each level would take quadratic time.
+fn move_members(take source: Tree, edit target: Tree) {
+  proved require target is :object(_)
+  claim target is :object(_)
+  claim every name: Text {
+    target.member_named(name)
+      == ((old source).member_named(name) else (old target).member_named(name))
+  }
+
+  spec original = source
+  spec start = target
+  spec var moved = 0
+  :object(fields) = edit source else return
+  spec names = fields.names
+  spec values = fields.values
+  fields.edit_each((name, edit value) => {
+    invariant target is :object(_) and 0 <= moved <= names.size
+    invariant every i in 0..moved { target.member_named(names[i]) == values[i] }
+    invariant every other: Text {
+      names.has(other) or target.member_named(other) == start.member_named(other)
+    }
+
+    _ = target.put(name, replace(edit value, :null))
+    spec moved += 1
+  })
+}
+
+spec fn member_of(contents: Tree?, name: Str) -> Tree? { (try contents).member_named(name) }
+
 fn object_of(name: Str, take value: Tree) -> Tree {
   var object = json.from_members([])
   _ = object.put(name, value)
@@ -103,3 +136,18 @@ fn object_of(name: Str, take value: Tree) -> Tree {
 }
 
 fn is_empty_object(value: Tree) -> Bool { value is :object(fields) and fields.names.is_empty() }
+
+// Taking a tag off gives back that tag, and the contents that it was put on.
+pub proof fn detach_undoes_attach(tagging: Tagging, tag: Text, contents: Tree?) {
+  require tagging is not :untagged and tagging.has_room(contents)
+
+  claim tagging.detach(tagging.attach(tag, contents)) is some(detached)
+    and detached.tag == tag
+    and if tagging is :inner(_) {
+      detached.contents is some(:object(_)) and every name: Text {
+        member_of(detached.contents, name) == member_of(contents, name)
+      }
+    } else {
+      detached.contents == contents
+    }
+}
