@@ -73,3 +73,30 @@ pub fn Form.description(self) -> Text {
 }
 
 fn is_integer(number: Str) -> Bool { number.bytes.all(byte => byte is '0'..='9' | '-') }
+
+// What it means for a value to fit a rule. The claims about overlaps are in these terms.
+pub spec fn Grammar.fits(self, rule: Rule, value: Tree) -> Bool {
+  decreases (value.weight(), 1)
+
+  rule < @rules.size and any form in @rules[rule] { @has_form(form, value) }
+}
+
+pub spec fn Grammar.has_form(self, form: Form, value: Tree) -> Bool {
+  decreases (value.weight(), 0)
+
+  match form {
+    :null => value is :null
+    :bool(expected) => value is :bool(actual) and actual == expected
+    :integer => value is :number(number)
+      and every byte in number.source.bytes { byte is '0'..='9' | '-' }
+    :number => value is :number(_)
+    :text => value is :text(_)
+    :exact_text(expected) => value is :text(actual) and actual == expected
+    :array(array) => value is :list(items)
+      and items.size >= array.leading.size
+      and every index, item in items { @fits(array.item(index), item) }
+    :object(object) => value is :object(fields)
+      and (every name in object.required { value.member_named(name) is not none })
+      and every index, name in fields.names { @fits(object.member(name), fields.values[index]) }
+  }
+}
