@@ -36,14 +36,6 @@ pub fn Array.item(self, index: Size) -> Rule { @leading.get(index) else @rest }
 
 pub fn Object.member(self, name: Str) -> Rule { @fields.get(name) else @others }
 
-pub fn Form.item(self, index: Size) -> Rule {
-  if self is :array(array) { array.item(index) } else { nothing }
-}
-
-pub fn Form.member(self, name: Str) -> Rule {
-  if self is :object(object) { object.member(name) } else { nothing }
-}
-
 // Whether a value has this form, leaving aside what its items or members are.
 pub fn Form.admits(self, value: Tree) -> Bool {
   match self {
