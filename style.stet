@@ -1,7 +1,7 @@
 // Applies a style to a schema, and refuses it if that would lose or confuse anything.
 import json { Tree }
 import ./grammar { Form, Grammar, Object, Rule, nothing, only_null }
-import ./overlap { Pair, find_overlap }
+import ./overlap { Pair, find_overlap, fits_both }
 import ./schema { Schema, Variant }
 import ./tagging { Tagging }
 
@@ -48,6 +48,13 @@ internal type Layout {
   pub readonly grammar: Grammar,
   pub readonly variants: Map<Rule, StyledVariant>,
 }
+  claim every _, variant in @variants {
+    if variant.tagging is :untagged {
+      variant.has_no_overlap(@grammar)
+    } else {
+      variant.has_own_tags()
+    }
+  }
 
 // The cases are in the schema's order, so a position means the same case in every style.
 internal data StyledVariant {
@@ -82,12 +89,21 @@ internal fn Layout.new(schema: Schema, style: Style) -> Layout fails Refusal {
 }
 
 fn check_cases_differ(grammar: Grammar, variant: StyledVariant) {
-  var pairs = List<Pair>(), positions = List<(Size, Size)>()
-  for first in 0..variant.cases.size {
-    for second in first + 1..variant.cases.size {
-      pairs.push((variant.cases[first].untagged_rule(), variant.cases[second].untagged_rule()))
-      positions.push((first, second))
+  claim if succeeds { variant.has_no_overlap(grammar) }
+  claim if fails refusal {
+    refusal is :overlap(_, first_name, second_name, value) and any j, second in variant.cases {
+      any i in 0..j {
+        variant.cases[i].name == first_name
+          and second.name == second_name
+          and fits_both(grammar, variant.rules_of(i, j), value)
+      }
     }
+  }
+
+  positions = pairs_below(variant.cases.size)
+  pairs = positions.map(((first, second)) => variant.rules_of(first, second))
+  prove every j in 0..variant.cases.size {
+    every i in 0..j { positions.has((i, j)) and pairs.has(variant.rules_of(i, j)) }
   }
 
   overlap = find_overlap(grammar, pairs) else return
@@ -98,6 +114,29 @@ fn check_cases_differ(grammar: Grammar, variant: StyledVariant) {
     variant.cases[second].name,
     overlap.value,
   )
+}
+
+fn pairs_below(count: Size) -> List<(Size, Size)> {
+  claim every pair: (Size, Size) { result.has(pair) == (pair.0 < pair.1 < count) }
+
+  var pairs = List<(Size, Size)>()
+  for second in 0..count {
+    invariant every pair: (Size, Size) { pairs.has(pair) == (pair.0 < pair.1 < second) }
+
+    for first in 0..second {
+      invariant every pair: (Size, Size) {
+        pairs.has(pair) == (pair.0 < pair.1 < second or pair.1 == second and pair.0 < first)
+      }
+
+      pairs.push((first, second))
+    }
+  }
+
+  pairs
+}
+
+fn StyledVariant.rules_of(self, first: Size, second: Size) -> Pair {
+  (@cases[first].untagged_rule(), @cases[second].untagged_rule())
 }
 
 // Where a variant is nullable, null is in effect one more untagged case.
@@ -128,6 +167,8 @@ fn Style.check_names(self, schema: Schema) {
 }
 
 fn Style.apply(self, variant: Variant) -> StyledVariant {
+  claim if succeeds { result.tagging is :untagged or result.has_own_tags() }
+
   tagging = @overrides.get(variant.name) else @tagging
   if tagging is :side_by_side(tag, content) and tag == content {
     fail Refusal.tag_is_content(variant.name, tag)
@@ -233,4 +274,20 @@ fn with_required(take object: Object, name: Str, rule: Rule) -> Object {
   object.fields[name] = rule
   object.required.push(name)
   object
+}
+
+// No value fits two of the cases.
+spec fn StyledVariant.has_no_overlap(self, grammar: Grammar) -> Bool {
+  every j in 0..@cases.size {
+    every i in 0..j {
+      every value: Tree {
+        not fits_both(grammar, (@cases[i].untagged_rule(), @cases[j].untagged_rule()), value)
+      }
+    }
+  }
+}
+
+// Each case's tag leads back to that case, so no two cases share one.
+spec fn StyledVariant.has_own_tags(self) -> Bool {
+  every position, case in @cases { @positions.get(case.tag) == position }
 }
