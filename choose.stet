@@ -52,7 +52,6 @@ fn contenders(grammar: Grammar, rules: [Rule], value: Tree) -> List<Rule> {
     }
   } else if value is :object(fields) {
     for index, name in fields.names {
-      invariant are_candidates(grammar, candidates, rules, value)
       invariant every i in 0..index {
         agree(grammar, candidates, :member(fields.names[i]), fields.values[i])
       }

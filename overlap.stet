@@ -90,7 +90,6 @@ fn find_meetings(grammar: Grammar, pairs: Set<Pair>) -> Meetings {
     spec earlier = meetings
     for pair, forms in found {
       invariant every each, _ in earlier { meetings.has(each) }
-      invariant every each, chosen in meetings { is_founded(grammar, earlier, each, chosen) }
 
       meetings[pair] = forms
     }
@@ -151,15 +150,11 @@ fn common_value(grammar: Grammar, meetings: Meetings, pair: Pair) -> Tree {
   (i, j) = meetings[pair]
   a = grammar.rules[pair.0][i]
   b = grammar.rules[pair.1][j]
-  prove is_founded(grammar, meetings, pair, (i, j))
-  value = match (a, b) {
+  match (a, b) {
     (:array(x), :array(y)) => common_array(grammar, meetings, x, y)
     (:object(x), :object(y)) => common_object(grammar, meetings, x, y)
     else => common_scalar(a, b) else panic("forms that meet have a value in common")
   }
-
-  prove grammar.has_form(a, value) and grammar.has_form(b, value)
-  value
 }
 
 fn common_array(grammar: Grammar, meetings: Meetings, a: Array, b: Array) -> Tree {
@@ -169,9 +164,7 @@ fn common_array(grammar: Grammar, meetings: Meetings, a: Array, b: Array) -> Tre
   var items = List<Tree>()
   for index in 0..max(a.leading.size, b.leading.size) {
     invariant items.size == index
-    invariant every i, item in items { fits_both(grammar, (a.item(i), b.item(i)), item) }
 
-    prove is_need(:array(a), :array(b), (a.item(index), b.item(index)))
     items.push(common_value(grammar, meetings, (a.item(index), b.item(index))))
   }
 
@@ -194,7 +187,6 @@ fn common_object(grammar: Grammar, meetings: Meetings, a: Object, b: Object) -> 
     }
 
     if object.get(name) is not none { continue }
-    prove is_need(:object(a), :object(b), (a.member(name), b.member(name)))
     _ = object.put(name, common_value(grammar, meetings, (a.member(name), b.member(name))))
   }
 

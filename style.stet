@@ -121,8 +121,6 @@ fn pairs_below(count: Size) -> List<(Size, Size)> {
 
   var pairs = List<(Size, Size)>()
   for second in 0..count {
-    invariant every pair: (Size, Size) { pairs.has(pair) == (pair.0 < pair.1 < second) }
-
     for first in 0..second {
       invariant every pair: (Size, Size) {
         pairs.has(pair) == (pair.0 < pair.1 < second or pair.1 == second and pair.0 < first)

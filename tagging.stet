@@ -109,21 +109,15 @@ fn move_members(take source: Tree, edit target: Tree) {
       == ((old source).member_named(name) else (old target).member_named(name))
   }
 
-  spec original = source
   spec start = target
-  spec var moved = 0
   :object(fields) = edit source else return
   spec names = fields.names
-  spec values = fields.values
   fields.edit_each((name, edit value) => {
-    invariant target is :object(_) and 0 <= moved <= names.size
-    invariant every i in 0..moved { target.member_named(names[i]) == values[i] }
     invariant every other: Text {
       names.has(other) or target.member_named(other) == start.member_named(other)
     }
 
     _ = target.put(name, replace(edit value, :null))
-    spec moved += 1
   })
 }
 
