@@ -13,4 +13,11 @@
 6. A document that doesn't fit the schema is rejected. No case is guessed, and no field is dropped.
 
 ## Other rules
-- Documents are JSON.
+- Both of a converter's styles are checked, against every definition in the schema, even one that the root doesn't use.
+- A refusal gives only the first problem that's found. A rejection gives only the first mismatch, and its path is a JSON Pointer into the source document.
+- A wrapped bare case is also read from `{"tag":null}`, and a side-by-side one with null contents. Both spellings count in the search for overlaps, and neither is written.
+- A case that holds something needs its contents field, even if the contents are nullable.
+- A missing optional field and a null one are different, and each stays as it is.
+- An object that repeats a name, or a string with half a surrogate pair, is rejected, since reading it would lose something.
+- Renamed tags have no effect on an untagged variant.
+- A definition that has no finite value is allowed. A document that needs one is rejected.

@@ -65,6 +65,7 @@ pub fn Converter.convert(self, document: [u8]) -> Text fails json.Error | Mismat
   @convert_tree(tree).json()
 }
 
+// Converts JSON that's already parsed.
 pub fn Converter.convert_tree(self, take document: Tree) -> Tree fails Mismatch {
   if not is_readable(document) { fail too_large() }
   rewriter = Rewriter { schema: @schema, source: @source, target: @target }
