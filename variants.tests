@@ -183,3 +183,11 @@ test "a result that would be too deep to convert back is rejected" {
   expect converter.reversed().convert(converter.convert(deep)) == deep
   expect converter.convert("[{deep}]") fails Mismatch { .. }
 }
+
+test "a variant with no finite value is accepted, but fits no document" {
+  cases: List<Case> = each([], [Case.holding("again", :named("Never"))])
+  schema = Schema.new(:list(:named("Never")), [:variant("Never", cases)])
+  converter = Converter.new(schema, each(wrapper, inner, side_by_side, untagged), wrapper)
+  expect converter.convert("[]") == "[]"
+  expect converter.convert(each("[null]", `["again"]`, `[{"type":"again"}]`)) fails Mismatch { .. }
+}
