@@ -115,3 +115,43 @@ test "a nullable variant can't have a case that's written as null" {
   expect try_style(untagged, [case], user) fails Refusal.null_overlap("V", "a")
   try_style(Style { tagging: :wrapper }, [case], user)
 }
+
+test "a nullable root can't have a case that's written as null" {
+  schema = Schema.new(:nullable(:named("V")), [:variant("V", [:bare("a")])])
+  expect Layout.new(schema, untagged) fails Refusal.null_overlap("V", "a")
+}
+
+// Untagged variants, from Link0 on, that each hold the next, and the last of which holds `end`.
+// Each is defined before the one that it holds, so the grammar takes a round for each.
+fn links_to(end: Shape) -> List<Definition> {
+  List.filled_by(100, index => Definition.variant("Link{index}", [
+    :holding("next", if index < 99 { :named("Link{index + 1}") } else { end }),
+  ]))
+}
+
+test "an overlap is found at the end of a long chain of variants" {
+  cases: List<Case> = [:holding("near", :number), :holding("far", :named("Link0"))]
+  expect try_style(untagged, cases, links_to(:integer)) fails Refusal.overlap(
+    "V",
+    "near",
+    "far",
+    tree("0"),
+  )
+  try_style(untagged, cases, links_to(:text))
+}
+
+test "a field under an inner tag is found at the end of a long chain of variants" {
+  style = Style { ..untagged, overrides: Map.of_pairs([("V", Tagging.inner("type"))]) }
+  cases: List<Case> = [:holding("a", :named("Link0"))]
+  expect try_style(style, cases, links_to(:record([
+    :optional("type", :text),
+  ]))) fails Refusal.tag_is_field("V", "a", "type")
+  expect try_style(style, cases, links_to(:text)) fails Refusal.not_an_object("V", "a")
+  try_style(style, cases, links_to(:record([:optional("kind", :text)])))
+}
+
+test "a null is found at the end of a long chain of variants" {
+  cases: List<Case> = [:holding("a", :list(:nullable(:named("Link0"))))]
+  expect try_style(untagged, cases, links_to(:null)) fails Refusal.null_overlap("Link0", "next")
+  try_style(untagged, cases, links_to(:text))
+}

@@ -12,8 +12,11 @@ pub type Meaning =
 
 pub data Model { definitions: List<Definition>, style: Style }
 
-// Variants can hold each other in a cycle. This many steps are enough to go twice around one.
-pub const max_hops = 6
+// Variants can hold each other in a cycle. `entered` lists those that have led straight to a value,
+// and twice around a cycle is enough to show whatever it confuses.
+pub fn may_enter(entered: [Text], variant: Str) -> Bool {
+  entered.count(each => each == variant) <= 2
+}
 
 pub fn case_name(case: Case) -> Str {
   match case {
@@ -60,7 +63,7 @@ pub fn Model.write(self, meaning: Meaning) -> Tree {
 }
 
 // Returns what a value could mean. Two meanings are enough to show a confusion, so it stops there.
-pub fn Model.read(self, shape: Shape, value: Tree, hops: Int = max_hops) -> List<Meaning> {
+pub fn Model.read(self, shape: Shape, value: Tree, entered: [Text] = []) -> List<Meaning> {
   as_it_is: List<Meaning> = [:plain(value)]
   meanings: List<Meaning> = match (shape, value) {
     (:anything, _)
@@ -76,11 +79,11 @@ pub fn Model.read(self, shape: Shape, value: Tree, hops: Int = max_hops) -> List
       @read_all(shapes, items).map(all => :items(all))
     (:record(fields), :object(_)) => @read_record(fields, value)
     (:nullable(inner), :null) =>
-      as_it_is + @read(inner, value, hops).filter(each => each is not :plain(_))
-    (:nullable(inner), _) => @read(inner, value, hops)
-    (:named(name), _) if hops > 0 => match @definition(name) {
+      as_it_is + @read(inner, value, entered).filter(each => each is not :plain(_))
+    (:nullable(inner), _) => @read(inner, value, entered)
+    (:named(name), _) if may_enter(entered, name) => match @definition(name) {
       :record(_, fields) => @read(:record(fields), value)
-      :variant(_, cases) => cases.flat_map(case => @read_case(name, case, value, hops - 1))
+      :variant(_, cases) => cases.flat_map(case => @read_case(name, case, value, entered + [name]))
     }
     else => []
   }
@@ -124,7 +127,7 @@ pub fn Model.read_case(
   variant: Str,
   case: Case,
   value: Tree,
-  hops: Int = max_hops,
+  entered: [Text] = [],
 ) -> List<Meaning> {
   tag = @tag(variant, case_name(case))
   tagging = @tagging(variant)
@@ -152,7 +155,7 @@ pub fn Model.read_case(
 
   contents = held else return []
   is_deeper = tagging is :wrapper | :side_by_side(_, _)
-  @read(shape, contents, if is_deeper { max_hops } else { hops })
+  @read(shape, contents, if is_deeper { [] } else { entered })
     .map(each => :case(variant, name, [each]))
 }
 

@@ -3,7 +3,7 @@
 import json { Tree }
 import random { Rng }
 import variants { Case, Converter, Definition, Field, Refusal, Schema, Shape, Style, Tagging }
-import ./model { Meaning, Model, case_name, field_shape, max_hops }
+import ./model { Meaning, Model, case_name, field_shape, may_enter }
 
 const words: List<Text> = ["a", "b", "c", "d"]
 
@@ -66,11 +66,47 @@ fn random_tagging(edit rng: Rng) -> Tagging {
 fn random_style(edit rng: Rng, definitions: [Definition]) -> Style {
   var style = Style { tagging: random_tagging(edit rng) }
   if rng.below(3) > 0 { style.overrides["W"] = random_tagging(edit rng) }
-  if rng.below(4) == 0 and definitions[0] is :variant(name, cases) {
-    style.tags[(name, case_name(cases[0]))] = word(edit rng)
+  for definition in definitions {
+    :variant(name, cases) = definition else continue
+    is_link = name != "V" and name != "W"
+    if is_link {
+      style.overrides[name] = if rng.below(6) == 0 { :inner(name) } else { :untagged }
+    } else if rng.below(4) == 0 {
+      style.tags[(name, case_name(cases[rng.below(cases.size)]))] = word(edit rng)
+    }
   }
 
   style
+}
+
+// With links, V has a case that only reaches W through that many other variants. The definitions
+// come in any order.
+fn random_definitions(edit rng: Rng, links: Size) -> List<Definition> {
+  var definitions: List<Definition> = [
+    :variant("W", random_cases(edit rng)),
+    :record("R", random_fields(edit rng, 1)),
+  ]
+
+  var next = "W"
+  for index in 0..links {
+    definitions.push(:variant("Link{index}", [:holding("next", :named(next))]))
+    next = "Link{index}"
+  }
+
+  var cases = random_cases(edit rng)
+  if links > 0 { cases[0] = :holding(case_name(cases[0]), :named(next)) }
+  definitions.push(:variant("V", cases))
+  if rng.below(2) == 0 { definitions.reverse() } else { rng.shuffle(edit definitions) }
+  definitions
+}
+
+fn random_root(edit rng: Rng) -> Shape {
+  match rng.below(6) {
+    0 => :nullable(:named("V"))
+    1 => :tuple([:named("V"), random_shape(edit rng, 2)])
+    2 => random_shape(edit rng, 2)
+    else => :named("V")
+  }
 }
 
 // Returns none if the value has grown too deep, as it must if the shape has no finite one.
@@ -151,13 +187,13 @@ fn damage(edit rng: Rng, edit value: Tree) {
 }
 
 // Whether a shape can be written as something other than an object, or as one with this field.
-fn resists_tag(model: Model, shape: Shape, field: Str, hops: Int) -> Bool {
+fn resists_tag(model: Model, shape: Shape, field: Str, entered: [Text] = []) -> Bool {
   if shape is :record(fields) { return field_shape(fields, field) is not none }
   :named(name) = shape else return true
   match model.definition(name) {
-    :record(_, fields) => resists_tag(model, :record(fields), field, hops)
-    :variant(_, cases) => hops > 0 and cases.any(case => {
-      passes_on = case is :holding(_, held) and resists_tag(model, held, field, hops - 1)
+    :record(_, fields) => resists_tag(model, :record(fields), field)
+    :variant(_, cases) => may_enter(entered, name) and cases.any(case => {
+      passes_on = case is :holding(_, held) and resists_tag(model, held, field, entered + [name])
       match model.tagging(name) {
         :wrapper => case is :bare(_) or model.tag(name, case_name(case)) == field
         :inner(tag) => tag == field or passes_on
@@ -179,7 +215,7 @@ fn is_justified(model: Model, refusal: Refusal) -> Bool {
     :tag_is_field(variant, case, _) | :not_an_object(variant, case) => model.tagging(variant)
         is :inner(field)
       and model.case(variant, case) is :holding(_, held)
-      and resists_tag(model, held, field, max_hops)
+      and resists_tag(model, held, field)
     :overlap(variant, first, second, value) => first != second
       and [first, second].all(
         case => model.read_case(variant, model.case(variant, case), value).size > 0
@@ -190,15 +226,11 @@ fn is_justified(model: Model, refusal: Refusal) -> Bool {
 }
 
 // Tries one random schema, and counts what happened.
-fn try_schema(seed: Int, edit seen: Map<Text, Int>) {
+fn try_schema(seed: Int, links: Size, edit seen: Map<Text, Int>) {
   var rng = random.new(seed)
-  definitions: List<Definition> = [
-    :variant("V", random_cases(edit rng)),
-    :variant("W", random_cases(edit rng)),
-    :record("R", random_fields(edit rng, 1)),
-  ]
-
-  schema = Schema.new(:named("V"), definitions)
+  definitions = random_definitions(edit rng, links)
+  root = random_root(edit rng)
+  schema = Schema.new(root, definitions)
   var accepted = List<Model>()
   for _ in 0..6 {
     model = Model { definitions, style: random_style(edit rng, definitions) }
@@ -215,15 +247,15 @@ fn try_schema(seed: Int, edit seen: Map<Text, Int>) {
     target = accepted[(index + 1) % accepted.size]
     converter = Converter.new(schema, source.style, target.style)
     for _ in 0..6 {
-      meaning = random_meaning(edit rng, source, :named("V"), 7) else continue
+      meaning = random_meaning(edit rng, source, root, 7 + links) else continue
       var document = source.write(meaning)
-      expect source.read(:named("V"), document) == [meaning]
+      expect source.read(root, document) == [meaning]
       expect converter.convert_tree(document) == target.write(meaning)
       expect converter.reversed().convert_tree(target.write(meaning)) == document
       seen.increment("from {source.tagging("V").name} to {target.tagging("V").name}")
 
       damage(edit rng, edit document)
-      meanings = source.read(:named("V"), document)
+      meanings = source.read(root, document)
       if meanings.is_empty() {
         expect converter.convert_tree(document) fails _
         seen.increment("damaged and rejected")
@@ -238,13 +270,20 @@ fn try_schema(seed: Int, edit seen: Map<Text, Int>) {
 test "the package agrees with the model, in every pair of styles and every kind of refusal" {
   set_time_limit(120s)
   var seen = Map<Text, Int>()
-  for seed in 0..12_000 { try_schema(seed, edit seen) }
+  for seed in 0..12_000 { try_schema(seed, 0, edit seen) }
 
   // There are 16 pairs of styles, 6 kinds of refusal and 2 results of damage.
   expect seen.size == 24 and seen.all((_, count) => count >= 100)
 }
 
+test "the package agrees with the model on long chains of variants that hold each other" {
+  set_time_limit(120s)
+  var seen = Map<Text, Int>()
+  for seed in 0..2000 { try_schema(seed, 1 + seed % 12, edit seen) }
+  expect seen.size == 24
+}
+
 test "the package agrees with the model on fresh seeds" (seed: Int) {
   var seen = Map<Text, Int>()
-  try_schema(seed, edit seen)
+  try_schema(seed, each(0, 8), edit seen)
 }
