@@ -85,9 +85,14 @@ fn Rewriter.rewrite_variant(self, rule: Rule, take value: Tree) -> Tree {
 fn read_case(grammar: Grammar, variant: StyledVariant, take value: Tree) -> (Size, Tree?) {
   if variant.tagging is :untagged {
     rules = variant.cases.map(case => case.untagged_rule())
-    chosen = choose(grammar, rules, value)
-      else fail Mismatch { reason: "fits no case of {variant.name}" }
-    return (chosen, value)
+
+    // A case with no forms may lead straight back to its variant, and the walk would go in circles.
+    if choose(grammar, rules, value) is some(chosen)
+        and not grammar.rules[rules[chosen]].is_empty() {
+      return (chosen, value)
+    }
+
+    fail Mismatch { reason: "fits no case of {variant.name}" }
   }
 
   detached = variant.tagging.detach(value)

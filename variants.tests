@@ -74,6 +74,11 @@ test "a style can rename tags" {
     == `"/0" has the tag "blank", which isn't a case of Figure`
 }
 
+test "a rejection's path has the tag as the document spells it" {
+  renamed = Style { ..wrapper, tags: Map.of_pairs([(("Figure", "circle"), "Round")]) }
+  expect complaint(`[{"Round":{"radius":"1"}}]`, renamed) == `"/0/Round/radius" must be a number`
+}
+
 test "a refusal says which style it's about" {
   clashing = Style { tagging: :inner("radius") }
   refusal = Refusal.tag_is_field("Figure", "circle", "radius")
@@ -190,4 +195,14 @@ test "a variant with no finite value is accepted, but fits no document" {
   converter = Converter.new(schema, each(wrapper, inner, side_by_side, untagged), wrapper)
   expect converter.convert("[]") == "[]"
   expect converter.convert(each("[null]", `["again"]`, `[{"type":"again"}]`)) fails Mismatch { .. }
+}
+
+test "an untagged variant that only holds itself is rejected where it's needed" {
+  schema =
+    Schema.new(:list(:named("Never")), [:variant("Never", [:holding("again", :named("Never"))])])
+
+  expect Converter.new(schema, untagged, wrapper).convert("[1]") fails Mismatch {
+    path: "/0",
+    reason: "fits no case of Never",
+  }
 }

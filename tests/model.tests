@@ -142,8 +142,16 @@ pub fn Model.read_case(
     return if value == @write(bare) or is_spelled_with_null { [bare] } else { [] }
   }
 
+  contents = contents_of(tagging, tag, value) else return []
+  is_deeper = tagging is :wrapper | :side_by_side(_, _)
+  @read(shape, contents, if is_deeper { [] } else { entered })
+    .map(each => :case(variant, name, [each]))
+}
+
+// What a value holds, if it has this tag.
+fn contents_of(tagging: Tagging, tag: Str, value: Tree) -> Tree? {
   members = members_of(value)
-  held: Tree? = match tagging {
+  match tagging {
     :wrapper if members.size == 1 => value.get(tag)
     :inner(field) if value.at(field).as_text() == tag =>
       object(members.filter(member => member.0 != field))
@@ -152,11 +160,62 @@ pub fn Model.read_case(
     :untagged => value
     else => none
   }
+}
 
-  contents = held else return []
-  is_deeper = tagging is :wrapper | :side_by_side(_, _)
-  @read(shape, contents, if is_deeper { [] } else { entered })
-    .map(each => :case(variant, name, [each]))
+// Returns the path to the first mismatch in a value that doesn't fit. There's more than one only
+// for an untagged variant, where the fault may be put on the whole value or on any of its cases.
+pub fn Model.faults(self, shape: Shape, value: Tree, entered: [Text] = []) -> List<Text> {
+  match (shape, value) {
+    (:list(item), :list(items)) => @faults(:tuple(items.map(_ => item)), value)
+    (:tuple(shapes), :list(items)) if shapes.size <= items.size => @first_fault(
+      List.filled_by(items.size, index => ("{index}", items[index])),
+      List.filled_by(items.size, index => shapes.get(index)),
+    )
+    (:record(fields), :object(members))
+      if fields.all(field => field is not :required(name, _) or members.names.has(name)) =>
+        @first_fault(members_of(value), members.names.map(name => field_shape(fields, name)))
+    (:nullable(inner), _) => @faults(inner, value, entered)
+    (:named(name), _) if may_enter(entered, name) => match @definition(name) {
+      :record(_, fields) => @faults(:record(fields), value)
+      :variant(_, cases) => {
+        inside = cases.flat_map(case => @faults_in_case(name, case, value, entered + [name]))
+        if inside.is_empty() or @tagging(name) is :untagged { inside + [""] } else { inside }
+      }
+    }
+    else => [""]
+  }
+}
+
+// A part that has no shape isn't allowed at all.
+fn Model.first_fault(self, parts: [(Text, Tree)], shapes: [Shape?]) -> List<Text> {
+  for index, (step, part) in parts {
+    shape = shapes[index] else return under(step, [""])
+    if @read(shape, part).is_empty() { return under(step, @faults(shape, part)) }
+  }
+
+  panic("some part doesn't fit")
+}
+
+fn Model.faults_in_case(
+  self,
+  variant: Str,
+  case: Case,
+  value: Tree,
+  entered: [Text],
+) -> List<Text> {
+  :holding(name, shape) = case else return []
+  tag = @tag(variant, name)
+  contents = contents_of(@tagging(variant), tag, value) else return []
+  match @tagging(variant) {
+    :wrapper => under(tag, @faults(shape, contents))
+    :side_by_side(_, content) => under(content, @faults(shape, contents))
+    :inner(_) | :untagged => @faults(shape, contents, entered)
+  }
+}
+
+fn under(step: Str, paths: [Text]) -> List<Text> {
+  escaped = step.char_list().map(c => if c == '~' { "~0" } else if c == '/' { "~1" } else { "{c}" })
+  paths.map(path => "/{escaped.join("")}{path}")
 }
 
 fn same(a: Tree, b: Tree) -> Bool { a.root().equals(b.root()) }

@@ -5,7 +5,7 @@ import random { Rng }
 import variants { Case, Converter, Definition, Field, Refusal, Schema, Shape, Style, Tagging }
 import ./model { Meaning, Model, case_name, field_shape, may_enter }
 
-const words: List<Text> = ["a", "b", "c", "d"]
+const words: List<Text> = ["a", "b", "c", "~/"]
 
 fn word(edit rng: Rng) -> Text { words[rng.below(words.size)] }
 
@@ -257,7 +257,8 @@ fn try_schema(seed: Int, links: Size, edit seen: Map<Text, Int>) {
       damage(edit rng, edit document)
       meanings = source.read(root, document)
       if meanings.is_empty() {
-        expect converter.convert_tree(document) fails _
+        expect converter.convert_tree(document) fails mismatch
+          and source.faults(root, document).has(mismatch.path)
         seen.increment("damaged and rejected")
       } else {
         expect meanings is [only] and converter.convert_tree(document) == target.write(only)
