@@ -67,6 +67,11 @@ pub fn Converter.convert(self, document: [u8]) -> Text fails json.Error | Mismat
 
 // Converts JSON that's already parsed.
 pub fn Converter.convert_tree(self, take document: Tree) -> Tree fails Mismatch {
+  // Both are under 1 GiB, and at most 10,000 levels deep.
+  claim if succeeds {
+    (old document).is_within((1 << 30) - 1, 10_000) and result.is_within((1 << 30) - 1, 10_000)
+  }
+
   if not is_readable(document) { fail too_large() }
   rewriter = Rewriter { schema: @schema, source: @source, target: @target }
   rewriter.rewrite(@schema.root, edit document) catch TooDeep(_) {

@@ -189,6 +189,14 @@ test "a result that would be too deep to convert back is rejected" {
   expect converter.convert("[{deep}]") fails Mismatch { .. }
 }
 
+test "a tree that's too deep is rejected, even if its result wouldn't be" {
+  schema = Schema.new(:named("Box"), [:variant("Box", [:holding("box", :anything)])])
+  var deep = Tree.null
+  for _ in 0..10_000 { deep = :list([deep]) }
+  boxed = json.from_members([("box", deep)])
+  expect Converter.new(schema, wrapper, untagged).convert_tree(boxed) fails e and e == too_large()
+}
+
 test "a variant with no finite value is accepted, but fits no document" {
   cases: List<Case> = each([], [Case.holding("again", :named("Never"))])
   schema = Schema.new(:list(:named("Never")), [:variant("Never", cases)])
