@@ -92,3 +92,11 @@ pub spec fn Grammar.has_form(self, form: Form, value: Tree) -> Bool {
       and every index, name in fields.names { @fits(object.member(name), fields.values[index]) }
   }
 }
+
+pub spec fn Array.refers_below(self, count: Int) -> Bool {
+  @rest < count and every rule in @leading { rule < count }
+}
+
+pub spec fn Object.refers_below(self, count: Int) -> Bool {
+  @others < count and every _, rule in @fields { rule < count }
+}

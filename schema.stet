@@ -1,4 +1,6 @@
 // Says what documents hold, whichever way their variants are tagged.
+part proofs/schema
+
 import json
 import ./grammar { Array, Form, Object, Rule, anything, nothing, only_null }
 
@@ -59,12 +61,19 @@ internal type Node =
 // Each case has the rule for its contents, or none if it's bare.
 internal data Variant { name: Text, cases: Map<Text, Rule?> }
 
-pub type Schema { internal nodes: List<Node>, internal root: Rule }
+pub type Schema { internal readonly nodes: List<Node>, internal readonly root: Rule }
+  claim are_well_formed(@nodes) and @root < @nodes.size
 
 // `root` is the shape of a whole document. Definitions may refer to each other in any order.
 pub fn Schema.new(root: Shape, definitions: [Definition]) -> Schema fails SchemaError {
   var builder = Builder.new()
-  rules = definitions.map(definition => builder.declare(definition.title()))
+  var rules = List<Rule>()
+  for definition in definitions {
+    invariant every rule in rules { rule > only_null }
+
+    rules.push(builder.declare(definition.title()))
+  }
+
   for index, definition in definitions {
     node = match definition {
       :variant(name, cases) => Node.variant(builder.variant(name, cases))
@@ -86,6 +95,9 @@ fn Definition.title(self) -> Str {
 
 // Equal shapes get one rule, so that there are fewer pairs of rules to compare.
 type Builder { nodes: List<Node>, rules: Map<Shape, Rule> }
+  claim are_well_formed(@nodes)
+  claim every _, rule in @rules { rule < @nodes.size }
+  claim every method { @nodes.size >= old @nodes.size }
 
 fn Builder.new() -> Builder {
   var nodes = List.filled(3, Node.plain([]))
@@ -105,11 +117,16 @@ fn Builder.new() -> Builder {
 
 // Reserves a rule for a definition, so that shapes can refer to it before it's built.
 fn Builder.declare(edit self, name: Str) -> Rule {
+  claim if succeeds { only_null < result < @nodes.size }
+
   if @rules.has(:named(name)) { fail SchemaError.repeated_definition(name) }
   @add(:named(name), :plain([]))
 }
 
 fn Builder.add(edit self, shape: Shape, take node: Node) -> Rule {
+  proved require node.is_well_formed(@nodes.size)
+  claim only_null < result < @nodes.size
+
   rule = @nodes.size
   @nodes.push(node)
   @rules[shape] = rule
@@ -117,6 +134,8 @@ fn Builder.add(edit self, shape: Shape, take node: Node) -> Rule {
 }
 
 fn Builder.rule_for(edit self, shape: Shape) -> Rule {
+  claim if succeeds { result < @nodes.size }
+
   if @rules.get(shape) is some(rule) { return rule }
 
   node: Node = match shape {
@@ -139,6 +158,8 @@ fn Builder.rule_for(edit self, shape: Shape) -> Rule {
 }
 
 fn Builder.object(edit self, fields: [Field]) -> Object {
+  claim if succeeds { result.refers_below(@nodes.size) }
+
   if fields.count(field => field is :others(_)) > 1 { fail SchemaError.repeated_others }
 
   var object = Object {}
@@ -161,6 +182,8 @@ fn Builder.object(edit self, fields: [Field]) -> Object {
 }
 
 fn Builder.variant(edit self, variant: Str, cases: [Case]) -> Variant {
+  claim if succeeds { result.refers_below(@nodes.size) }
+
   var rules = Map<Text, Rule?>()
   for case in cases {
     (name, contents): (Str, Rule?) = match case {
