@@ -1,4 +1,6 @@
 // The four ways to write one case of a variant, and how each adds and removes a tag.
+part proofs/tagging
+
 import json { Tree }
 
 pub type Tagging =
@@ -8,6 +10,29 @@ pub type Tagging =
   | untagged                                // {"radius": 1}
 
 internal data Detached { tag: Text, contents: Tree? }
+
+// What a value holds, if it's written with this tag. The claims about documents are in these terms.
+internal spec fn Tagging.contents_of(self, tag: Str, value: Tree) -> Tree? {
+  match self {
+    :wrapper if has_only(value, tag, tag) => value.member_named(tag)
+    :inner(name) if has_tag(value, name, tag) => without(value, name)
+    :side_by_side(name, content) if has_tag(value, name, tag) and has_only(value, name, content) =>
+      without(value, name).member_named(content)
+    :untagged => value
+    else => none
+  }
+}
+
+// Whether a value is a way to write the bare case that has this tag.
+internal spec fn Tagging.is_bare(self, tag: Str, value: Tree) -> Bool {
+  match self {
+    :wrapper => (value is :text(text) and text == tag) or @contents_of(tag, value) is some(:null)
+    :inner(name) => has_tag(value, name, tag) and has_only(value, name, name)
+    :side_by_side(name, _) => (has_tag(value, name, tag) and has_only(value, name, name))
+      or @contents_of(tag, value) is some(:null)
+    :untagged => value is :null
+  }
+}
 
 // Whether a tag can be added to these contents without overwriting anything.
 internal fn Tagging.has_room(self, contents: Tree?) -> Bool {
@@ -31,6 +56,12 @@ internal fn Tagging.attach(self, tag: Str, take contents: Tree?) -> Tree {
       }
   }
 
+  claim if old contents is some(held) {
+    are_alike(@contents_of(tag, result), held)
+  } else {
+    @is_bare(tag, result)
+  }
+
   match self {
     :wrapper => match take contents {
       some(value) => object_of(tag, value)
@@ -52,6 +83,16 @@ internal fn Tagging.attach(self, tag: Str, take contents: Tree?) -> Tree {
 
 // Splits a value into its tag and its contents, or returns none if it isn't tagged in this way.
 internal fn Tagging.detach(self, take value: Tree) -> Detached? {
+  // The value is written with the tag and the contents that are returned, and with no others.
+  claim self is :untagged or every tag: Text {
+    if result is some(detached) and detached.tag == tag {
+      are_alike(@contents_of(tag, old value), detached.contents)
+        and @is_bare(tag, old value) == @is_blank(detached.contents)
+    } else {
+      @contents_of(tag, old value) is none and not @is_bare(tag, old value)
+    }
+  }
+
   match self {
     :wrapper => {
       if value is :text(tag) { return Detached { tag, contents: none } }
@@ -103,7 +144,10 @@ internal fn Tagging.description(self) -> Text {
 // The members are moved, since copying them at each level would take quadratic time.
 fn move_members(take source: Tree, edit target: Tree) {
   proved require target is :object(_)
+  proved require every name in names_of(target) { source.member_named(name) is none }
   claim target is :object(_)
+  claim names_of(target) == names_of(old target) + names_of(old source)
+  claim values_of(target) == values_of(old target) + values_of(old source)
   claim every name: Text {
     target.member_named(name)
       == ((old source).member_named(name) else (old target).member_named(name))
@@ -112,12 +156,18 @@ fn move_members(take source: Tree, edit target: Tree) {
   spec start = target
   :object(fields) = edit source else return
   spec names = fields.names
+  spec values = fields.values
+  spec var moved = 0
   fields.edit_each((name, edit value) => {
     invariant every other: Text {
       names.has(other) or target.member_named(other) == start.member_named(other)
     }
 
+    invariant names_of(target) == names_of(start) + names[..moved]
+    invariant values_of(target) == values_of(start) + values[..moved]
+
     _ = target.put(name, replace(edit value, :null))
+    spec moved += 1
   })
 }
 
