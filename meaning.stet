@@ -1,0 +1,80 @@
+// Says what a document means, straight from its schema and its style. None of this runs, and it
+// uses neither the grammar nor the walk. The claims about those are in these terms.
+part proofs/meaning
+
+import json { Tree }
+import ./grammar { Rule }
+import ./schema { Schema, Variant }
+import ./style { Style }
+import ./tagging { Tagging, are_alike, names_of, values_of, without }
+
+// A document's cases and contents, in no particular style.
+internal spec type Meaning =
+  | plain(Tree)
+  | plain_object(names: List<Text>, values: List<Tree>)
+  | items(List<Meaning>)
+  | members(names: List<Text>, values: List<Meaning>)
+  | present(Meaning)  // What a nullable shape holds.
+  | bare(case: Text)
+  | holding(case: Text, contents: Meaning)
+
+internal spec data Notation { schema: Schema, style: Style }
+
+internal spec fn Notation.tagging(self, variant: Variant) -> Tagging {
+  @style.overrides.get(variant.name) else @style.tagging
+}
+
+internal spec fn Notation.tag(self, variant: Variant, case: Text) -> Text {
+  @style.tags.get((variant.name, case)) else case
+}
+
+// Whether a value of the rule's shape is a way to write this meaning.
+internal spec fn Notation.spells(self, rule: Rule, meaning: Meaning, value: Tree) -> Bool {
+  rule < @schema.nodes.size and match @schema.nodes[rule] {
+    :plain(forms) => meaning == as_it_is(value) and any form in forms { form.admits(value) }
+    :array(array) => meaning is :items(meanings)
+      and value is :list(items)
+      and items.size == meanings.size
+      and items.size >= array.leading.size
+      and every index, each in meanings { @spells(array.item(index), each, items[index]) }
+    :object(object) => meaning is :members(names, meanings)
+      and value is :object(fields)
+      and fields.names == names
+      and names.size == meanings.size
+      and (every name in object.required { value.member_named(name) is not none })
+      and every index, each in meanings {
+        @spells(object.member(fields.names[index]), each, fields.values[index])
+      }
+    :nullable(inner) => match meaning {
+      :plain(:null) => value is :null
+      :present(held) => held is not :plain(:null) and @spells(inner, held, value)
+      else => false
+    }
+    :variant(variant) => match meaning {
+      :bare(case) => variant.cases.get(case) is some(none)
+        and @tagging(variant).is_bare(@tag(variant, case), value)
+      :holding(case, held) => variant.cases.get(case) is some(some(held_rule))
+        and @tagging(variant).contents_of(@tag(variant, case), value) is some(contents)
+        and @spells(held_rule, held, contents)
+      else => false
+    }
+  }
+}
+
+internal spec fn as_it_is(value: Tree) -> Meaning {
+  if value is :object(fields) { :plain_object(fields.names, fields.values) } else { :plain(value) }
+}
+
+// Whether a value means anything at all.
+internal spec fn Notation.is_valid(self, rule: Rule, value: Tree) -> Bool {
+  any meaning: Meaning { @spells(rule, meaning, value) }
+}
+
+internal spec fn Notation.is_case(self, variant: Variant, case: Text, value: Tree) -> Bool {
+  match variant.cases.get(case) {
+    some(some(rule)) => @tagging(variant).contents_of(@tag(variant, case), value) is some(contents)
+      and @is_valid(rule, contents)
+    some(none) => @tagging(variant).is_bare(@tag(variant, case), value)
+    none => false
+  }
+}

@@ -1,0 +1,192 @@
+// What follows from the definition of a meaning.
+part of meaning
+
+// What makes a value valid, in terms of its parts.
+internal spec fn Notation.has_valid_parts(self, rule: Rule, value: Tree) -> Bool {
+  rule < @schema.nodes.size and match @schema.nodes[rule] {
+    :plain(forms) => any form in forms { form.admits(value) }
+    :array(array) => value is :list(items)
+      and items.size >= array.leading.size
+      and every index, item in items { @is_valid(array.item(index), item) }
+    :object(object) => value is :object(fields)
+      and (every name in object.required { value.member_named(name) is not none })
+      and every index, name in fields.names { @is_valid(object.member(name), fields.values[index]) }
+    :nullable(inner) => value is :null or @is_valid(inner, value)
+    :variant(variant) => any case, _ in variant.cases { @is_case(variant, case, value) }
+  }
+}
+
+internal proof fn valid_by_parts(notation: Notation, rule: Rule, value: Tree) {
+  claim notation.is_valid(rule, value) == notation.has_valid_parts(rule, value)
+
+  prove every meaning: Meaning {
+    if notation.spells(rule, meaning, value) { notation.has_valid_parts(rule, value) }
+  }
+
+  if notation.has_valid_parts(rule, value) { meaning_exists(notation, rule, value) }
+}
+
+spec data Meanings { all: List<Meaning> }
+
+// Values that each have a meaning have a list of them.
+proof fn meanings_exist(notation: Notation, rules: [Rule], values: [Tree], count: Int) {
+  require 0 <= count <= values.size, rules.size == values.size
+  require every index, value in values { notation.is_valid(rules[index], value) }
+  decreases count
+  claim any meanings: Meanings { notation.spell_each(rules, meanings.all, values, count) }
+
+  if count == 0 {
+    prove notation.spell_each(rules, Meanings { all: [] }.all, values, count)
+    return
+  }
+
+  meanings_exist(notation, rules, values, count - 1)
+  prove notation.is_valid(rules[count - 1], values[count - 1])
+  prove every earlier: Meanings {
+    every last: Meaning {
+      if notation.spell_each(rules, earlier.all, values, count - 1)
+          and notation.spells(rules[count - 1], last, values[count - 1]) {
+        any meanings: Meanings { notation.spell_each(rules, meanings.all, values, count) }
+      }
+    }
+  } by {
+    these_exist(notation, rules, Meanings { all: earlier.all + [last] }, values, count)
+  }
+}
+
+proof fn these_exist(
+  notation: Notation,
+  rules: [Rule],
+  these: Meanings,
+  values: [Tree],
+  count: Int,
+) {
+  claim if notation.spell_each(rules, these.all, values, count) {
+    any meanings: Meanings { notation.spell_each(rules, meanings.all, values, count) }
+  }
+}
+
+spec fn Notation.spell_each(
+  self,
+  rules: [Rule],
+  meanings: [Meaning],
+  values: [Tree],
+  count: Int,
+) -> Bool {
+  meanings.size == count <= values.size
+    and rules.size == values.size
+    and every index, each in meanings { @spells(rules[index], each, values[index]) }
+}
+
+proof fn valid_by(notation: Notation, rule: Rule, meaning: Meaning, value: Tree) {
+  require notation.spells(rule, meaning, value)
+  claim notation.is_valid(rule, value)
+}
+
+proof fn meaning_exists(notation: Notation, rule: Rule, value: Tree) {
+  require notation.has_valid_parts(rule, value)
+  claim notation.is_valid(rule, value)
+
+  node = notation.schema.nodes[rule]
+  if node is :plain(_) { valid_by(notation, rule, as_it_is(value), value) }
+  if node is :array(array) and value is :list(items) {
+    rules = range_list(0, items.size).map(index => array.item(index))
+    meanings_exist(notation, rules, items, items.size)
+    prove every meanings: Meanings {
+      if notation.spell_each(rules, meanings.all, items, items.size) {
+        notation.is_valid(rule, value)
+      }
+    } by {
+      valid_by(notation, rule, :items(meanings.all), value)
+    }
+  }
+
+  if node is :object(object) and value is :object(fields) {
+    rules = fields.names.map(name => object.member(name))
+    meanings_exist(notation, rules, fields.values, fields.values.size)
+    prove every meanings: Meanings {
+      if notation.spell_each(rules, meanings.all, fields.values, fields.values.size) {
+        notation.is_valid(rule, value)
+      }
+    } by {
+      valid_by(notation, rule, :members(fields.names, meanings.all), value)
+    }
+  }
+
+  if node is :nullable(inner) {
+    if value is :null {
+      valid_by(notation, rule, :plain(:null), value)
+    } else {
+      prove every held: Meaning {
+        if notation.spells(inner, held, value) { notation.is_valid(rule, value) }
+      } by {
+        valid_by(notation, rule, :present(held), value)
+      }
+    }
+  }
+
+  if node is :variant(variant) {
+    prove every case, _ in variant.cases {
+      if notation.is_case(variant, case, value) { notation.is_valid(rule, value) }
+    } by {
+      case_is_valid(notation, rule, variant, case, value)
+    }
+  }
+}
+
+proof fn case_is_valid(notation: Notation, rule: Rule, variant: Variant, case: Text, value: Tree) {
+  require rule < notation.schema.nodes.size
+  require notation.schema.nodes[rule] is :variant(its) and identical(its, variant)
+  require notation.is_case(variant, case, value)
+  claim notation.is_valid(rule, value)
+
+  if variant.cases.get(case) is some(some(held_rule))
+      and notation.tagging(variant).contents_of(notation.tag(variant, case), value)
+        is some(contents) {
+    prove every held: Meaning {
+      if notation.spells(held_rule, held, contents) { notation.is_valid(rule, value) }
+    } by {
+      valid_by(notation, rule, :holding(case, held), value)
+    }
+  } else {
+    valid_by(notation, rule, :bare(case), value)
+  }
+}
+
+internal proof fn alike_spell_alike(
+  notation: Notation,
+  rule: Rule,
+  meaning: Meaning,
+  a: Tree,
+  b: Tree,
+) {
+  require are_alike(a, b), notation.spells(rule, meaning, a)
+  claim notation.spells(rule, meaning, b)
+
+  prove every name: Text { a.member_named(name) == b.member_named(name) }
+
+  node = notation.schema.nodes[rule]
+  if node is :nullable(inner) and meaning is :present(held) {
+    alike_spell_alike(notation, inner, held, a, b)
+  }
+
+  if node is :variant(variant) and meaning is :bare(case) | :holding(case, _) {
+    tagging = notation.tagging(variant)
+    tag = notation.tag(variant, case)
+    alike_hold_alike(tagging, tag, a, b)
+    if meaning is :holding(_, held)
+        and variant.cases.get(case) is some(some(held_rule))
+        and tagging.contents_of(tag, a) is some(x)
+        and tagging.contents_of(tag, b) is some(y) {
+      alike_spell_alike(notation, held_rule, held, x, y)
+    }
+  }
+}
+
+proof fn alike_hold_alike(tagging: Tagging, tag: Text, a: Tree, b: Tree) {
+  require are_alike(a, b)
+  claim are_alike(tagging.contents_of(tag, a), tagging.contents_of(tag, b))
+  claim tagging.is_bare(tag, a) == tagging.is_bare(tag, b)
+
+  prove every name: Text { a.member_named(name) == b.member_named(name) }
+}
