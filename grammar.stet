@@ -36,6 +36,10 @@ pub fn Array.item(self, index: Size) -> Rule { @leading.get(index) else @rest }
 
 pub fn Object.member(self, name: Str) -> Rule { @fields.get(name) else @others }
 
+pub fn Object.rules_out(self, name: Str) -> Bool {
+  @member(name) == nothing and not @required.has(name)
+}
+
 // Whether a value has this form, leaving aside what its items or members are.
 pub fn Form.admits(self, value: Tree) -> Bool {
   match self {

@@ -1,6 +1,7 @@
 // Applies a style to a schema, and refuses it if that would lose or confuse anything.
 import json { Tree }
-import ./grammar { Form, Grammar, Object, Rule, nothing, only_null }
+import ./forms { grammar_of }
+import ./grammar { Grammar, Rule, only_null }
 import ./overlap { Pair, find_overlap, fits_both }
 import ./schema { Schema, Variant }
 import ./tagging { Tagging }
@@ -188,91 +189,6 @@ fn Style.apply(self, variant: Variant) -> StyledVariant {
 
 // The rule that a case's value fits when it has no tag.
 internal fn StyledCase.untagged_rule(self) -> Rule { @contents else only_null }
-
-// Works out the forms that each node is written in. A node can take its forms from others, even in
-// a cycle, so this repeats until none gains a form. A cycle can't keep adding inner tags, since the
-// second of them would be refused.
-fn grammar_of(schema: Schema, variants: Map<Rule, StyledVariant>) -> Grammar {
-  var builder = Builder { rules: List.filled(schema.nodes.size, []), tag_rules: Map() }
-  loop {
-    var has_grown = false
-    for rule, node in schema.nodes {
-      forms: List<Form> = match node {
-        :plain(plain) => plain
-        :array(array) => [:array(array)]
-        :object(object) => [:object(object)]
-        :nullable(inner) => builder.union([only_null, inner])
-        :variant(_) => builder.variant_forms(variants[rule])
-      }
-
-      if forms.size > builder.rules[rule].size { has_grown = true }
-      builder.rules[rule] = forms
-    }
-
-    if not has_grown { return Grammar { rules: take builder.rules } }
-  }
-}
-
-// The rules of a schema's nodes, followed by a rule for each tag.
-type Builder { rules: List<List<Form>>, tag_rules: Map<Text, Rule> }
-
-fn Builder.union(self, rules: [Rule]) -> List<Form> {
-  var forms = List<Form>()
-  for rule in rules {
-    for form in @rules[rule] { _ = forms.push_unique(form) }
-  }
-
-  forms
-}
-
-fn Builder.variant_forms(edit self, variant: StyledVariant) -> List<Form> {
-  var forms = List<Form>()
-  match variant.tagging {
-    :wrapper => for case in variant.cases {
-      if case.contents is none { forms.push(:exact_text(case.tag)) }
-      forms.push(:object(with_required(Object {}, case.tag, case.untagged_rule())))
-    }
-    :inner(field) => for case in variant.cases {
-      tag = @tag_rule(case.tag)
-      for object in @objects_to_tag(variant.name, case, field) {
-        forms.push(:object(with_required(object, field, tag)))
-      }
-    }
-    :side_by_side(field, content) => for case in variant.cases {
-      var object = with_required(Object {}, field, @tag_rule(case.tag))
-      object.fields[content] = case.untagged_rule()
-      if case.contents is not none { object.required.push(content) }
-      forms.push(:object(object))
-    }
-    :untagged => return @union(variant.cases.map(case => case.untagged_rule()))
-  }
-
-  forms
-}
-
-// Returns the forms of a case's contents, if each has room for an inner tag in `field`.
-fn Builder.objects_to_tag(self, variant: Str, case: StyledCase, field: Str) -> List<Object> {
-  contents = case.contents else return [Object {}]
-  @rules[contents].map(form => {
-    :object(object) = form else fail Refusal.not_an_object(variant, case.name)
-    if object.member(field) != nothing { fail Refusal.tag_is_field(variant, case.name, field) }
-    object
-  })
-}
-
-fn Builder.tag_rule(edit self, tag: Str) -> Rule {
-  if @tag_rules.get(tag) is some(rule) { return rule }
-  rule = @rules.size
-  @rules.push([:exact_text(tag)])
-  @tag_rules[tag] = rule
-  rule
-}
-
-fn with_required(take object: Object, name: Str, rule: Rule) -> Object {
-  object.fields[name] = rule
-  object.required.push(name)
-  object
-}
 
 // No value fits two of the cases.
 spec fn StyledVariant.has_no_overlap(self, grammar: Grammar) -> Bool {
