@@ -1,17 +1,40 @@
 // Works out the grammar that a schema's documents have in a style.
-import ./grammar { Form, Grammar, Object, Rule, only_null }
-import ./schema { Schema }
-import ./style { Refusal, StyledCase, StyledVariant }
+part proofs/forms
+
+import json { Tree }
+import ./grammar { Form, Grammar, Object, Rule, anything, nothing, only_null }
+import ./meaning { Meaning, Notation, first_rules_mean, valid_by_parts }
+import ./schema { Schema, Variant, is_plain }
+import ./style { Refusal, StyledCase, StyledVariant, are_styled, cases_match }
+import ./tagging { Tagging, has_only, has_tag, without }
 
 // A node can take its forms from others, even in a cycle, so this repeats until none gains a form.
 // A cycle can't keep adding inner tags, since the second of them would be refused.
-internal fn grammar_of(schema: Schema, variants: Map<Rule, StyledVariant>) -> Grammar {
-  builder = Builder.new(schema, variants)
+internal fn grammar_of(
+  schema: Schema,
+  variants: Map<Rule, StyledVariant>,
+  notation: ProofOnly<Notation>,
+) -> Grammar {
+  proved require identical(notation.schema, schema) and are_styled(notation, variants)
+  claim if succeeds {
+    notation.is_described_by(result) and notation.has_room_for_tags()
+  }
+
+  builder = Builder.new(schema, variants, notation)
   var rules = List.filled(schema.nodes.size, List<Form>())
   loop {
+    invariant builder.are_sound(rules)
+
+    spec start = rules
     var has_grown = false
     for rule in 0..schema.nodes.size {
+      invariant builder.are_sound(rules)
+      invariant has_grown or identical(rules, start)
+      invariant has_grown or every done in 0..rule { builder.is_settled(start, done) }
+
       forms = builder.forms_of(rules, rule)
+      proof next_forms_are_sound(builder, rules, rule, forms)
+      proof known_forms_cover(builder, forms, rules[rule])
       if adds_to(forms, rules[rule]) {
         rules[rule] = forms
         has_grown = true
@@ -24,6 +47,8 @@ internal fn grammar_of(schema: Schema, variants: Map<Rule, StyledVariant>) -> Gr
 
 // Whether any of the forms is new. The first two tests are quick, and nearly always settle it.
 fn adds_to(forms: [Form], known: [Form]) -> Bool {
+  claim result or every form in forms { known.has(form) }
+
   forms.size > known.size or (forms != known and forms.any(form => not known.has(form)))
 }
 
@@ -33,10 +58,20 @@ type Builder {
   variants: read Map<Rule, StyledVariant>,
   tags: List<Text>,
   tag_rules: Map<Text, Rule>,
+  notation: ProofOnly<Notation>,
 }
+  claim identical(@notation.schema, @schema) and are_styled(@notation, @variants)
+  claim every tag, rule in @tag_rules { @tags.get(rule - @schema.nodes.size) == tag }
 
-fn Builder.new(schema: Schema, variants: Map<Rule, StyledVariant>) -> Builder {
-  var builder = Builder { schema, variants, tags: [], tag_rules: Map() }
+fn Builder.new(
+  schema: Schema,
+  variants: Map<Rule, StyledVariant>,
+  notation: ProofOnly<Notation>,
+) -> Builder {
+  proved require identical(notation.schema, schema) and are_styled(notation, variants)
+  claim identical(result.notation, notation)
+
+  var builder = Builder { schema, variants, tags: [], tag_rules: Map(), notation }
   for _, variant in variants {
     if variant.tagging is :wrapper | :untagged { continue }
     for case in variant.cases { builder.add_tag(case.tag) }
@@ -52,12 +87,29 @@ fn Builder.add_tag(edit self, tag: Str) {
 }
 
 fn Builder.finish(self, take rules: List<List<Form>>) -> Grammar {
-  for tag in @tags { rules.push([:exact_text(tag)]) }
-  Grammar { rules }
+  proved require @are_sound(rules) and every rule in 0..rules.size { @is_settled(rules, rule) }
+  claim @notation.is_described_by(result) and @notation.has_room_for_tags()
+
+  spec settled = rules
+  rules.append(@tags.map(tag => [Form.exact_text(tag)]))
+  grammar = Grammar { rules }
+  proof settled_rules_are_exact(self, settled, grammar)
+  grammar
 }
 
 // Returns a node's forms, given the `rules` that have been found so far.
 fn Builder.forms_of(self, rules: [List<Form>], rule: Rule) -> List<Form> {
+  proved require rule < rules.size == @schema.nodes.size
+  claim if succeeds { @has_room_at(rules, rule) }
+  claim if succeeds {
+    every value: Tree { @covers(result, value) == @follows_from(rules, rule, value) }
+  }
+
+  proof own_forms_are_exact(self, rule)
+  proof if @variants.get(rule) is some(styled) and @schema.nodes[rule] is :variant(variant) {
+    cases_match(@notation, variant, styled)
+  }
+
   match @schema.nodes[rule] {
     :plain(plain) => plain
     :array(array) => [:array(array)]
@@ -68,6 +120,8 @@ fn Builder.forms_of(self, rules: [List<Form>], rule: Rule) -> List<Form> {
 }
 
 fn union(rules: [List<Form>], chosen: [Rule]) -> List<Form> {
+  claim is_union(result, rules, chosen)
+
   var forms = List<Form>()
   for rule in chosen {
     for form in rules[rule] { _ = forms.push_unique(form) }
@@ -77,40 +131,149 @@ fn union(rules: [List<Form>], chosen: [Rule]) -> List<Form> {
 }
 
 fn Builder.variant_forms(self, rules: [List<Form>], variant: StyledVariant) -> List<Form> {
+  proved require rules.size == @schema.nodes.size and variant.tagging.has_room(none)
+  proved require every case in variant.cases { case.untagged_rule() < rules.size }
+  claim if succeeds {
+    every case in variant.cases { @has_room_in(rules, variant.tagging, case) }
+  }
+
+  claim if succeeds {
+    every value: Tree {
+      @covers(result, value)
+        == any case in variant.cases { @follows_for(rules, variant.tagging, case, value) }
+    }
+  }
+
+  if variant.tagging is :untagged {
+    return union(rules, variant.cases.map(case => case.untagged_rule()))
+  }
+
   var forms = List<Form>()
-  match variant.tagging {
-    :wrapper => for case in variant.cases { forms.append(wrapper_forms(case)) }
-    :inner(field) => for case in variant.cases {
-      forms.append(@inner_forms(objects_to_tag(rules, variant.name, case, field), case.tag, field))
+  for index, case in variant.cases {
+    invariant every done in 0..index { @has_room_in(rules, variant.tagging, variant.cases[done]) }
+    invariant every value: Tree {
+      @covers(forms, value) == any done in 0..index {
+        @follows_for(rules, variant.tagging, variant.cases[done], value)
+      }
     }
-    :side_by_side(field, content) => for case in variant.cases {
-      forms.push(@side_by_side_form(case, field, content))
-    }
-    :untagged => return union(rules, variant.cases.map(case => case.untagged_rule()))
+
+    more = @case_forms(rules, variant, case)
+    proof joined_forms_cover(self, forms, more)
+    forms.append(more)
   }
 
   forms
 }
 
-fn wrapper_forms(case: StyledCase) -> List<Form> {
+fn Builder.case_forms(
+  self,
+  rules: [List<Form>],
+  variant: StyledVariant,
+  case: StyledCase,
+) -> List<Form> {
+  proved require case.untagged_rule() < rules.size == @schema.nodes.size
+    and variant.tagging.has_room(none)
+  claim if succeeds { @has_room_in(rules, variant.tagging, case) }
+  claim if succeeds {
+    every value: Tree {
+      @covers(result, value) == @follows_for(rules, variant.tagging, case, value)
+    }
+  }
+
+  match variant.tagging {
+    :wrapper => @wrapper_forms(case)
+    :inner(field) => @inner_forms(rules, variant.name, case, field)
+    :side_by_side(field, content) => [@side_by_side_form(case, field, content)]
+    :untagged => rules[case.untagged_rule()]
+  }
+}
+
+fn Builder.wrapper_forms(self, case: StyledCase) -> List<Form> {
+  proved require case.untagged_rule() < @schema.nodes.size
+  claim every value: Tree { @covers(result, value) == @is_written(:wrapper, case, value) }
+
+  proof first_rules_mean(@notation)
   wrapped = Form.object(with_required(Object {}, case.tag, case.untagged_rule()))
+  prove every value: Tree {
+    @has_form(wrapped, value)
+      == (Tagging.wrapper.contents_of(case.tag, value) is some(held)
+        and @allows(case.untagged_rule(), held))
+  } by {
+    form_by_name(self, wrapped, value)
+  }
+
   if case.contents is none { [:exact_text(case.tag), wrapped] } else { [wrapped] }
 }
 
 fn Builder.side_by_side_form(self, case: StyledCase, field: Str, content: Str) -> Form {
+  proved require case.untagged_rule() < @schema.nodes.size and field != content
+  claim every value: Tree {
+    @has_form(result, value) == @is_written(:side_by_side(field, content), case, value)
+  } by {
+    form_by_name(self, result, value)
+  }
+
+  proof first_rules_mean(@notation)
   var object = with_required(Object {}, field, @tag_rules[case.tag])
   object.fields[content] = case.untagged_rule()
   if case.contents is not none { object.required.push(content) }
   :object(object)
 }
 
-fn Builder.inner_forms(self, objects: [Object], tag: Str, field: Str) -> List<Form> {
-  tag_rule = @tag_rules[tag]
-  objects.map(object => Form.object(with_required(object, field, tag_rule)))
+fn Builder.inner_forms(
+  self,
+  rules: [List<Form>],
+  variant: Str,
+  case: StyledCase,
+  field: Str,
+) -> List<Form> {
+  proved require case.untagged_rule() < rules.size == @schema.nodes.size
+  claim if succeeds { @has_room_in(rules, :inner(field), case) }
+  claim if succeeds {
+    every value: Tree {
+      @covers(result, value) == @follows_for(rules, :inner(field), case, value)
+    }
+  }
+
+  tag_rule = @tag_rules[case.tag]
+  objects = objects_to_tag(rules, variant, case, field)
+  forms = objects.map(object => Form.object(with_required(object, field, tag_rule)))
+  prove every index, object in objects {
+    every value: Tree {
+      @has_form(forms[index], value)
+          == (has_tag(value, field, case.tag) and @has_form(:object(object), without(value, field)))
+        and (not @has_form(:object(object), value) or Tagging.inner(field).has_room(value))
+    }
+  } by {
+    tag_joins_object(self, object, forms[index], field, case.tag, value)
+  }
+
+  prove every value: Tree {
+    @has_form(:object(Object {}), without(value, field)) == has_only(value, field, field)
+  } by {
+    first_rules_mean(@notation)
+    form_by_name(self, :object(Object {}), without(value, field))
+  }
+
+  forms
 }
 
 // Returns the forms of a case's contents, if each has room for an inner tag in `field`.
 fn objects_to_tag(rules: [List<Form>], variant: Str, case: StyledCase, field: Str) -> List<Object> {
+  proved require case.untagged_rule() < rules.size
+  claim if succeeds {
+    every object in result { object.rules_out(field) }
+  }
+
+  claim if succeeds {
+    if case.contents is some(rule) {
+      result.size == rules[rule].size
+        and every index, object in result { identical(rules[rule][index], Form.object(object)) }
+    } else {
+      result.size == 1 and identical(result[0], Object {})
+    }
+  }
+
   contents = case.contents else return [Object {}]
   rules[contents].map(form => {
     :object(object) = form else fail Refusal.not_an_object(variant, case.name)

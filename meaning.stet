@@ -3,7 +3,7 @@
 part proofs/meaning
 
 import json { Tree }
-import ./grammar { Rule }
+import ./grammar { Grammar, Rule, anything, nothing, only_null }
 import ./schema { Schema, Variant }
 import ./style { Style }
 import ./tagging { Tagging, are_alike, names_of, values_of, without }
@@ -76,5 +76,27 @@ internal spec fn Notation.is_case(self, variant: Variant, case: Text, value: Tre
       and @is_valid(rule, contents)
     some(none) => @tagging(variant).is_bare(@tag(variant, case), value)
     none => false
+  }
+}
+
+// The grammar is right and complete: a value fits one of the schema's rules just if it's valid.
+internal spec fn Notation.is_described_by(self, grammar: Grammar) -> Bool {
+  grammar.rules.size >= @schema.nodes.size and every rule in 0..@schema.nodes.size {
+    every value: Tree { grammar.fits(rule, value) == @is_valid(rule, value) }
+  }
+}
+
+// No tag would overwrite a field, whatever valid contents its case has.
+internal spec fn Notation.has_room_for_tags(self) -> Bool {
+  every node in @schema.nodes {
+    if node is :variant(variant) { @has_room_in(variant) }
+  }
+}
+
+internal spec fn Notation.has_room_in(self, variant: Variant) -> Bool {
+  every _, contents in variant.cases {
+    every value: Tree {
+      if contents is some(rule) and @is_valid(rule, value) { @tagging(variant).has_room(value) }
+    }
   }
 }

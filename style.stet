@@ -1,7 +1,10 @@
 // Applies a style to a schema, and refuses it if that would lose or confuse anything.
+part proofs/style
+
 import json { Tree }
 import ./forms { grammar_of }
 import ./grammar { Grammar, Rule, only_null }
+import ./meaning { Notation }
 import ./overlap { Pair, find_overlap, fits_both }
 import ./schema { Schema, Variant }
 import ./tagging { Tagging }
@@ -48,7 +51,11 @@ Refusal is Shown {
 internal type Layout {
   pub readonly grammar: Grammar,
   pub readonly variants: Map<Rule, StyledVariant>,
+  pub readonly notation: ProofOnly<Notation>,
 }
+  claim are_styled(@notation, @variants)
+  claim @notation.is_described_by(@grammar)
+  claim @notation.has_room_for_tags()
   claim every _, variant in @variants {
     if variant.tagging is :untagged {
       variant.has_no_overlap(@grammar)
@@ -68,14 +75,19 @@ internal data StyledVariant {
 internal data StyledCase { name: Text, tag: Text, contents: Rule? }
 
 internal fn Layout.new(schema: Schema, style: Style) -> Layout fails Refusal {
+  claim if succeeds { identical(result.notation, Notation { schema, style }) }
+
   style.check_names(schema)
 
+  notation: ProofOnly<Notation> = proof_only(Notation { schema, style })
   var variants = Map<Rule, StyledVariant>()
   for rule, node in schema.nodes {
+    invariant every done in 0..rule { is_styled_at(notation, variants, done) }
+
     if node is :variant(variant) { variants[rule] = style.apply(variant) }
   }
 
-  grammar = grammar_of(schema, variants)
+  grammar = grammar_of(schema, variants, notation)
   for _, variant in variants {
     if variant.tagging is :untagged { check_cases_differ(grammar, variant) }
   }
@@ -86,7 +98,7 @@ internal fn Layout.new(schema: Schema, style: Style) -> Layout fails Refusal {
     }
   }
 
-  Layout { grammar, variants }
+  Layout { grammar, variants, notation }
 }
 
 fn check_cases_differ(grammar: Grammar, variant: StyledVariant) {
@@ -167,6 +179,7 @@ fn Style.check_names(self, schema: Schema) {
 
 fn Style.apply(self, variant: Variant) -> StyledVariant {
   claim if succeeds { result.tagging is :untagged or result.has_own_tags() }
+  claim if succeeds { result.is_styled(self, variant) }
 
   tagging = @overrides.get(variant.name) else @tagging
   if tagging is :side_by_side(tag, content) and tag == content {
@@ -175,6 +188,9 @@ fn Style.apply(self, variant: Variant) -> StyledVariant {
 
   var cases = List<StyledCase>(), positions = Map<Text, Size>()
   for name, contents in variant.cases {
+    invariant cases.size + _rest.size() == variant.cases.size
+    invariant every index, case in cases { case.is_styled(self, variant, index) }
+
     tag = @tags.get((variant.name, name)) else name
     if tagging is not :untagged and positions.get(tag) is some(earlier) {
       fail Refusal.same_tag(variant.name, cases[earlier].name, name, tag)

@@ -26,6 +26,18 @@ internal proof fn valid_by_parts(notation: Notation, rule: Rule, value: Tree) {
   if notation.has_valid_parts(rule, value) { meaning_exists(notation, rule, value) }
 }
 
+internal proof fn first_rules_mean(notation: Notation) {
+  claim every value: Tree {
+    notation.is_valid(anything, value)
+      and not notation.is_valid(nothing, value)
+      and notation.is_valid(only_null, value) == (value is :null)
+  } by {
+    valid_by_parts(notation, anything, value)
+    valid_by_parts(notation, nothing, value)
+    valid_by_parts(notation, only_null, value)
+  }
+}
+
 spec data Meanings { all: List<Meaning> }
 
 // Values that each have a meaning have a list of them.
