@@ -20,6 +20,8 @@ internal fn grammar_of(
     notation.is_described_by(result) and notation.has_room_for_tags()
   }
 
+  claim if fails refusal { refusal is :not_an_object(_, _) | :tag_is_field(_, _, _) }
+
   builder = Builder.new(schema, variants, notation)
   var rules = List.filled(schema.nodes.size, List<Form>())
   loop {

@@ -100,3 +100,25 @@ internal spec fn Notation.has_room_in(self, variant: Variant) -> Bool {
     }
   }
 }
+
+// No value is two cases of one variant, and null is no case of a variant that's nullable.
+internal spec fn Notation.tells_cases_apart(self) -> Bool {
+  every node in @schema.nodes {
+    match node {
+      :variant(variant) => @has_distinct_cases(variant)
+      :nullable(inner) =>
+        @schema.nodes.get(inner) is not some(:variant(_)) or not @is_valid(inner, :null)
+      else => true
+    }
+  }
+}
+
+internal spec fn Notation.has_distinct_cases(self, variant: Variant) -> Bool {
+  every first, _ in variant.cases {
+    every second, _ in variant.cases {
+      every value: Tree {
+        if @is_case(variant, first, value) and @is_case(variant, second, value) { first == second }
+      }
+    }
+  }
+}

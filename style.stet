@@ -4,7 +4,7 @@ part proofs/style
 import json { Tree }
 import ./forms { grammar_of }
 import ./grammar { Grammar, Rule, only_null }
-import ./meaning { Notation }
+import ./meaning { Notation, first_rules_mean, valid_by_parts }
 import ./overlap { Pair, find_overlap, fits_both }
 import ./schema { Schema, Variant }
 import ./tagging { Tagging }
@@ -56,6 +56,7 @@ internal type Layout {
   claim are_styled(@notation, @variants)
   claim @notation.is_described_by(@grammar)
   claim @notation.has_room_for_tags()
+  claim @notation.tells_cases_apart()
   claim every _, variant in @variants {
     if variant.tagging is :untagged {
       variant.has_no_overlap(@grammar)
@@ -76,6 +77,7 @@ internal data StyledCase { name: Text, tag: Text, contents: Rule? }
 
 internal fn Layout.new(schema: Schema, style: Style) -> Layout fails Refusal {
   claim if succeeds { identical(result.notation, Notation { schema, style }) }
+  claim if fails refusal { refusal.is_borne_out(Notation { schema, style }) }
 
   style.check_names(schema)
 
@@ -83,34 +85,46 @@ internal fn Layout.new(schema: Schema, style: Style) -> Layout fails Refusal {
   var variants = Map<Rule, StyledVariant>()
   for rule, node in schema.nodes {
     invariant every done in 0..rule { is_styled_at(notation, variants, done) }
+    invariant every each, _ in variants { schema.nodes.get(each) is some(:variant(_)) }
 
     if node is :variant(variant) { variants[rule] = style.apply(variant) }
   }
 
   grammar = grammar_of(schema, variants, notation)
-  for _, variant in variants {
+  for rule, variant in variants {
+    proof cases_fit(notation, grammar, variants, rule)
     if variant.tagging is :untagged { check_cases_differ(grammar, variant) }
   }
 
-  for node in schema.nodes {
+  for index, node in schema.nodes {
+    invariant every done in 0..index {
+      if schema.nodes[done] is :nullable(rule) and variants.get(rule) is some(variant) {
+        variant.is_never_null(grammar)
+      }
+    }
+
     if node is :nullable(rule) and variants.get(rule) is some(variant) {
+      proof cases_fit(notation, grammar, variants, rule)
       check_never_null(grammar, variant)
     }
   }
 
+  proof checks_tell_cases_apart(notation, grammar, variants)
   Layout { grammar, variants, notation }
 }
 
 fn check_cases_differ(grammar: Grammar, variant: StyledVariant) {
   claim if succeeds { variant.has_no_overlap(grammar) }
   claim if fails refusal {
-    refusal is :overlap(_, first_name, second_name, value) and any j, second in variant.cases {
-      any i in 0..j {
-        variant.cases[i].name == first_name
-          and second.name == second_name
-          and fits_both(grammar, variant.rules_of(i, j), value)
+    refusal is :overlap(name, first_name, second_name, value)
+      and name == variant.name
+      and any j, second in variant.cases {
+        any i in 0..j {
+          variant.cases[i].name == first_name
+            and second.name == second_name
+            and fits_both(grammar, variant.rules_of(i, j), value)
+        }
       }
-    }
   }
 
   positions = pairs_below(variant.cases.size)
@@ -152,6 +166,16 @@ fn StyledVariant.rules_of(self, first: Size, second: Size) -> Pair {
 
 // Where a variant is nullable, null is in effect one more untagged case.
 fn check_never_null(grammar: Grammar, variant: StyledVariant) {
+  claim if succeeds { variant.is_never_null(grammar) }
+  claim if fails refusal {
+    refusal is :null_overlap(name, case_name)
+      and name == variant.name
+      and variant.tagging is :untagged
+      and any case in variant.cases {
+        case.name == case_name and grammar.fits(case.untagged_rule(), :null)
+      }
+  }
+
   if variant.tagging is not :untagged { return }
   for case in variant.cases {
     if grammar.rules[case.untagged_rule()].has(:null) {
@@ -180,6 +204,7 @@ fn Style.check_names(self, schema: Schema) {
 fn Style.apply(self, variant: Variant) -> StyledVariant {
   claim if succeeds { result.tagging is :untagged or result.has_own_tags() }
   claim if succeeds { result.is_styled(self, variant) }
+  claim if fails refusal { refusal is :tag_is_content(_, _) | :same_tag(_, _, _, _) }
 
   tagging = @overrides.get(variant.name) else @tagging
   if tagging is :side_by_side(tag, content) and tag == content {
@@ -205,6 +230,30 @@ fn Style.apply(self, variant: Variant) -> StyledVariant {
 
 // The rule that a case's value fits when it has no tag.
 internal fn StyledCase.untagged_rule(self) -> Rule { @contents else only_null }
+
+// A value that a refusal says fits two ways really does, by the schema and the style alone.
+internal spec fn Refusal.is_borne_out(self, notation: Notation) -> Bool {
+  match self {
+    :overlap(name, first, second, value) => first != second and any node in notation.schema.nodes {
+      node is :variant(variant)
+        and variant.name == name
+        and notation.is_case(variant, first, value)
+        and notation.is_case(variant, second, value)
+    }
+    :null_overlap(name, case) => any node in notation.schema.nodes {
+      node is :nullable(inner)
+        and notation.schema.nodes.get(inner) is some(:variant(variant))
+        and variant.name == name
+        and notation.is_case(variant, case, :null)
+    }
+    else => true
+  }
+}
+
+spec fn StyledVariant.is_never_null(self, grammar: Grammar) -> Bool {
+  @tagging is not :untagged
+    or every case in @cases { not grammar.fits(case.untagged_rule(), :null) }
+}
 
 // No value fits two of the cases.
 spec fn StyledVariant.has_no_overlap(self, grammar: Grammar) -> Bool {

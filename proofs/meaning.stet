@@ -202,3 +202,64 @@ proof fn alike_hold_alike(tagging: Tagging, tag: Text, a: Tree, b: Tree) {
 
   prove every name: Text { a.member_named(name) == b.member_named(name) }
 }
+
+internal proof fn null_is_only_null(notation: Notation, rule: Rule, meaning: Meaning, value: Tree) {
+  require notation.tells_cases_apart(), notation.spells(rule, meaning, value)
+  claim if notation.schema.nodes[rule] is :nullable(_) and value is :null {
+    meaning is :plain(:null)
+  }
+
+  if notation.schema.nodes[rule] is :nullable(inner) and meaning is :present(held) {
+    valid_by(notation, inner, held, value)
+    null_is_only_null(notation, inner, held, value)
+  }
+}
+
+// Where cases are told apart, no document can be read in two ways.
+internal proof fn meaning_is_unique(
+  notation: Notation,
+  rule: Rule,
+  a: Meaning,
+  b: Meaning,
+  value: Tree,
+) {
+  require notation.tells_cases_apart()
+  require notation.spells(rule, a, value), notation.spells(rule, b, value)
+  claim a == b
+
+  node = notation.schema.nodes[rule]
+  if node is :array(array) and value is :list(items) and a is :items(xs) and b is :items(ys) {
+    prove every i, x in xs { x == ys[i] } by {
+      meaning_is_unique(notation, array.item(i), x, ys[i], items[i])
+    }
+  }
+
+  if node is :object(object)
+      and value is :object(fields)
+      and a is :members(_, xs)
+      and b is :members(_, ys) {
+    prove every i, x in xs { x == ys[i] } by {
+      meaning_is_unique(notation, object.member(fields.names[i]), x, ys[i], fields.values[i])
+    }
+  }
+
+  if node is :nullable(inner) {
+    null_is_only_null(notation, rule, a, value)
+    null_is_only_null(notation, rule, b, value)
+    if a is :present(x) and b is :present(y) { meaning_is_unique(notation, inner, x, y, value) }
+  }
+
+  if node is :variant(variant)
+      and a is :bare(first) | :holding(first, _)
+      and b is :bare(second) | :holding(second, _) {
+    prove notation.is_case(variant, first, value) and notation.is_case(variant, second, value)
+    prove first == second
+    if a is :holding(_, x)
+        and b is :holding(_, y)
+        and variant.cases.get(first) is some(some(held_rule))
+        and notation.tagging(variant).contents_of(notation.tag(variant, first), value)
+          is some(contents) {
+      meaning_is_unique(notation, held_rule, x, y, contents)
+    }
+  }
+}

@@ -44,3 +44,87 @@ internal proof fn cases_match(notation: Notation, variant: Variant, styled: Styl
     every i in 0..j { styled.cases[i].name != second.name }
   }
 }
+
+// A value fits an untagged case's rule just if it is that case.
+internal proof fn cases_fit(
+  notation: Notation,
+  grammar: Grammar,
+  variants: Map<Rule, StyledVariant>,
+  rule: Rule,
+) {
+  require are_styled(notation, variants), notation.is_described_by(grammar)
+  claim if notation.schema.nodes.get(rule) is some(:variant(variant)) {
+    variants.get(rule) is some(styled)
+      and styled.name == variant.name
+      and (every j, second in styled.cases {
+        every i in 0..j { styled.cases[i].name != second.name }
+      })
+      and (styled.tagging is not :untagged or every case in styled.cases {
+        every value: Tree {
+          grammar.fits(case.untagged_rule(), value) == notation.is_case(variant, case.name, value)
+        }
+      })
+  }
+
+  first_rules_mean(notation)
+  if notation.schema.nodes.get(rule) is some(:variant(variant)) {
+    prove is_styled_at(notation, variants, rule)
+    cases_match(notation, variant, variants[rule])
+  }
+}
+
+proof fn tag_is_unique(tagging: Tagging, a: Text, b: Text, value: Tree) {
+  require tagging is not :untagged
+  require tagging.is_bare(a, value) or tagging.contents_of(a, value) is not none
+  require tagging.is_bare(b, value) or tagging.contents_of(b, value) is not none
+  claim a == b
+}
+
+proof fn checks_tell_cases_apart(
+  notation: Notation,
+  grammar: Grammar,
+  variants: Map<Rule, StyledVariant>,
+) {
+  require are_styled(notation, variants), notation.is_described_by(grammar)
+  require every _, variant in variants {
+    if variant.tagging is :untagged {
+      variant.has_no_overlap(grammar)
+    } else {
+      variant.has_own_tags()
+    }
+  }
+
+  require every node in notation.schema.nodes {
+    if node is :nullable(rule) and variants.get(rule) is some(variant) {
+      variant.is_never_null(grammar)
+    }
+  }
+
+  claim notation.tells_cases_apart()
+
+  prove every rule, node in notation.schema.nodes {
+    if node is :variant(variant) {
+      notation.has_distinct_cases(variant)
+        and (not variants[rule].is_never_null(grammar) or not notation.is_valid(rule, :null))
+    }
+  } by {
+    if node is :variant(variant) {
+      cases_fit(notation, grammar, variants, rule)
+      styled = variants[rule]
+      cases_match(notation, variant, styled)
+      valid_by_parts(notation, rule, :null)
+      prove every j, second in styled.cases {
+        every i in 0..j {
+          every value: Tree {
+            not (notation.is_case(variant, styled.cases[i].name, value)
+              and notation.is_case(variant, second.name, value))
+          }
+        }
+      } by {
+        if styled.tagging is not :untagged {
+          tag_is_unique(styled.tagging, styled.cases[i].tag, second.tag, value)
+        }
+      }
+    }
+  }
+}
