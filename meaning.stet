@@ -3,7 +3,7 @@
 part proofs/meaning
 
 import json { Tree }
-import ./grammar { Grammar, Rule, anything, nothing, only_null }
+import ./grammar { Array, Grammar, Object, Rule, anything, nothing, only_null }
 import ./schema { Schema, Variant }
 import ./style { Style }
 import ./tagging { Tagging, are_alike, names_of, values_of, without }

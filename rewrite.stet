@@ -1,9 +1,15 @@
 // Walks a document by its schema, and moves each variant in it from one layout to another.
+part proofs/rewrite
+
 import json { Tree }
 import ./choose { choose }
 import ./grammar { Array, Form, Grammar, Object, Rule, anything, nothing }
-import ./schema { Schema }
-import ./style { Layout, StyledVariant }
+import ./meaning {
+  Meaning, Notation, alike_spell_alike, first_rules_mean, null_is_only_null, valid_by_parts,
+}
+import ./schema { Schema, Variant }
+import ./style { Layout, StyledCase, StyledVariant, cases_fit, cases_match }
+import ./tagging { are_alike }
 
 // How deeply shapes may nest in a document, which keeps the walk within the stack. It counts shapes
 // and not levels of JSON, so that it comes to the same in every style.
@@ -18,13 +24,38 @@ Mismatch is Shown {
   }
 }
 
-internal data Rewriter { schema: read Schema, source: read Layout, target: read Layout }
+internal type Rewriter {
+  pub readonly schema: read Schema,
+  pub readonly source: read Layout,
+  pub readonly target: read Layout,
+}
+  claim @source.is_for(@schema) and @target.is_for(@schema)
+
+internal fn Rewriter.new(schema: Schema, source: Layout, target: Layout) -> Rewriter {
+  proved require source.is_for(schema) and target.is_for(schema)
+
+  Rewriter { schema, source, target }
+}
+
+// The first value is valid in the source style, and the second means the same in the target.
+internal spec fn Rewriter.keeps_meaning(self, rule: Rule, before: Tree, after: Tree) -> Bool {
+  @source.notation.is_valid(rule, before) and every meaning: Meaning {
+    if @source.notation.spells(rule, meaning, before) {
+      @target.notation.spells(rule, meaning, after)
+    }
+  }
+}
 
 // Leaves the value partly rewritten if it fails.
 // allow(deep-input): this many levels fit on a program's stack, and the tests go that deep
 internal fn Rewriter.rewrite(self, rule: Rule, edit value: Tree) fails Mismatch | TooDeep {
   max_depth max_nesting
+  claim if succeeds { @keeps_meaning(rule, old value, value) }
+  claim if fails Mismatch(_) { not @source.notation.is_valid(rule, old value) }
 
+  proof first_rules_mean(@source.notation)
+  proof valid_by_parts(@source.notation, rule, value)
+  spec before = value
   if rule == anything { return }
   match @schema.nodes[rule] {
     :plain(forms) => if not forms.any(form => form.admits(value)) { fail none_of(forms) }
@@ -33,35 +64,66 @@ internal fn Rewriter.rewrite(self, rule: Rule, edit value: Tree) fails Mismatch 
     :nullable(inner) => if value is not :null { @rewrite(inner, edit value) }
     :variant(_) => value = @rewrite_variant(rule, replace(edit value, :null))
   }
+
+  proof parts_keep_meaning(self, rule, before, value)
 }
 
 fn Rewriter.rewrite_items(self, array: Array, edit value: Tree) {
+  claim if succeeds { @keeps_items(array, old value, value) }
+  claim if fails Mismatch(_) { not @source.notation.has_valid_items(array, old value) }
+
   :list(items) = edit value else fail Mismatch { reason: "must be an array" }
   if items.size < array.leading.size {
     fail Mismatch { reason: "must have {array.leading.size.with_noun("item", "items")}" }
   }
 
+  spec before = items
   for index in 0..items.size {
+    invariant items.size == before.size
+    invariant every i in 0..index { @keeps_meaning(array.item(i), before[i], items[i]) }
+    invariant every i in index..items.size { items[i] == before[i] }
+
     @rewrite(array.item(index), edit items[index]) catch Mismatch(e) { fail e.inside("{index}") }
   }
 }
 
 // allow(deep-input): `rewrite` limits the depth
 fn Rewriter.rewrite_members(self, object: Object, edit value: Tree) {
+  claim if succeeds { @keeps_members(object, old value, value) }
+  claim if fails Mismatch(_) { not @source.notation.has_valid_members(object, old value) }
+
   if value is :object(_)
       and object.required.first_where(name => value.get(name) is none) is some(name) {
     fail Mismatch { reason: "must have the field {json.quote(name)}" }
   }
 
   :object(members) = edit value else fail Mismatch { reason: "must be an object" }
+  spec before = members
+  spec var done = 0
   members.edit_each((name, edit member) => {
+    invariant members.names == before.names and 0 <= done <= before.names.size
+    invariant every i in 0..done {
+      @keeps_meaning(object.member(before.names[i]), before.values[i], members.values[i])
+    }
+
+    invariant every i in done..before.names.size { members.values[i] == before.values[i] }
+
     @rewrite(object.member(name), edit member) catch Mismatch(e) { fail e.inside(name) }
+    spec done += 1
   })
 }
 
 fn Rewriter.rewrite_variant(self, rule: Rule, take value: Tree) -> Tree {
+  proved require @schema.nodes.get(rule) is some(:variant(_))
+  claim if succeeds { @keeps_meaning(rule, old value, result) }
+  claim if fails Mismatch(_) { not @source.notation.is_valid(rule, old value) }
+
+  spec before = value
   source = @source.variants[rule]
+  proof valid_by_case(@source, rule, value)
   var (position, contents) = read_case(@source.grammar, source, value)
+  spec found = contents
+  proof case_is_read(@source, rule, position, before, found)
   case = source.cases[position]
   if case.contents is some(contents_rule) {
     edit held = contents
@@ -78,13 +140,24 @@ fn Rewriter.rewrite_variant(self, rule: Rule, take value: Tree) -> Tree {
   }
 
   target = @target.variants[rule]
-  target.tagging.attach(target.cases[position].tag, contents)
+  proof tag_has_room(self, rule, position, found, contents)
+  spec converted = contents
+  written = target.tagging.attach(target.cases[position].tag, contents)
+  proof case_keeps_meaning(self, rule, position, before, found, converted, written)
+  written
 }
 
 // Returns the position of the value's case, and the value without its tag.
 fn read_case(grammar: Grammar, variant: StyledVariant, take value: Tree) -> (Size, Tree?) {
+  proved require variant.is_checked(grammar)
+  claim if succeeds { is_reading(grammar, variant, old value, result.0, result.1) }
+  claim if fails {
+    every case in variant.cases { not may_be(grammar, variant, case, old value) }
+  }
+
   if variant.tagging is :untagged {
     rules = variant.cases.map(case => case.untagged_rule())
+    proof one_rule_fits(grammar, variant, rules, value)
 
     // A case with no forms may lead straight back to its variant, and the walk would go in circles.
     if choose(grammar, rules, value) is some(chosen)

@@ -57,13 +57,9 @@ internal type Layout {
   claim @notation.is_described_by(@grammar)
   claim @notation.has_room_for_tags()
   claim @notation.tells_cases_apart()
-  claim every _, variant in @variants {
-    if variant.tagging is :untagged {
-      variant.has_no_overlap(@grammar)
-    } else {
-      variant.has_own_tags()
-    }
-  }
+  claim every _, variant in @variants { variant.is_checked(@grammar) }
+
+internal spec fn Layout.is_for(self, schema: Schema) -> Bool { identical(@notation.schema, schema) }
 
 // The cases are in the schema's order, so a position means the same case in every style.
 internal data StyledVariant {
@@ -250,6 +246,10 @@ internal spec fn Refusal.is_borne_out(self, notation: Notation) -> Bool {
   }
 }
 
+internal spec fn StyledVariant.is_checked(self, grammar: Grammar) -> Bool {
+  if @tagging is :untagged { @has_no_overlap(grammar) } else { @has_own_tags() }
+}
+
 spec fn StyledVariant.is_never_null(self, grammar: Grammar) -> Bool {
   @tagging is not :untagged
     or every case in @cases { not grammar.fits(case.untagged_rule(), :null) }
@@ -266,7 +266,8 @@ spec fn StyledVariant.has_no_overlap(self, grammar: Grammar) -> Bool {
   }
 }
 
-// Each case's tag leads back to that case, so no two cases share one.
+// Each case's tag leads back to that case, so no two cases share one. No other tag leads anywhere.
 spec fn StyledVariant.has_own_tags(self) -> Bool {
-  every position, case in @cases { @positions.get(case.tag) == position }
+  (every position, case in @cases { @positions.get(case.tag) == position })
+    and every tag, position in @positions { position < @cases.size and @cases[position].tag == tag }
 }

@@ -46,6 +46,7 @@ internal fn Tagging.has_room(self, contents: Tree?) -> Bool {
 // Writes a case. `contents` is none if the case is bare.
 internal fn Tagging.attach(self, tag: Str, take contents: Tree?) -> Tree {
   require @has_room(contents)
+  proved require @has_room(contents)
 
   // An inner tag is the only field that's added, and every other keeps its value.
   claim if self is :inner(name) {

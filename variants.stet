@@ -43,6 +43,7 @@ Refused is Shown {
 pub fn check_style(schema: Schema, style: Style) fails Refusal { _ = Layout.new(schema, style) }
 
 pub type Converter { schema: Schema, source: Layout, target: Layout }
+  claim @source.is_for(@schema) and @target.is_for(@schema)
 
 // Checks both styles, once for all the documents that will be converted.
 pub fn Converter.new(schema: Schema, source: Style, target: Style) -> Converter fails Refused {
@@ -73,7 +74,7 @@ pub fn Converter.convert_tree(self, take document: Tree) -> Tree fails Mismatch 
   }
 
   if not is_readable(document) { fail too_large() }
-  rewriter = Rewriter { schema: @schema, source: @source, target: @target }
+  rewriter = Rewriter.new(@schema, @source, @target)
   rewriter.rewrite(@schema.root, edit document) catch TooDeep(_) {
     fail Mismatch { reason: "has shapes nested over {max_nesting} deep" }
   }

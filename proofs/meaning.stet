@@ -5,15 +5,23 @@ part of meaning
 internal spec fn Notation.has_valid_parts(self, rule: Rule, value: Tree) -> Bool {
   rule < @schema.nodes.size and match @schema.nodes[rule] {
     :plain(forms) => any form in forms { form.admits(value) }
-    :array(array) => value is :list(items)
-      and items.size >= array.leading.size
-      and every index, item in items { @is_valid(array.item(index), item) }
-    :object(object) => value is :object(fields)
-      and (every name in object.required { value.member_named(name) is not none })
-      and every index, name in fields.names { @is_valid(object.member(name), fields.values[index]) }
+    :array(array) => @has_valid_items(array, value)
+    :object(object) => @has_valid_members(object, value)
     :nullable(inner) => value is :null or @is_valid(inner, value)
     :variant(variant) => any case, _ in variant.cases { @is_case(variant, case, value) }
   }
+}
+
+internal spec fn Notation.has_valid_items(self, array: Array, value: Tree) -> Bool {
+  value is :list(items)
+    and items.size >= array.leading.size
+    and every index, item in items { @is_valid(array.item(index), item) }
+}
+
+internal spec fn Notation.has_valid_members(self, object: Object, value: Tree) -> Bool {
+  value is :object(fields)
+    and (every name in object.required { value.member_named(name) is not none })
+    and every index, name in fields.names { @is_valid(object.member(name), fields.values[index]) }
 }
 
 internal proof fn valid_by_parts(notation: Notation, rule: Rule, value: Tree) {

@@ -16,8 +16,7 @@ internal spec fn StyledVariant.is_styled(self, style: Style, variant: Variant) -
     and @tagging == (style.overrides.get(variant.name) else style.tagging)
     and @tagging.has_room(none)
     and @cases.size == variant.cases.size
-    and (every index, case in @cases { case.is_styled(style, variant, index) })
-    and every tag, position in @positions { position < @cases.size and @cases[position].tag == tag }
+    and every index, case in @cases { case.is_styled(style, variant, index) }
 }
 
 spec fn StyledCase.is_styled(self, style: Style, variant: Variant, position: Int) -> Bool {
@@ -86,14 +85,7 @@ proof fn checks_tell_cases_apart(
   variants: Map<Rule, StyledVariant>,
 ) {
   require are_styled(notation, variants), notation.is_described_by(grammar)
-  require every _, variant in variants {
-    if variant.tagging is :untagged {
-      variant.has_no_overlap(grammar)
-    } else {
-      variant.has_own_tags()
-    }
-  }
-
+  require every _, variant in variants { variant.is_checked(grammar) }
   require every node in notation.schema.nodes {
     if node is :nullable(rule) and variants.get(rule) is some(variant) {
       variant.is_never_null(grammar)
