@@ -8,6 +8,7 @@
 pub module
 
 import json { Tree }
+import ./meaning { Meaning, Notation, meaning_is_unique }
 import ./rewrite { Rewriter, max_nesting }
 import ./schema as schemas
 import ./style as styles { Layout }
@@ -40,13 +41,31 @@ Refused is Shown {
 }
 
 // Fails if the style would overwrite a field, or let two cases be confused.
-pub fn check_style(schema: Schema, style: Style) fails Refusal { _ = Layout.new(schema, style) }
+pub fn check_style(schema: Schema, style: Style) fails Refusal {
+  spec notation = Notation { schema, style }
+
+  claim if succeeds {
+    notation.tells_cases_apart() and notation.has_room_for_tags()
+  }
+
+  claim if fails refusal { refusal.is_borne_out(notation) }
+
+  _ = Layout.new(schema, style)
+}
 
 pub type Converter { schema: Schema, source: Layout, target: Layout }
   claim @source.is_for(@schema) and @target.is_for(@schema)
 
 // Checks both styles, once for all the documents that will be converted.
 pub fn Converter.new(schema: Schema, source: Style, target: Style) -> Converter fails Refused {
+  claim if succeeds {
+    identical(result.source.notation, Notation { schema, style: source })
+      and identical(result.target.notation, Notation { schema, style: target })
+  }
+
+  claim if fails :source(refusal) { refusal.is_borne_out(Notation { schema, style: source }) }
+  claim if fails :target(refusal) { refusal.is_borne_out(Notation { schema, style: target }) }
+
   source_layout = Layout.new(schema, source) catch refusal { fail Refused.source(refusal) }
   target_layout = Layout.new(schema, target) catch refusal { fail Refused.target(refusal) }
   Converter { schema, source: source_layout, target: target_layout }
@@ -54,6 +73,8 @@ pub fn Converter.new(schema: Schema, source: Style, target: Style) -> Converter 
 
 // Returns the converter that goes the other way.
 pub fn Converter.reversed(self) -> Converter {
+  claim identical(result.source, @target) and identical(result.target, @source)
+
   Converter { schema: @schema, source: @target, target: @source }
 }
 
@@ -68,16 +89,22 @@ pub fn Converter.convert(self, document: [u8]) -> Text fails json.Error | Mismat
 
 // Converts JSON that's already parsed.
 pub fn Converter.convert_tree(self, take document: Tree) -> Tree fails Mismatch {
-  // Both are under 1 GiB, and at most 10,000 levels deep.
-  claim if succeeds {
-    (old document).is_within((1 << 30) - 1, 10_000) and result.is_within((1 << 30) - 1, 10_000)
+  claim if succeeds { @translates(old document, result) }
+  claim if succeeds { is_within_limits(old document) and is_within_limits(result) }
+
+  // Only a limit can stop a document that fits the schema.
+  claim if fails mismatch {
+    not @source.notation.is_valid(@schema.root, old document)
+      or not is_within_limits(old document)
+      or (any converted: Tree {
+        @translates(old document, converted) and not is_within_limits(converted)
+      })
+      or mismatch == too_nested()
   }
 
   if not is_readable(document) { fail too_large() }
   rewriter = Rewriter.new(@schema, @source, @target)
-  rewriter.rewrite(@schema.root, edit document) catch TooDeep(_) {
-    fail Mismatch { reason: "has shapes nested over {max_nesting} deep" }
-  }
+  rewriter.rewrite(@schema.root, edit document) catch TooDeep(_) { fail too_nested() }
 
   // Tags add bytes and levels, and what can't be read couldn't be converted back.
   if not is_readable(document) { fail too_large() }
@@ -88,4 +115,50 @@ fn is_readable(document: Tree) -> Bool { document.is_within(json.max_size, max_l
 
 fn too_large() -> Mismatch {
   Mismatch { reason: "must be under 1 GiB and at most {max_levels} levels deep, in both styles" }
+}
+
+fn too_nested() -> Mismatch {
+  Mismatch { reason: "has shapes nested over {max_nesting} deep" }
+}
+
+// It's under 1 GiB, and at most 10,000 levels deep.
+spec fn is_within_limits(document: Tree) -> Bool { document.is_within((1 << 30) - 1, 10_000) }
+
+// One meaning is written as `before` in the source style, and as `after` in the target.
+spec fn Converter.translates(self, before: Tree, after: Tree) -> Bool {
+  any meaning: Meaning {
+    @source.notation.spells(@schema.root, meaning, before)
+      and @target.notation.spells(@schema.root, meaning, after)
+  }
+}
+
+// A document that's converted there and back has a meaning, and has just the one that it had.
+pub proof fn round_trip_keeps_meaning(converter: Converter, document: Tree) {
+  spec source = converter.source.notation
+  spec root = converter.schema.root
+
+  claim if converter.convert_tree(document) returns there
+      and converter.reversed().convert_tree(there) returns back {
+    source.is_valid(root, document) and every meaning: Meaning {
+      source.spells(root, meaning, document) == source.spells(root, meaning, back)
+    }
+  }
+
+  no_document_has_two_meanings(converter)
+  no_document_has_two_meanings(converter.reversed())
+}
+
+pub proof fn no_document_has_two_meanings(converter: Converter) {
+  spec source = converter.source.notation
+  spec root = converter.schema.root
+
+  claim every document: Tree {
+    every a: Meaning {
+      every b: Meaning {
+        if source.spells(root, a, document) and source.spells(root, b, document) { a == b }
+      }
+    }
+  } by {
+    meaning_is_unique(source, root, a, b, document)
+  }
 }
