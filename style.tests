@@ -30,6 +30,14 @@ test "an inner tag can't have the name of a field that may be there" {
   expect try_style(inner, holding([field])) fails Refusal.tag_is_field("V", "a", "type")
 }
 
+test "a listed field is in an inner tag's way, even if no value fits its shape" {
+  expect try_style(inner, holding([:optional("type", :text_in([]))])) fails Refusal.tag_is_field(
+    "V",
+    "a",
+    "type",
+  )
+}
+
 test "a field that's absent, or deeper down, leaves room for an inner tag" {
   try_style(inner, holding([:others(:anything), :absent("type")]))
   try_style(inner, holding([:required("part", :record([:required("type", :text)]))]))

@@ -56,6 +56,12 @@ test "what has no shape is passed on as it is, even if it looks like a variant" 
     == `[{"type":"circle","radius":1,"note":` + note + "}]"
 }
 
+test "any JSON comes back as the same text" (sample: json.Sample) {
+  document = `[{"circle":{"radius":1,"note":` + sample.tree().json() + "}}]"
+  style = each(inner, side_by_side, untagged)
+  expect convert(convert(document, wrapper, style), style) == document
+}
+
 test "a tag is read from anywhere in its object" {
   expect convert(`[{"radius":1,"type":"circle","note":2}]`, inner)
     == `[{"circle":{"radius":1,"note":2}}]`
@@ -163,6 +169,27 @@ test "nested untagged values are read without backtracking, as deep as the limit
     reason: "has shapes nested over 4096 deep",
     ..,
   }
+}
+
+test "the limit on nesting is the same in every style, so what's converted can come back" {
+  schema = Schema.new(:named("Chain"), [
+    :variant("Chain", [
+      :bare("end"),
+      :holding("link", :record([:required("to", :named("Chain"))])),
+    ]),
+  ])
+
+  (style, start, end, close) = each(
+    (wrapper, `{"link":{"to":`, `"end"`, "}}"),
+    (inner, `{"type":"link","to":`, `{"type":"end"}`, "}"),
+    (side_by_side, `{"t":"link","c":{"to":`, `{"t":"end"}`, "}}"),
+    (untagged, `{"to":`, "null", "}"),
+  )
+
+  converter = Converter.new(schema, style, each(wrapper, inner, side_by_side, untagged))
+  longest = start.repeat(2047) + end + close.repeat(2047)
+  expect converter.reversed().convert(converter.convert(longest)) == longest
+  expect converter.convert(start + longest + close) fails Mismatch(e) and e == too_nested()
 }
 
 test "untagged cases that differ only at the bottom of the deepest JSON don't overflow the stack" {

@@ -212,6 +212,7 @@ fn is_justified(model: Model, refusal: Refusal) -> Bool {
       and model.tag(variant, first) == tag
       and model.tag(variant, second) == tag
     :tag_is_content(variant, field) => model.tagging(variant) == :side_by_side(field, field)
+    :tag_is_field(variant, _, field) if model.tagging(variant) != :inner(field) => false
     :tag_is_field(variant, case, _) | :not_an_object(variant, case) => model.tagging(variant)
         is :inner(field)
       and model.case(variant, case) is :holding(_, held)
@@ -252,6 +253,7 @@ fn try_schema(seed: Int, links: Size, edit seen: Map<Text, Int>) {
       expect source.read(root, document) == [meaning]
       expect converter.convert_tree(document) == target.write(meaning)
       expect converter.reversed().convert_tree(target.write(meaning)) == document
+      expect converter.convert(document.json()) == target.write(meaning).json()
       seen.increment("from {source.tagging("V").name} to {target.tagging("V").name}")
 
       damage(edit rng, edit document)
