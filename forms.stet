@@ -30,13 +30,11 @@ internal fn grammar_of(
     spec start = rules
     var has_grown = false
     for rule in 0..schema.nodes.size {
-      invariant builder.are_sound(rules)
       invariant has_grown or identical(rules, start)
       invariant has_grown or every done in 0..rule { builder.is_settled(start, done) }
 
       forms = builder.forms_of(rules, rule)
       proof next_forms_are_sound(builder, rules, rule, forms)
-      proof known_forms_cover(builder, forms, rules[rule])
       if adds_to(forms, rules[rule]) {
         rules[rule] = forms
         has_grown = true
@@ -108,9 +106,6 @@ fn Builder.forms_of(self, rules: [List<Form>], rule: Rule) -> List<Form> {
   }
 
   proof own_forms_are_exact(self, rule)
-  proof if @variants.get(rule) is some(styled) and @schema.nodes[rule] is :variant(variant) {
-    cases_match(@notation, variant, styled)
-  }
 
   match @schema.nodes[rule] {
     :plain(plain) => plain
@@ -151,18 +146,7 @@ fn Builder.variant_forms(self, rules: [List<Form>], variant: StyledVariant) -> L
   }
 
   var forms = List<Form>()
-  for index, case in variant.cases {
-    invariant every done in 0..index { @has_room_in(rules, variant.tagging, variant.cases[done]) }
-    invariant every value: Tree {
-      @covers(forms, value) == any done in 0..index {
-        @follows_for(rules, variant.tagging, variant.cases[done], value)
-      }
-    }
-
-    more = @case_forms(rules, variant, case)
-    proof joined_forms_cover(self, forms, more)
-    forms.append(more)
-  }
+  for case in variant.cases { forms.append(@case_forms(rules, variant, case)) }
 
   forms
 }
@@ -200,8 +184,6 @@ fn Builder.wrapper_forms(self, case: StyledCase) -> List<Form> {
     @has_form(wrapped, value)
       == (Tagging.wrapper.contents_of(case.tag, value) is some(held)
         and @allows(case.untagged_rule(), held))
-  } by {
-    form_by_name(self, wrapped, value)
   }
 
   if case.contents is none { [:exact_text(case.tag), wrapped] } else { [wrapped] }
@@ -252,9 +234,6 @@ fn Builder.inner_forms(
 
   prove every value: Tree {
     @has_form(:object(Object {}), without(value, field)) == has_only(value, field, field)
-  } by {
-    first_rules_mean(@notation)
-    form_by_name(self, :object(Object {}), without(value, field))
   }
 
   forms

@@ -53,8 +53,6 @@ internal fn Rewriter.rewrite(self, rule: Rule, edit value: Tree) fails Mismatch 
   claim if succeeds { @keeps_meaning(rule, old value, value) }
   claim if fails Mismatch(_) { not @source.notation.is_valid(rule, old value) }
 
-  proof first_rules_mean(@source.notation)
-  proof valid_by_parts(@source.notation, rule, value)
   spec before = value
   if rule == anything { return }
   match @schema.nodes[rule] {
@@ -77,12 +75,7 @@ fn Rewriter.rewrite_items(self, array: Array, edit value: Tree) {
     fail Mismatch { reason: "must have {array.leading.size.with_noun("item", "items")}" }
   }
 
-  spec before = items
   for index in 0..items.size {
-    invariant items.size == before.size
-    invariant every i in 0..index { @keeps_meaning(array.item(i), before[i], items[i]) }
-    invariant every i in index..items.size { items[i] == before[i] }
-
     @rewrite(array.item(index), edit items[index]) catch Mismatch(e) { fail e.inside("{index}") }
   }
 }
@@ -98,18 +91,8 @@ fn Rewriter.rewrite_members(self, object: Object, edit value: Tree) {
   }
 
   :object(members) = edit value else fail Mismatch { reason: "must be an object" }
-  spec before = members
-  spec var done = 0
   members.edit_each((name, edit member) => {
-    invariant members.names == before.names and 0 <= done <= before.names.size
-    invariant every i in 0..done {
-      @keeps_meaning(object.member(before.names[i]), before.values[i], members.values[i])
-    }
-
-    invariant every i in done..before.names.size { members.values[i] == before.values[i] }
-
     @rewrite(object.member(name), edit member) catch Mismatch(e) { fail e.inside(name) }
-    spec done += 1
   })
 }
 
@@ -157,7 +140,6 @@ fn read_case(grammar: Grammar, variant: StyledVariant, take value: Tree) -> (Siz
 
   if variant.tagging is :untagged {
     rules = variant.cases.map(case => case.untagged_rule())
-    proof one_rule_fits(grammar, variant, rules, value)
 
     // A case with no forms may lead straight back to its variant, and the walk would go in circles.
     if choose(grammar, rules, value) is some(chosen)

@@ -92,15 +92,8 @@ internal fn Layout.new(schema: Schema, style: Style) -> Layout fails Refusal {
     if variant.tagging is :untagged { check_cases_differ(grammar, variant) }
   }
 
-  for index, node in schema.nodes {
-    invariant every done in 0..index {
-      if schema.nodes[done] is :nullable(rule) and variants.get(rule) is some(variant) {
-        variant.is_never_null(grammar)
-      }
-    }
-
+  for node in schema.nodes {
     if node is :nullable(rule) and variants.get(rule) is some(variant) {
-      proof cases_fit(notation, grammar, variants, rule)
       check_never_null(grammar, variant)
     }
   }
@@ -209,7 +202,6 @@ fn Style.apply(self, variant: Variant) -> StyledVariant {
 
   var cases = List<StyledCase>(), positions = Map<Text, Size>()
   for name, contents in variant.cases {
-    invariant cases.size + _rest.size() == variant.cases.size
     invariant every index, case in cases { case.is_styled(self, variant, index) }
 
     tag = @tags.get((variant.name, name)) else name

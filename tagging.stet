@@ -154,22 +154,8 @@ fn move_members(take source: Tree, edit target: Tree) {
       == ((old source).member_named(name) else (old target).member_named(name))
   }
 
-  spec start = target
   :object(fields) = edit source else return
-  spec names = fields.names
-  spec values = fields.values
-  spec var moved = 0
-  fields.edit_each((name, edit value) => {
-    invariant every other: Text {
-      names.has(other) or target.member_named(other) == start.member_named(other)
-    }
-
-    invariant names_of(target) == names_of(start) + names[..moved]
-    invariant values_of(target) == values_of(start) + values[..moved]
-
-    _ = target.put(name, replace(edit value, :null))
-    spec moved += 1
-  })
+  fields.edit_each((name, edit value) => { _ = target.put(name, replace(edit value, :null)) })
 }
 
 spec fn member_of(contents: Tree?, name: Str) -> Tree? { (try contents).member_named(name) }

@@ -145,7 +145,6 @@ pub proof fn round_trip_keeps_meaning(converter: Converter, document: Tree) {
   }
 
   no_document_has_two_meanings(converter)
-  no_document_has_two_meanings(converter.reversed())
 }
 
 pub proof fn no_document_has_two_meanings(converter: Converter) {

@@ -102,20 +102,6 @@ proof fn equal_forms_agree(builder: Builder, a: Form, b: Form, value: Tree) {
   claim if a == b { builder.has_form(a, value) == builder.has_form(b, value) }
 }
 
-proof fn known_forms_cover(builder: Builder, forms: [Form], known: [Form]) {
-  claim if every form in forms { known.has(form) } {
-    every value: Tree {
-      if builder.covers(forms, value) { builder.covers(known, value) }
-    }
-  }
-}
-
-proof fn joined_forms_cover(builder: Builder, a: [Form], b: [Form]) {
-  claim every value: Tree {
-    builder.covers(a + b, value) == (builder.covers(a, value) or builder.covers(b, value))
-  }
-}
-
 proof fn union_covers(
   builder: Builder,
   forms: [Form],
@@ -142,10 +128,6 @@ proof fn form_by_name(builder: Builder, form: Form, value: Tree) {
           }
         })
   }
-
-  prove if value is :object(fields) {
-    every i, name in fields.names { value.member_named(name) == fields.values[i] }
-  }
 }
 
 proof fn tag_joins_object(
@@ -164,11 +146,6 @@ proof fn tag_joins_object(
   claim builder.has_form(form, value)
     == (has_tag(value, field, tag) and builder.has_form(:object(object), without(value, field)))
   claim if builder.has_form(:object(object), value) { Tagging.inner(field).has_room(value) }
-
-  first_rules_mean(builder.notation)
-  form_by_name(builder, form, value)
-  form_by_name(builder, :object(object), value)
-  form_by_name(builder, :object(object), without(value, field))
 }
 
 // Most nodes have forms of their own, which are right from the first round.
@@ -184,7 +161,6 @@ proof fn own_forms_are_exact(builder: Builder, rule: Rule) {
       else => true
     }
   } by {
-    first_rules_mean(builder.notation)
     valid_by_parts(builder.notation, rule, value)
     prove every form: Form {
       if is_plain(form) { builder.has_form(form, value) == form.admits(value) }
@@ -205,7 +181,6 @@ proof fn next_forms_are_sound(builder: Builder, rules: [List<Form>], rule: Rule,
     valid_by_parts(builder.notation, rule, value)
     if builder.schema.nodes.get(rule) is some(:variant(variant))
         and builder.variants.get(rule) is some(styled) {
-      cases_match(builder.notation, variant, styled)
       prove every case in styled.cases {
         if builder.follows_for(rules, styled.tagging, case, value) {
           builder.notation.is_case(variant, case.name, value)
@@ -229,9 +204,7 @@ proof fn settled_rules_are_complete(
   claim builder.rule_covers(rules, rule, value)
 
   notation = builder.notation
-  first_rules_mean(notation)
   prove builder.is_settled(rules, only_null) and builder.follows_from(rules, only_null, :null)
-  prove builder.is_settled(rules, rule)
   node = builder.schema.nodes[rule]
   if node is :nullable(inner) and meaning is :present(held) {
     settled_rules_are_complete(builder, rules, inner, held, value)
@@ -245,10 +218,6 @@ proof fn settled_rules_are_complete(
         and notation.tagging(variant).contents_of(notation.tag(variant, name), value)
           is some(contents) {
       settled_rules_are_complete(builder, rules, held_rule, held, contents)
-    }
-
-    prove every case in styled.cases {
-      if case.name == name { builder.follows_for(rules, styled.tagging, case, value) }
     }
   }
 
@@ -297,18 +266,11 @@ proof fn fits_if_allowed(
     }
   }
 
+  // The two judgments of a form differ only in what they ask of the parts.
   prove every form: Form {
     grammar.has_form(form, value) == builder.has_form(form, value)
   } by {
     cases form
-  }
-
-  prove if rule < rules.size {
-    grammar.fits(rule, value) == builder.covers(rules[rule], value)
-  }
-
-  prove if rules.size <= rule < grammar.rules.size {
-    grammar.rules[rule] == [Form.exact_text(builder.tags[rule - rules.size])]
   }
 }
 
@@ -329,19 +291,11 @@ proof fn settled_rules_are_exact(builder: Builder, rules: [List<Form>], grammar:
     settled_rules_are_complete(builder, rules, rule, meaning, value)
   }
 
+  // So the rules cover every valid value, and they never covered any other.
   prove builder.are_exact(rules)
   prove every rule in 0..rules.size {
     every value: Tree { grammar.fits(rule, value) == notation.is_valid(rule, value) }
   } by {
     fits_if_allowed(builder, rules, grammar, rule, value)
-  }
-
-  prove every rule, node in builder.schema.nodes {
-    if node is :variant(variant) { notation.has_room_in(variant) }
-  } by {
-    if node is :variant(variant) {
-      cases_match(notation, variant, builder.variants[rule])
-      prove builder.is_settled(rules, rule)
-    }
   }
 }

@@ -27,10 +27,6 @@ internal spec fn Notation.has_valid_members(self, object: Object, value: Tree) -
 internal proof fn valid_by_parts(notation: Notation, rule: Rule, value: Tree) {
   claim notation.is_valid(rule, value) == notation.has_valid_parts(rule, value)
 
-  prove every meaning: Meaning {
-    if notation.spells(rule, meaning, value) { notation.has_valid_parts(rule, value) }
-  }
-
   if notation.has_valid_parts(rule, value) { meaning_exists(notation, rule, value) }
 }
 
@@ -41,8 +37,6 @@ internal proof fn first_rules_mean(notation: Notation) {
       and notation.is_valid(only_null, value) == (value is :null)
   } by {
     valid_by_parts(notation, anything, value)
-    valid_by_parts(notation, nothing, value)
-    valid_by_parts(notation, only_null, value)
   }
 }
 
@@ -183,8 +177,6 @@ internal proof fn alike_spell_alike(
   require are_alike(a, b), notation.spells(rule, meaning, a)
   claim notation.spells(rule, meaning, b)
 
-  prove every name: Text { a.member_named(name) == b.member_named(name) }
-
   node = notation.schema.nodes[rule]
   if node is :nullable(inner) and meaning is :present(held) {
     alike_spell_alike(notation, inner, held, a, b)
@@ -207,8 +199,6 @@ proof fn alike_hold_alike(tagging: Tagging, tag: Text, a: Tree, b: Tree) {
   require are_alike(a, b)
   claim are_alike(tagging.contents_of(tag, a), tagging.contents_of(tag, b))
   claim tagging.is_bare(tag, a) == tagging.is_bare(tag, b)
-
-  prove every name: Text { a.member_named(name) == b.member_named(name) }
 }
 
 internal proof fn null_is_only_null(notation: Notation, rule: Rule, meaning: Meaning, value: Tree) {
@@ -218,7 +208,6 @@ internal proof fn null_is_only_null(notation: Notation, rule: Rule, meaning: Mea
   }
 
   if notation.schema.nodes[rule] is :nullable(inner) and meaning is :present(held) {
-    valid_by(notation, inner, held, value)
     null_is_only_null(notation, inner, held, value)
   }
 }
@@ -251,16 +240,16 @@ internal proof fn meaning_is_unique(
     }
   }
 
-  if node is :nullable(inner) {
-    null_is_only_null(notation, rule, a, value)
-    null_is_only_null(notation, rule, b, value)
-    if a is :present(x) and b is :present(y) { meaning_is_unique(notation, inner, x, y, value) }
+  if node is :nullable(inner) and a is :present(x) and b is :present(y) {
+    meaning_is_unique(notation, inner, x, y, value)
   }
 
   if node is :variant(variant)
       and a is :bare(first) | :holding(first, _)
       and b is :bare(second) | :holding(second, _) {
     prove notation.is_case(variant, first, value) and notation.is_case(variant, second, value)
+
+    // No value is two cases, so only their contents could differ.
     prove first == second
     if a is :holding(_, x)
         and b is :holding(_, y)

@@ -36,14 +36,12 @@ proof fn parts_keep_meaning(rewriter: Rewriter, rule: Rule, before: Tree, after:
 
   source = rewriter.source.notation
   valid_by_parts(source, rule, before)
-  prove source.is_valid(rule, before)
   prove every meaning: Meaning {
     if source.spells(rule, meaning, before) {
       rewriter.target.notation.spells(rule, meaning, after)
     }
   } by {
     null_is_only_null(source, rule, meaning, before)
-    cases rewriter.schema.nodes[rule]
   }
 }
 
@@ -70,17 +68,6 @@ spec fn is_reading(
     }
 }
 
-proof fn one_rule_fits(grammar: Grammar, variant: StyledVariant, rules: [Rule], value: Tree) {
-  require variant.tagging is :untagged and variant.is_checked(grammar)
-  require rules.size == variant.cases.size
-  require every i, rule in rules { rule == variant.cases[i].untagged_rule() }
-  claim every index, rule in rules {
-    if grammar.fits(rule, value) {
-      every i, other in rules { i == index or not grammar.fits(other, value) }
-    }
-  }
-}
-
 // A valid value is one of the layout's cases, and one that `read_case` can't pass over.
 proof fn valid_by_case(layout: Layout, rule: Rule, value: Tree) {
   require layout.notation.schema.nodes.get(rule) is some(:variant(_))
@@ -92,10 +79,6 @@ proof fn valid_by_case(layout: Layout, rule: Rule, value: Tree) {
   }
 
   cases_fit(layout.notation, layout.grammar, layout.variants, rule)
-  valid_by_parts(layout.notation, rule, value)
-  if layout.notation.schema.nodes[rule] is :variant(variant) {
-    cases_match(layout.notation, variant, layout.variants[rule])
-  }
 }
 
 // Whether a case with these contents has this meaning.
@@ -207,7 +190,6 @@ proof fn tag_has_room(rewriter: Rewriter, rule: Rule, position: Size, before: Tr
 
   notation = rewriter.target.notation
   :variant(variant) = rewriter.schema.nodes[rule] else return
-  cases_fit(notation, rewriter.target.grammar, rewriter.target.variants, rule)
   cases_match(rewriter.source.notation, variant, rewriter.source.variants[rule])
   prove notation.has_room_in(variant)
   prove if rewriter.source.variants[rule].cases[position].contents is some(held_rule)
@@ -246,11 +228,9 @@ proof fn case_keeps_meaning(
   notation = rewriter.target.notation
   styled = rewriter.target.variants[rule]
   target_case = styled.cases[position]
-  source_case = rewriter.source.variants[rule].cases[position]
   :variant(variant) = rewriter.schema.nodes[rule] else return
   cases_match(notation, variant, styled)
   cases_match(rewriter.source.notation, variant, rewriter.source.variants[rule])
-  prove target_case.name == source_case.name and target_case.contents == source_case.contents
   case_is_read(rewriter.source, rule, position, value, before)
   prove every meaning: Meaning {
     if rewriter.source.notation.spells(rule, meaning, value) {

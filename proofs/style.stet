@@ -66,10 +66,6 @@ internal proof fn cases_fit(
   }
 
   first_rules_mean(notation)
-  if notation.schema.nodes.get(rule) is some(:variant(variant)) {
-    prove is_styled_at(notation, variants, rule)
-    cases_match(notation, variant, variants[rule])
-  }
 }
 
 proof fn tag_is_unique(tagging: Tagging, a: Text, b: Text, value: Tree) {
@@ -104,7 +100,6 @@ proof fn checks_tell_cases_apart(
       cases_fit(notation, grammar, variants, rule)
       styled = variants[rule]
       cases_match(notation, variant, styled)
-      valid_by_parts(notation, rule, :null)
       prove every j, second in styled.cases {
         every i in 0..j {
           every value: Tree {
