@@ -3,6 +3,7 @@
 ## Open questions about the spec
 - **Does "preserves" mean the same bytes?** We take it to mean the same cases and contents. Whitespace and string escapes aren't kept, and a tag field comes back first in its object.
 - **Should an inner tag be allowed in an object that may have unlisted fields?** One of them could have the tag's name, so we refuse the style, unless the record declares that name `:absent`. The alternative is to accept the style and then fail on some valid documents.
+- **Should an inner tag be refused over a clash that no document could have?** A record may list the tag's name with a shape that has no value, such as `:text_in([])`, or a case may hold a shape that has no finite value. We go by what's listed and refuse, though rule 5, read strictly, would accept.
 
 ## Rules that must always hold
 1. A document that's converted to an accepted style and back has the same cases and the same contents.
