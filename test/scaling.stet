@@ -1,6 +1,6 @@
 // Checks that no job takes far longer than its size explains. Each is timed against a plain job of
 // the same size, so the machine's speed doesn't matter.
-import variants { Converter, Schema, Style }
+import variants { Converter, Schema, Shape, Style, Tagging }
 
 const wrapper = Style { tagging: :wrapper }
 const untagged = Style { tagging: :untagged }
@@ -66,7 +66,77 @@ fn reads_long_sums() -> Bool {
   reads_like_wrapped("long sums", schema, untagged, sums)
 }
 
+// A way for a Chain to hold the next one, and what's written around that when it's wrapped.
+data Link { shape: Shape, start: Text = "", end: Text = "", tagging: Tagging = :wrapper }
+
+fn links() -> List<Link> {
+  chain = Shape.named("Chain")
+  plain: List<Link> = [
+    Link { shape: chain },
+    Link { shape: :list(chain), start: "[", end: "]" },
+    Link { shape: :record([:others(chain)]), start: `{"key":`, end: "}" },
+  ]
+
+  taggings: List<Tagging> = [:wrapper, :inner("t"), :side_by_side("t", "c"), :untagged]
+  plain + taggings.map(tagging => Link {
+    shape: :named("Holder"),
+    start: `{"holds":{"next":`,
+    end: "}}",
+    tagging,
+  })
+}
+
+// A Chain is an `a` or a `b`, by a mark that comes after the rest of the chain. In the place of
+// a's link, b has a `rival` shape, which the rest of the chain fits too.
+fn reads_chains(link: Link, rival: Shape, is_tuple: Bool) -> Bool {
+  schema = Schema.new(:list(:named("Chain")), [
+    :variant("Chain", [
+      :holding("end", :integer),
+      :holding("a", pair(link.shape, :text_in(["a"]), is_tuple)),
+      :holding("b", pair(rival, :text_in(["b"]), is_tuple)),
+    ]),
+    :variant("Holder", [:holding("holds", :record([:required("next", :named("Chain"))]))]),
+    :variant("Either", [:holding("link", link.shape), :holding("flag", :bool)]),
+  ])
+
+  (start, end) = if is_tuple { ("[", `,["a"]]`) } else { (`{"rest":`, `,"mark":["a"]}`) }
+  chains = nested(`{"a":` + start + link.start, `{"end":1}`, link.end + end + "}", depth)
+  style = Style { ..untagged, overrides: Map.of_pairs([("Holder", link.tagging)]) }
+  holder = if is_tuple { "tuple" } else { "record" }
+  title = "{holder}s of {link.shape}, {link.tagging}, beside {rival}"
+  reads_like_wrapped(title, schema, style, chains)
+}
+
+fn pair(rest: Shape, mark: Shape, is_tuple: Bool) -> Shape {
+  if is_tuple { return :tuple([rest, :tuple([mark])]) }
+  :record([:required("rest", rest), :required("mark", :tuple([mark]))])
+}
+
+// Which side of a sum has the variable is only known at the very bottom.
+fn reads_sums_that_differ_at_the_bottom() -> Bool {
+  schema = Schema.new(:list(:named("Varying")), [
+    :variant("Varying", [
+      :holding("variable", :text),
+      :holding("on_left", :tuple([:named("Varying"), :named("Fixed")])),
+      :holding("on_right", :tuple([:named("Fixed"), :named("Varying")])),
+    ]),
+    :variant("Fixed", [
+      :holding("number", :integer),
+      :holding("sum", :tuple([:named("Fixed"), :named("Fixed")])),
+    ]),
+  ])
+
+  sums = nested(`{"on_left":[`, `{"variable":"x"}`, `,{"number":1}]}`, depth)
+  reads_like_wrapped("sums that differ at the bottom", schema, untagged, sums)
+}
+
 fn main() -> u8 {
-  results = [reads_long_sums()]
+  var results: List<Bool> = [reads_long_sums(), reads_sums_that_differ_at_the_bottom()]
+  for link in links() {
+    for rival in [link.shape, :nullable(link.shape), :named("Either"), :anything] {
+      for is_tuple in [false, true] { results.push(reads_chains(link, rival, is_tuple)) }
+    }
+  }
+
   if results.has(false) { 1 } else { 0 }
 }
