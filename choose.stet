@@ -1,21 +1,50 @@
 // Decides which of several rules a value is meant to fit.
 //
 // Trying each rule in turn would take exponential time on nested values. So all the rules go
-// through the value together, and they stop as soon as only one is left.
+// through the value together, and they stop as soon as only one is left. What they find is kept for
+// the choices further down, which would otherwise go through it all again.
 part proofs/choose
 
 import json { Tree }
 import ./grammar { Form, Grammar, Rule, nothing }
 
+// A search of fewer levels is repeated only a few times, and keeping it could double the memory.
+const min_kept_levels = 8
+
 // One of a rule's forms, which the value hasn't yet been found not to fit.
 data Candidate { rule: Rule, form: read Form }
 
 // The way from a value to one of its parts.
-type Step = item(Size) | member(Str)
+pub type Step = item(Size) | member(Text)
+
+// What's been found out about a value's items or members, by a search that went `levels` deep.
+pub type Findings { parts: Map<Step, Finding>, levels: Int }
+
+// Of the rules that were `asked` about, `left` are the part's contenders.
+data Finding { asked: Set<Rule>, left: Set<Rule>, inside: Findings }
+
+pub fn Findings.new() -> Findings { Findings { parts: Map(), levels: 0 } }
+
+// Removes and returns what's been found out inside one part.
+pub fn Findings.take_inside(edit self, step: Step) -> Findings {
+  claim every grammar: Grammar {
+    every value: Tree {
+      if (old self).are_true_of(grammar, value) {
+        @are_true_of(grammar, value)
+          and if part_at(value, step) is some(part) { result.are_true_of(grammar, part) }
+      }
+    }
+  }
+
+  finding = @parts.swap_remove(step) else return Findings.new()
+  take finding.inside
+}
 
 // Returns the position of the one rule that the value may fit, among rules that don't overlap. The
 // caller still has to check that it does fit, and can then say where it doesn't.
-pub fn choose(grammar: Grammar, rules: [Rule], value: Tree) -> Size? {
+pub fn choose(grammar: Grammar, rules: [Rule], value: Tree, edit findings: Findings) -> Size? {
+  proved require findings.are_true_of(grammar, value)
+  claim findings.are_true_of(grammar, value)
   claim every index, rule in rules {
     if grammar.fits(rule, value)
         and every i, other in rules { i == index or not grammar.fits(other, value) } {
@@ -23,13 +52,15 @@ pub fn choose(grammar: Grammar, rules: [Rule], value: Tree) -> Size? {
     }
   }
 
-  left = contenders(grammar, rules, value)
+  left = contenders(grammar, rules, value, edit findings)
   first = try left.first()
   if left.all(rule => rule == first) { rules.find(first) } else { none }
 }
 
 // Returns some of the rules. The value fits none of the others, and either all of these or none.
-fn contenders(grammar: Grammar, rules: [Rule], value: Tree) -> List<Rule> {
+fn contenders(grammar: Grammar, rules: [Rule], value: Tree, edit findings: Findings) -> List<Rule> {
+  proved require findings.are_true_of(grammar, value)
+  claim findings.are_true_of(grammar, value)
   claim every rule in result { rules.has(rule) }
   claim every rule in rules {
     if grammar.fits(rule, value) { result.has(rule) }
@@ -45,19 +76,21 @@ fn contenders(grammar: Grammar, rules: [Rule], value: Tree) -> List<Rule> {
   if value is :list(items) {
     for index, item in items {
       invariant are_candidates(grammar, candidates, rules, value)
+      invariant findings.are_true_of(grammar, value)
       invariant every i in 0..index { agree(grammar, candidates, :item(i), items[i]) }
 
       if is_settled(candidates) { break }
-      narrow(grammar, edit candidates, :item(index), item)
+      narrow(grammar, edit candidates, :item(index), item, edit findings)
     }
   } else if value is :object(fields) {
     for index, name in fields.names {
+      invariant findings.are_true_of(grammar, value)
       invariant every i in 0..index {
         agree(grammar, candidates, :member(fields.names[i]), fields.values[i])
       }
 
       if is_settled(candidates) { break }
-      narrow(grammar, edit candidates, :member(name), fields.values[index])
+      narrow(grammar, edit candidates, :member(name), fields.values[index], edit findings)
     }
   }
 
@@ -90,7 +123,19 @@ fn is_settled(candidates: [Candidate]) -> Bool {
 }
 
 // Drops the candidates that one item or member of the value rules out.
-fn narrow(grammar: Grammar, edit candidates: List<Candidate>, step: Step, part: Tree) {
+fn narrow(
+  grammar: Grammar,
+  edit candidates: List<Candidate>,
+  step: Step,
+  part: Tree,
+  edit findings: Findings,
+) {
+  proved require findings.are_true_at(grammar, step, part)
+  claim findings.are_true_at(grammar, step, part)
+  claim every other, finding in findings.parts {
+    other == step or identical((old findings).parts.get(other), some(finding))
+  }
+
   claim every candidate in candidates {
     any earlier in old candidates { identical(earlier, candidate) }
   }
@@ -104,8 +149,21 @@ fn narrow(grammar: Grammar, edit candidates: List<Candidate>, step: Step, part: 
   claim agree(grammar, candidates, step, part)
 
   rules = Set.of(candidates.map(candidate => candidate.rule_at(step)))
-  left = Set.of(contenders(grammar, rules.keys(), part))
-  candidates.retain(candidate => left.has(candidate.rule_at(step)))
+  if rules.size == 1 { return }
+
+  var finding = findings.parts.swap_remove(step)
+    else Finding { asked: Set(), left: Set(), inside: Findings.new() }
+  if not finding.asked.has_all(rules) {
+    finding.left = Set.of(contenders(grammar, rules.keys(), part, edit finding.inside))
+    finding.asked = rules
+  }
+
+  prove finding.is_true_of(grammar, part)
+  candidates.retain(candidate => finding.left.has(candidate.rule_at(step)))
+  prove every candidate in candidates { finding.left.has(candidate.rule_at(step)) }
+  prove agree(grammar, candidates, step, part)
+  findings.levels = max(findings.levels, finding.inside.levels + 1)
+  if finding.inside.levels >= min_kept_levels { findings.parts[step] = finding }
 }
 
 fn Candidate.rule_at(self, step: Step) -> Rule {

@@ -2,7 +2,7 @@
 part proofs/rewrite
 
 import json { Tree }
-import ./choose { choose }
+import ./choose { Findings, choose, part_at }
 import ./grammar { Array, Form, Grammar, Object, Rule, anything, nothing }
 import ./meaning {
   Meaning, Notation, alike_spell_alike, first_rules_mean, null_is_only_null, valid_by_parts,
@@ -46,10 +46,12 @@ internal spec fn Rewriter.keeps_meaning(self, rule: Rule, before: Tree, after: T
   }
 }
 
-// Leaves the value partly rewritten if it fails.
+// Leaves the value partly rewritten if it fails. `findings` are from the choices made above it.
 // allow(deep-input): this many levels fit on a program's stack, and the tests go that deep
-internal fn Rewriter.rewrite(self, rule: Rule, edit value: Tree) fails Mismatch | TooDeep {
+internal fn Rewriter.rewrite(self, rule: Rule, edit value: Tree, take findings: Findings)
+    fails Mismatch | TooDeep {
   max_depth max_nesting
+  proved require findings.are_true_of(@source.grammar, value)
   claim if succeeds { @keeps_meaning(rule, old value, value) }
   claim if fails Mismatch(_) { not @source.notation.is_valid(rule, old value) }
 
@@ -57,16 +59,17 @@ internal fn Rewriter.rewrite(self, rule: Rule, edit value: Tree) fails Mismatch 
   if rule == anything { return }
   match @schema.nodes[rule] {
     :plain(forms) => if not forms.any(form => form.admits(value)) { fail none_of(forms) }
-    :array(array) => @rewrite_items(array, edit value)
-    :object(object) => @rewrite_members(object, edit value)
-    :nullable(inner) => if value is not :null { @rewrite(inner, edit value) }
-    :variant(_) => value = @rewrite_variant(rule, replace(edit value, :null))
+    :array(array) => @rewrite_items(array, edit value, findings)
+    :object(object) => @rewrite_members(object, edit value, findings)
+    :nullable(inner) => if value is not :null { @rewrite(inner, edit value, findings) }
+    :variant(_) => value = @rewrite_variant(rule, replace(edit value, :null), findings)
   }
 
   proof parts_keep_meaning(self, rule, before, value)
 }
 
-fn Rewriter.rewrite_items(self, array: Array, edit value: Tree) {
+fn Rewriter.rewrite_items(self, array: Array, edit value: Tree, take findings: Findings) {
+  proved require findings.are_true_of(@source.grammar, value)
   claim if succeeds { @keeps_items(array, old value, value) }
   claim if fails Mismatch(_) { not @source.notation.has_valid_items(array, old value) }
 
@@ -76,12 +79,19 @@ fn Rewriter.rewrite_items(self, array: Array, edit value: Tree) {
   }
 
   for index in 0..items.size {
-    @rewrite(array.item(index), edit items[index]) catch Mismatch(e) { fail e.inside("{index}") }
+    invariant findings.are_true_of(@source.grammar, old value)
+
+    prove identical(part_at(old value, :item(index)), some(items[index]))
+    inside = findings.take_inside(:item(index))
+    @rewrite(array.item(index), edit items[index], inside) catch Mismatch(e) {
+      fail e.inside("{index}")
+    }
   }
 }
 
 // allow(deep-input): `rewrite` limits the depth
-fn Rewriter.rewrite_members(self, object: Object, edit value: Tree) {
+fn Rewriter.rewrite_members(self, object: Object, edit value: Tree, take findings: Findings) {
+  proved require findings.are_true_of(@source.grammar, value)
   claim if succeeds { @keeps_members(object, old value, value) }
   claim if fails Mismatch(_) { not @source.notation.has_valid_members(object, old value) }
 
@@ -92,27 +102,34 @@ fn Rewriter.rewrite_members(self, object: Object, edit value: Tree) {
 
   :object(members) = edit value else fail Mismatch { reason: "must be an object" }
   members.edit_each((name, edit member) => {
-    @rewrite(object.member(name), edit member) catch Mismatch(e) { fail e.inside(name) }
+    invariant findings.are_true_of(@source.grammar, old value)
+
+    prove identical(part_at(old value, :member(name)), some(member))
+    inside = findings.take_inside(:member(name))
+    @rewrite(object.member(name), edit member, inside) catch Mismatch(e) { fail e.inside(name) }
   })
 }
 
-fn Rewriter.rewrite_variant(self, rule: Rule, take value: Tree) -> Tree {
+fn Rewriter.rewrite_variant(self, rule: Rule, take value: Tree, take findings: Findings) -> Tree {
   proved require @schema.nodes.get(rule) is some(:variant(_))
+  proved require findings.are_true_of(@source.grammar, value)
   claim if succeeds { @keeps_meaning(rule, old value, result) }
   claim if fails Mismatch(_) { not @source.notation.is_valid(rule, old value) }
 
   spec before = value
   source = @source.variants[rule]
   proof valid_by_case(@source, rule, value)
-  var (position, contents) = read_case(@source.grammar, source, value)
+  var (position, contents) = read_case(@source.grammar, source, value, edit findings)
   spec found = contents
   proof case_is_read(@source, rule, position, before, found)
   case = source.cases[position]
   if case.contents is some(contents_rule) {
     edit held = contents
       else fail Mismatch { reason: "must have contents for {source.name}.{case.name}" }
-    @rewrite(contents_rule, edit held) catch Mismatch(e) {
-      fail if source.tagging.contents_field(case.tag) is some(field) { e.inside(field) } else { e }
+    field = source.tagging.contents_field(case.tag)
+    if field is some(name) { findings = findings.take_inside(:member(name)) }
+    @rewrite(contents_rule, edit held, findings) catch Mismatch(e) {
+      fail if field is some(name) { e.inside(name) } else { e }
     }
   } else {
     if not source.tagging.is_blank(contents) {
@@ -131,8 +148,14 @@ fn Rewriter.rewrite_variant(self, rule: Rule, take value: Tree) -> Tree {
 }
 
 // Returns the position of the value's case, and the value without its tag.
-fn read_case(grammar: Grammar, variant: StyledVariant, take value: Tree) -> (Size, Tree?) {
-  proved require variant.is_checked(grammar)
+fn read_case(
+  grammar: Grammar,
+  variant: StyledVariant,
+  take value: Tree,
+  edit findings: Findings,
+) -> (Size, Tree?) {
+  proved require variant.is_checked(grammar) and findings.are_true_of(grammar, value)
+  claim findings.are_true_of(grammar, old value)
   claim if succeeds { is_reading(grammar, variant, old value, result.0, result.1) }
   claim if fails {
     every case in variant.cases { not may_be(grammar, variant, case, old value) }
@@ -142,7 +165,7 @@ fn read_case(grammar: Grammar, variant: StyledVariant, take value: Tree) -> (Siz
     rules = variant.cases.map(case => case.untagged_rule())
 
     // A case with no forms may lead straight back to its variant, and the walk would go in circles.
-    if choose(grammar, rules, value) is some(chosen)
+    if choose(grammar, rules, value, edit findings) is some(chosen)
         and not grammar.rules[rules[chosen]].is_empty() {
       return (chosen, value)
     }
