@@ -1,5 +1,6 @@
 // Checks that no job takes far longer than its size explains. Each is timed against a plain job of
 // the same size, so the machine's speed doesn't matter.
+import json
 import variants { Converter, Schema, Shape, Style, Tagging }
 
 const wrapper = Style { tagging: :wrapper }
@@ -7,6 +8,7 @@ const untagged = Style { tagging: :untagged }
 
 // Work that grows with the square of these sizes takes over a hundred times as long as it should.
 const depth = 1000
+const choices = 10_000
 const max_ratio = 20
 
 // Returns the best of several runs, since the machine may be busy.
@@ -130,8 +132,26 @@ fn reads_sums_that_differ_at_the_bottom() -> Bool {
   reads_like_wrapped("sums that differ at the bottom", schema, untagged, sums)
 }
 
+fn codes(prefix: Str, count: Size) -> List<Text> {
+  List.filled_by(count, index => "{prefix}{index.zero_pad(5)}")
+}
+
+// Times reading codes from a long list, such as all the airports, against reading any strings.
+fn reads_listed_codes() -> Bool {
+  airports = codes("a", choices)
+  document = json.encode(airports)
+  listed = Converter.new(Schema.new(:list(:text_in(airports)), []), wrapper, untagged)
+  plain = Converter.new(Schema.new(:list(:text), []), wrapper, untagged)
+  time = time_of(() => _ = listed.convert(document))
+  keeps_pace("listed codes", time, time_of(() => _ = plain.convert(document)))
+}
+
 fn main() -> u8 {
-  var results: List<Bool> = [reads_long_sums(), reads_sums_that_differ_at_the_bottom()]
+  var results: List<Bool> = [
+    reads_long_sums(),
+    reads_listed_codes(),
+    reads_sums_that_differ_at_the_bottom(),
+  ]
   for link in links() {
     for rival in [link.shape, :nullable(link.shape), :named("Either"), :anything] {
       for is_tuple in [false, true] { results.push(reads_chains(link, rival, is_tuple)) }
