@@ -1,7 +1,7 @@
 // Checks that no job takes far longer than its size explains. Each is timed against a plain job of
 // the same size, so the machine's speed doesn't matter.
 import json
-import variants { Converter, Schema, Shape, Style, Tagging }
+import variants { Case, Converter, Schema, Shape, Style, Tagging }
 
 const wrapper = Style { tagging: :wrapper }
 const untagged = Style { tagging: :untagged }
@@ -146,6 +146,58 @@ fn reads_listed_codes() -> Bool {
   keeps_pace("listed codes", time, time_of(() => _ = plain.convert(document)))
 }
 
+// A place in a schema for a choice of codes, and what's written around a code when it's wrapped.
+table Place     | start: Str | end: Str {
+  alone         | ""         | ""
+  nullable      | ""         | ""
+  beside_number | `{"a":`    | "}"
+  beside_others | `{"a":`    | "}"
+  in_both_cases | `{"a":[`   | ",1]}"
+}
+
+fn Place.schema(self, code: Shape, count: Size) -> Schema {
+  (a, b): (Shape, Shape) = match self {
+    :alone | :nullable => (:null, :integer)
+    :beside_number => (code, :integer)
+    :beside_others => (code, :text_in(codes("b", count)))
+    :in_both_cases => (:tuple([code, :integer]), :tuple([code, :text]))
+  }
+
+  item: Shape = match self {
+    :alone => code
+    :nullable => :nullable(code)
+    else => :named("Either")
+  }
+
+  Schema.new(:list(item), [
+    :variant("Code", codes("a", count).map(name => Case.bare(name))),
+    :variant("Either", [:holding("a", a), :holding("b", b)]),
+  ])
+}
+
+// Checks a style, and converts each of `count` codes to it and back. The codes are the cases of a
+// variant if there's a tagging for it, and otherwise a list of strings.
+fn convert_codes(place: Place, tagging: Tagging?, count: Size) {
+  names = codes("a", count)
+  schema = place.schema(if tagging is none { :text_in(names) } else { :named("Code") }, count)
+  style = Style { ..untagged, overrides: Map.of_pairs([("Code", tagging else Tagging.wrapper)]) }
+  document = "[{names.map(name => "{place.start}{json.quote(name)}{place.end}").join(",")}]"
+  converter = Converter.new(schema, wrapper, style)
+  if converter.reversed().convert(converter.convert(document)) != document {
+    panic("codes changed")
+  }
+}
+
+// Times one long choice of codes against many short ones.
+fn takes_many_codes(place: Place, tagging: Tagging?) -> Bool {
+  few = 20
+  keeps_pace(
+    "{tagging.map(each => "{each} cases") else "strings"}, {place.name}",
+    time_of(() => convert_codes(place, tagging, choices)),
+    time_of(() => for _ in 0..choices / few { convert_codes(place, tagging, few) }),
+  )
+}
+
 fn main() -> u8 {
   var results: List<Bool> = [
     reads_long_sums(),
@@ -155,6 +207,15 @@ fn main() -> u8 {
   for link in links() {
     for rival in [link.shape, :nullable(link.shape), :named("Either"), :anything] {
       for is_tuple in [false, true] { results.push(reads_chains(link, rival, is_tuple)) }
+    }
+  }
+
+  for place in Place.all { results.push(takes_many_codes(place, none)) }
+
+  // Inside an untagged case, a variant's cases are compared in pairs, as README.md says.
+  for place in [Place.alone, :nullable] {
+    for tagging in [Tagging.wrapper, :inner("t"), :side_by_side("t", "c")] {
+      results.push(takes_many_codes(place, tagging))
     }
   }
 
