@@ -119,9 +119,10 @@ fn Builder.forms_of(self, rules: [List<Form>], rule: Rule) -> List<Form> {
 fn union(rules: [List<Form>], chosen: [Rule]) -> List<Form> {
   claim is_union(result, rules, chosen)
 
+  // A rule's own forms already differ, and there may be too many to compare with each other.
   var forms = List<Form>()
   for rule in chosen {
-    for form in rules[rule] { _ = forms.push_unique(form) }
+    forms.append(rules[rule].filter(form => not forms.has(form)))
   }
 
   forms

@@ -16,7 +16,8 @@ pub type Form =
   | integer
   | number
   | text
-  | exact_text(Text)
+  | exact_text(Text)  // A tag, which is quicker to compare than to look up.
+  | text_in(Set<Text>)
   | array(Array)
   | object(Object)
 
@@ -49,6 +50,7 @@ pub fn Form.admits(self, value: Tree) -> Bool {
     :number => value is :number(_)
     :text => value is :text(_)
     :exact_text(expected) => value is :text(actual) and actual == expected
+    :text_in(texts) => value is :text(text) and texts.has(text)
     :array(array) => value is :list(items) and items.size >= array.leading.size
     :object(object) =>
       value is :object(_) and object.required.all(name => value.get(name) is not none)
@@ -63,6 +65,7 @@ pub fn Form.description(self) -> Text {
     :number => "a number"
     :text => "a string"
     :exact_text(text) => json.quote(text)
+    :text_in(texts) => texts.map(text => json.quote(text)).join(" or ")
     :array(_) => "an array"
     :object(_) => "an object"
   }
@@ -88,6 +91,7 @@ pub spec fn Grammar.has_form(self, form: Form, value: Tree) -> Bool {
     :number => value is :number(_)
     :text => value is :text(_)
     :exact_text(expected) => value is :text(actual) and actual == expected
+    :text_in(texts) => value is :text(text) and texts.has(text)
     :array(array) => value is :list(items)
       and items.size >= array.leading.size
       and every index, item in items { @fits(array.item(index), item) }

@@ -138,8 +138,24 @@ fn common_scalar(a: Form, b: Form) -> Tree? {
     (:text, :text) => :text("")
     (:text, :exact_text(text)) | (:exact_text(text), :text) => :text(text)
     (:exact_text(x), :exact_text(y)) if x == y => :text(x)
+    (:exact_text(text), :text_in(texts)) | (:text_in(texts), :exact_text(text))
+      if texts.has(text) => :text(text)
+    (:text, :text_in(texts)) | (:text_in(texts), :text) => common_text(texts, texts)
+    (:text_in(x), :text_in(y)) => if x.size <= y.size {
+      common_text(x, y)
+    } else {
+      common_text(y, x)
+    }
     else => none
   }
+}
+
+fn common_text(few: Set<Text>, many: Set<Text>) -> Tree? {
+  for text in few {
+    if many.has(text) { return :text(text) }
+  }
+
+  none
 }
 
 // allow(may-not-terminate): each meeting needs only pairs that met in an earlier round

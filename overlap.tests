@@ -25,6 +25,19 @@ test "scalars overlap if they have a value in common" {
   expect shared_by([:exact_text("off"), :bool(false)], [:exact_text("on"), :bool(true)]) is none
 }
 
+test "a list of strings overlaps whatever allows one of them" {
+  listed = Form.text_in(Set.of(["a", "b", "c"]))
+  (other, shared): (Form, Text?) = each(
+    (:text, `"a"`),
+    (:exact_text("b"), `"b"`),
+    (:exact_text("x"), none),
+    (:text_in(Set.of(["x", "c"])), `"c"`),
+    (:text_in(Set.of(["x", "y"])), none),
+  )
+
+  expect shared_by([listed], [other]) == shared and shared_by([other], [listed]) == shared
+}
+
 test "any two lists share the empty one, but tuples have to agree on each item" {
   integers = Form.array(Array { rest: integer })
   expect shared_by([integers], [:array(Array { rest: text })]) == "[]"

@@ -146,7 +146,7 @@ fn Builder.rule_for(edit self, shape: Shape) -> Rule {
     :integer => :plain([:integer])
     :number => :plain([:number])
     :text => :plain([:text])
-    :text_in(texts) => :plain(Set.of(texts).map(text => Form.exact_text(text)))
+    :text_in(texts) => :plain(if texts.is_empty() { [] } else { [:text_in(Set.of(texts))] })
     :list(item) => :array(Array { rest: @rule_for(item) })
     :tuple(items) => :array(Array { leading: items.map(item => @rule_for(item)) })
     :record(fields) => :object(@object(fields))

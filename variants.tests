@@ -111,6 +111,13 @@ test "a document that doesn't fit is rejected, with the place in it" {
   expect complaint(`["blank"]`, inner) == `"/0" must be an object with a tag in "type", for Figure`
 }
 
+test "a string that isn't listed is rejected, with those that are" {
+  (texts, reason): (List<Text>, Text) =
+    each((["on", "off", "on"], `must be "on" or "off"`), ([], "isn't allowed"))
+  converter = Converter.new(Schema.new(:text_in(texts), []), wrapper, inner)
+  expect converter.convert(`"of"`) fails Mismatch(e) and e.reason == reason
+}
+
 test "text that a JSON parser would read with a loss is rejected" {
   expect convert(`[{"type":"line","type":"blank"}]`, inner) fails json.Error {
     cause: :duplicate_name,
