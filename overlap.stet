@@ -179,8 +179,6 @@ fn common_array(grammar: Grammar, meetings: Meetings, a: Array, b: Array) -> Tre
 
   var items = List<Tree>()
   for index in 0..max(a.leading.size, b.leading.size) {
-    invariant items.size == index
-
     items.push(common_value(grammar, meetings, (a.item(index), b.item(index))))
   }
 

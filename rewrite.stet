@@ -2,7 +2,7 @@
 part proofs/rewrite
 
 import json { Tree }
-import ./choose { Findings, choose, part_at }
+import ./choose { Findings, choose }
 import ./grammar { Array, Form, Grammar, Object, Rule, anything, nothing }
 import ./meaning {
   Meaning, Notation, alike_spell_alike, first_rules_mean, null_is_only_null, valid_by_parts,
@@ -81,7 +81,6 @@ fn Rewriter.rewrite_items(self, array: Array, edit value: Tree, take findings: F
   for index in 0..items.size {
     invariant findings.are_true_of(@source.grammar, old value)
 
-    prove identical(part_at(old value, :item(index)), some(items[index]))
     inside = findings.take_inside(:item(index))
     @rewrite(array.item(index), edit items[index], inside) catch Mismatch(e) {
       fail e.inside("{index}")
@@ -104,7 +103,6 @@ fn Rewriter.rewrite_members(self, object: Object, edit value: Tree, take finding
   members.edit_each((name, edit member) => {
     invariant findings.are_true_of(@source.grammar, old value)
 
-    prove identical(part_at(old value, :member(name)), some(member))
     inside = findings.take_inside(:member(name))
     @rewrite(object.member(name), edit member, inside) catch Mismatch(e) { fail e.inside(name) }
   })

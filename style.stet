@@ -80,6 +80,7 @@ internal fn Layout.new(schema: Schema, style: Style) -> Layout fails Refusal {
   notation: ProofOnly<Notation> = proof_only(Notation { schema, style })
   var variants = Map<Rule, StyledVariant>()
   for rule, node in schema.nodes {
+    // Each variant so far has its style, which is what `grammar_of` requires of them all.
     invariant every done in 0..rule { is_styled_at(notation, variants, done) }
     invariant every each, _ in variants { schema.nodes.get(each) is some(:variant(_)) }
 

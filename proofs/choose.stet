@@ -32,7 +32,7 @@ spec fn agree(grammar: Grammar, candidates: [Candidate], step: Step, part: Tree)
   }
 }
 
-internal spec fn part_at(value: Tree, step: Step) -> Tree? {
+spec fn part_at(value: Tree, step: Step) -> Tree? {
   claim if result is some(part) { part.weight() < value.weight() }
 
   match step {

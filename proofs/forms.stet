@@ -162,9 +162,6 @@ proof fn own_forms_are_exact(builder: Builder, rule: Rule) {
     }
   } by {
     valid_by_parts(builder.notation, rule, value)
-    prove every form: Form {
-      if is_plain(form) { builder.has_form(form, value) == form.admits(value) }
-    }
   }
 }
 
@@ -177,16 +174,7 @@ proof fn next_forms_are_sound(builder: Builder, rules: [List<Form>], rule: Rule,
   claim every value: Tree {
     if builder.covers(forms, value) { builder.notation.is_valid(rule, value) }
   } by {
-    first_rules_mean(builder.notation)
     valid_by_parts(builder.notation, rule, value)
-    if builder.schema.nodes.get(rule) is some(:variant(variant))
-        and builder.variants.get(rule) is some(styled) {
-      prove every case in styled.cases {
-        if builder.follows_for(rules, styled.tagging, case, value) {
-          builder.notation.is_case(variant, case.name, value)
-        }
-      }
-    }
   }
 }
 
@@ -269,8 +257,6 @@ proof fn fits_if_allowed(
   // The two judgments of a form differ only in what they ask of the parts.
   prove every form: Form {
     grammar.has_form(form, value) == builder.has_form(form, value)
-  } by {
-    cases form
   }
 }
 
