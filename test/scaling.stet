@@ -198,11 +198,30 @@ fn takes_many_codes(place: Place, tagging: Tagging?) -> Bool {
   )
 }
 
+// Times rejecting a document against converting a valid one of about the same size.
+fn rejects_like_valid(title: Str, converter: Converter, invalid: Str, valid: Str) -> Bool {
+  time = time_of(() => {
+    _ = converter.convert(invalid) catch _ { return }
+    panic("{title} wasn't rejected")
+  })
+
+  keeps_pace(title, time, time_of(() => _ = converter.convert(valid)))
+}
+
+fn rejects_under_long_names() -> Bool {
+  schema = Schema.new(:named("Folder"), [:record("Folder", [:others(:named("Folder"))])])
+  start = "\{{json.quote("x".repeat(1000))}:".repeat(4 * depth)
+  end = "}".repeat(4 * depth)
+  converter = Converter.new(schema, wrapper, untagged)
+  rejects_like_valid("long names", converter, start + "1" + end, start + `{}` + end)
+}
+
 fn main() -> u8 {
   var results: List<Bool> = [
     reads_long_sums(),
     reads_listed_codes(),
     reads_sums_that_differ_at_the_bottom(),
+    rejects_under_long_names(),
   ]
   for link in links() {
     for rival in [link.shape, :nullable(link.shape), :named("Either"), :anything] {
