@@ -5,6 +5,7 @@ import variants { Case, Converter, Schema, Shape, Style, Tagging }
 
 const wrapper = Style { tagging: :wrapper }
 const untagged = Style { tagging: :untagged }
+const taggings: List<Tagging> = [:wrapper, :inner("t"), :side_by_side("t", "c"), :untagged]
 
 // Work that grows with the square of these sizes takes over a hundred times as long as it should.
 const depth = 1000
@@ -79,7 +80,6 @@ fn links() -> List<Link> {
     Link { shape: :record([:others(chain)]), start: `{"key":`, end: "}" },
   ]
 
-  taggings: List<Tagging> = [:wrapper, :inner("t"), :side_by_side("t", "c"), :untagged]
   plain + taggings.map(tagging => Link {
     shape: :named("Holder"),
     start: `{"holds":{"next":`,
@@ -216,6 +216,28 @@ fn rejects_under_long_names() -> Bool {
   rejects_like_valid("long names", converter, start + "1" + end, start + `{}` + end)
 }
 
+// A long name or tag, which the rejection has to quote, is at the bottom of a deep chain.
+fn rejects_deep_down(tagging: Tagging, bad_end: Str) -> Bool {
+  schema = Schema.new(:named("Chain"), [
+    :variant("Chain", [
+      :holding("link", :record([:required("to", :list(:named("Chain")))])),
+      :holding("end", :record([:required("last", :named("End"))])),
+    ]),
+    :variant("End", [:holding("words", :record([:others(:text)]))]),
+  ])
+
+  style = Style { tagging, overrides: Map.of_pairs([("End", Tagging.wrapper)]) }
+  there = Converter.new(schema, wrapper, style)
+  short = there.convert(
+    `{"link":{"to":[`.repeat(depth) + `{"end":{"last":{"words":{}}}}` + "]}}".repeat(depth)
+  )
+
+  long = "x".repeat(20_000_000)
+  valid = short.replace(`{"words":{}}`, `{"words":{"LONG":""}}`.replace("LONG", long))
+  invalid = short.replace(`{"words":{}}`, bad_end.replace("LONG", long))
+  rejects_like_valid("{bad_end}, {tagging}", there.reversed(), invalid, valid)
+}
+
 fn main() -> u8 {
   var results: List<Bool> = [
     reads_long_sums(),
@@ -235,6 +257,12 @@ fn main() -> u8 {
   for place in [Place.alone, :nullable] {
     for tagging in [Tagging.wrapper, :inner("t"), :side_by_side("t", "c")] {
       results.push(takes_many_codes(place, tagging))
+    }
+  }
+
+  for tagging in taggings {
+    for bad_end in [`{"words":{"LONG":1}}`, `{"LONG":{}}`] {
+      results.push(rejects_deep_down(tagging, bad_end))
     }
   }
 
