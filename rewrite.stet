@@ -24,6 +24,14 @@ Mismatch is Shown {
   }
 }
 
+// A mismatch on its way out of the walk. Each level adds a step, so the innermost is first.
+internal data Fault { reason: Text, steps: List<Text> = [] }
+
+internal fn Fault.mismatch(self) -> Mismatch {
+  steps = @steps.reversed().map(step => "/{step.replace("~", "~0").replace("/", "~1")}")
+  Mismatch { path: steps.join(""), reason: @reason }
+}
+
 internal type Rewriter {
   pub readonly schema: read Schema,
   pub readonly source: read Layout,
@@ -49,11 +57,11 @@ internal spec fn Rewriter.keeps_meaning(self, rule: Rule, before: Tree, after: T
 // Leaves the value partly rewritten if it fails. `findings` are from the choices made above it.
 // allow(deep-input): this many levels fit on a program's stack, and the tests go that deep
 internal fn Rewriter.rewrite(self, rule: Rule, edit value: Tree, take findings: Findings)
-    fails Mismatch | TooDeep {
+    fails Fault | TooDeep {
   max_depth max_nesting
   proved require findings.are_true_of(@source.grammar, value)
   claim if succeeds { @keeps_meaning(rule, old value, value) }
-  claim if fails Mismatch(_) { not @source.notation.is_valid(rule, old value) }
+  claim if fails Fault(_) { not @source.notation.is_valid(rule, old value) }
 
   spec before = value
   if rule == anything { return }
@@ -71,18 +79,18 @@ internal fn Rewriter.rewrite(self, rule: Rule, edit value: Tree, take findings: 
 fn Rewriter.rewrite_items(self, array: Array, edit value: Tree, take findings: Findings) {
   proved require findings.are_true_of(@source.grammar, value)
   claim if succeeds { @keeps_items(array, old value, value) }
-  claim if fails Mismatch(_) { not @source.notation.has_valid_items(array, old value) }
+  claim if fails Fault(_) { not @source.notation.has_valid_items(array, old value) }
 
-  :list(items) = edit value else fail Mismatch { reason: "must be an array" }
+  :list(items) = edit value else fail Fault { reason: "must be an array" }
   if items.size < array.leading.size {
-    fail Mismatch { reason: "must have {array.leading.size.with_noun("item", "items")}" }
+    fail Fault { reason: "must have {array.leading.size.with_noun("item", "items")}" }
   }
 
   for index in 0..items.size {
     invariant findings.are_true_of(@source.grammar, old value)
 
     inside = findings.take_inside(:item(index))
-    @rewrite(array.item(index), edit items[index], inside) catch Mismatch(e) {
+    @rewrite(array.item(index), edit items[index], inside) catch Fault(e) {
       fail e.inside("{index}")
     }
   }
@@ -92,19 +100,19 @@ fn Rewriter.rewrite_items(self, array: Array, edit value: Tree, take findings: F
 fn Rewriter.rewrite_members(self, object: Object, edit value: Tree, take findings: Findings) {
   proved require findings.are_true_of(@source.grammar, value)
   claim if succeeds { @keeps_members(object, old value, value) }
-  claim if fails Mismatch(_) { not @source.notation.has_valid_members(object, old value) }
+  claim if fails Fault(_) { not @source.notation.has_valid_members(object, old value) }
 
   if value is :object(_)
       and object.required.first_where(name => value.get(name) is none) is some(name) {
-    fail Mismatch { reason: "must have the field {json.quote(name)}" }
+    fail Fault { reason: "must have the field {json.quote(name)}" }
   }
 
-  :object(members) = edit value else fail Mismatch { reason: "must be an object" }
+  :object(members) = edit value else fail Fault { reason: "must be an object" }
   members.edit_each((name, edit member) => {
     invariant findings.are_true_of(@source.grammar, old value)
 
     inside = findings.take_inside(:member(name))
-    @rewrite(object.member(name), edit member, inside) catch Mismatch(e) { fail e.inside(name) }
+    @rewrite(object.member(name), edit member, inside) catch Fault(e) { fail e.inside(name) }
   })
 }
 
@@ -112,7 +120,7 @@ fn Rewriter.rewrite_variant(self, rule: Rule, take value: Tree, take findings: F
   proved require @schema.nodes.get(rule) is some(:variant(_))
   proved require findings.are_true_of(@source.grammar, value)
   claim if succeeds { @keeps_meaning(rule, old value, result) }
-  claim if fails Mismatch(_) { not @source.notation.is_valid(rule, old value) }
+  claim if fails Fault(_) { not @source.notation.is_valid(rule, old value) }
 
   spec before = value
   source = @source.variants[rule]
@@ -123,15 +131,15 @@ fn Rewriter.rewrite_variant(self, rule: Rule, take value: Tree, take findings: F
   case = source.cases[position]
   if case.contents is some(contents_rule) {
     edit held = contents
-      else fail Mismatch { reason: "must have contents for {source.name}.{case.name}" }
+      else fail Fault { reason: "must have contents for {source.name}.{case.name}" }
     field = source.tagging.contents_field(case.tag)
     if field is some(name) { findings = findings.take_inside(:member(name)) }
-    @rewrite(contents_rule, edit held, findings) catch Mismatch(e) {
+    @rewrite(contents_rule, edit held, findings) catch Fault(e) {
       fail if field is some(name) { e.inside(name) } else { e }
     }
   } else {
     if not source.tagging.is_blank(contents) {
-      fail Mismatch { reason: "must have no contents for {source.name}.{case.name}" }
+      fail Fault { reason: "must have no contents for {source.name}.{case.name}" }
     }
 
     contents = none
@@ -168,24 +176,25 @@ fn read_case(
       return (chosen, value)
     }
 
-    fail Mismatch { reason: "fits no case of {variant.name}" }
+    fail Fault { reason: "fits no case of {variant.name}" }
   }
 
   detached = variant.tagging.detach(value)
-    else fail Mismatch { reason: "must be {variant.tagging.description()}, for {variant.name}" }
+    else fail Fault { reason: "must be {variant.tagging.description()}, for {variant.name}" }
 
-  position = variant.positions.get(detached.tag) else fail Mismatch {
+  position = variant.positions.get(detached.tag) else fail Fault {
     reason: "has the tag {json.quote(detached.tag)}, which isn't a case of {variant.name}",
   }
 
   (position, take detached.contents)
 }
 
-fn Mismatch.inside(self, step: Str) -> Mismatch {
-  Mismatch { path: "/{step.replace("~", "~0").replace("/", "~1")}{@path}", reason: @reason }
+fn Fault.inside(take self, step: Str) -> Fault {
+  @steps.push(step)
+  self
 }
 
-fn none_of(forms: [Form]) -> Mismatch {
-  if forms.is_empty() { return Mismatch { reason: "isn't allowed" } }
-  Mismatch { reason: "must be {forms.map(form => form.description()).join(" or ")}" }
+fn none_of(forms: [Form]) -> Fault {
+  if forms.is_empty() { return Fault { reason: "isn't allowed" } }
+  Fault { reason: "must be {forms.map(form => form.description()).join(" or ")}" }
 }

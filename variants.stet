@@ -10,7 +10,7 @@ pub module
 import json { Tree }
 import ./choose { Findings }
 import ./meaning { Meaning, Notation, meaning_is_unique }
-import ./rewrite { Rewriter, max_nesting }
+import ./rewrite { Fault, Rewriter, max_nesting }
 import ./schema as schemas
 import ./style as styles { Layout }
 import ./tagging
@@ -105,8 +105,11 @@ pub fn Converter.convert_tree(self, take document: Tree) -> Tree fails Mismatch 
 
   if not is_readable(document) { fail too_large() }
   rewriter = Rewriter.new(@schema, @source, @target)
-  rewriter.rewrite(@schema.root, edit document, Findings.new()) catch TooDeep(_) {
-    fail too_nested()
+  rewriter.rewrite(@schema.root, edit document, Findings.new()) catch e {
+    match e {
+      Fault(fault) => fail fault.mismatch()
+      TooDeep(_) => fail too_nested()
+    }
   }
 
   // Tags add bytes and levels, and what can't be read couldn't be converted back.
