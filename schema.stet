@@ -28,7 +28,10 @@ pub type Field =
 
 pub type Case = bare(Text) | holding(Text, Shape)
 
-pub type Definition = variant(Text, List<Case>) | record(Text, List<Field>)
+pub type Definition =
+  | variant(Text, List<Case>)
+  | variant_sharing(Text, List<Field>, List<Case>)  // The fields belong to all of its cases.
+  | record(Text, List<Field>)
 
 pub type SchemaError =
   | undefined(Text)
@@ -36,6 +39,8 @@ pub type SchemaError =
   | repeated_case(variant: Text, case: Text)
   | repeated_field(Text)
   | repeated_others
+  | shared_others(variant: Text)
+  | shared_absent(variant: Text, field: Text)
 
 SchemaError is Shown {
   fn text(self) -> Text {
@@ -45,6 +50,9 @@ SchemaError is Shown {
       :repeated_case(variant, case) => "{variant} has two cases named {json.quote(case)}"
       :repeated_field(name) => "a record has two fields named {json.quote(name)}"
       :repeated_others => "a record gives the shape of its other fields twice"
+      :shared_others(variant) => "{variant} can't share fields that it doesn't list"
+      :shared_absent(variant, field) =>
+        "{variant} can't rule {json.quote(field)} absent among its shared fields"
     }
   }
 }
@@ -59,7 +67,10 @@ internal type Node =
   | variant(Variant)
 
 // Each case has the rule for its contents, or none if it's bare.
-internal data Variant { name: Text, cases: Map<Text, Rule?> }
+internal data Variant { name: Text, shared: Shared?, cases: Map<Text, Rule?> }
+
+// A variant's shared fields. Taken by themselves, they're a record that has this rule.
+internal data Shared { rule: Rule, names: Set<Text> }
 
 pub type Schema { internal readonly nodes: List<Node>, internal readonly root: Rule }
   claim are_well_formed(@nodes) and @root < @nodes.size
@@ -76,7 +87,8 @@ pub fn Schema.new(root: Shape, definitions: [Definition]) -> Schema fails Schema
 
   for index, definition in definitions {
     node = match definition {
-      :variant(name, cases) => Node.variant(builder.variant(name, cases))
+      :variant(name, cases) => Node.variant(builder.variant(name, [], cases))
+      :variant_sharing(name, shared, cases) => Node.variant(builder.variant(name, shared, cases))
       :record(_, fields) => Node.object(builder.object(fields))
     }
 
@@ -89,7 +101,7 @@ pub fn Schema.new(root: Shape, definitions: [Definition]) -> Schema fails Schema
 
 fn Definition.title(self) -> Str {
   match self {
-    :variant(name, _) | :record(name, _) => name
+    :variant(name, _) | :variant_sharing(name, _, _) | :record(name, _) => name
   }
 }
 
@@ -181,9 +193,10 @@ fn Builder.object(edit self, fields: [Field]) -> Object {
   object
 }
 
-fn Builder.variant(edit self, variant: Str, cases: [Case]) -> Variant {
+fn Builder.variant(edit self, variant: Str, fields: [Field], cases: [Case]) -> Variant {
   claim if succeeds { result.refers_below(@nodes.size) }
 
+  shared = @shared(variant, fields)
   var rules = Map<Text, Rule?>()
   for case in cases {
     (name, contents): (Str, Rule?) = match case {
@@ -195,5 +208,17 @@ fn Builder.variant(edit self, variant: Str, cases: [Case]) -> Variant {
     rules[name] = contents
   }
 
-  Variant { name: variant, cases: rules }
+  Variant { name: variant, shared, cases: rules }
+}
+
+fn Builder.shared(edit self, variant: Str, fields: [Field]) -> Shared? {
+  if fields.is_empty() { return none }
+  for field in fields {
+    if field is :others(_) { fail SchemaError.shared_others(variant) }
+    if field is :absent(name) { fail SchemaError.shared_absent(variant, name) }
+  }
+
+  record = @object(fields)
+  names = Set.of(record.fields.keys())
+  Shared { rule: @add(:record(fields), :object(record)), names }
 }

@@ -25,3 +25,28 @@ test "a name that's missing or repeated is an error" {
   expect Schema.new(:record([:required("x", :text), :absent("x")]), []) fails :repeated_field("x")
   expect Schema.new(:record([:others(:text), :others(:null)]), []) fails :repeated_others
 }
+
+fn sharing(fields: List<Field>) -> Schema {
+  Schema.new(:named("V"), [:variant_sharing("V", fields, [:bare("a")])])
+}
+
+test "a variant's shared fields are a record, and can hold the variant itself" {
+  schema = sharing([:required("id", :text), :optional("cause", :named("V"))])
+  :variant(variant) = schema.nodes[schema.root] else panic("the root is a variant")
+  shared = try variant.shared
+  :object(record) = schema.nodes[shared.rule] else panic("shared fields are a record")
+  expect shared.names.keys() == ["id", "cause"]
+  expect record.required == ["id"] and record.member("cause") == schema.root
+}
+
+test "an empty list of shared fields is the same as none" {
+  expect sharing([]).nodes == Schema.new(:named("V"), [:variant("V", [:bare("a")])]).nodes
+}
+
+test "shared fields can't repeat a name, allow unlisted ones or rule one absent" {
+  id = Field.required("id", :text)
+  expect sharing([id, :optional("id", :text)]) fails :repeated_field("id")
+  expect sharing([id, :others(:text)]) fails :shared_others("V")
+  expect sharing([id, :absent("at")]) fails :shared_absent("V", "at")
+  expect sharing([:optional("at", :named("Time"))]) fails :undefined("Time")
+}

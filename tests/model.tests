@@ -83,6 +83,7 @@ pub fn Model.read(self, shape: Shape, value: Tree, entered: [Text] = []) -> List
     (:nullable(inner), _) => @read(inner, value, entered)
     (:named(name), _) if may_enter(entered, name) => match @definition(name) {
       :record(_, fields) => @read(:record(fields), value)
+      :variant_sharing(_, _, _) => panic("the model has no shared fields yet")
       :variant(_, cases) => cases.flat_map(case => @read_case(name, case, value, entered + [name]))
     }
     else => []
@@ -177,6 +178,7 @@ pub fn Model.faults(self, shape: Shape, value: Tree, entered: [Text] = []) -> Li
     (:nullable(inner), _) => @faults(inner, value, entered)
     (:named(name), _) if may_enter(entered, name) => match @definition(name) {
       :record(_, fields) => @faults(:record(fields), value)
+      :variant_sharing(_, _, _) => panic("the model has no shared fields yet")
       :variant(_, cases) => {
         inside = cases.flat_map(case => @faults_in_case(name, case, value, entered + [name]))
         if inside.is_empty() or @tagging(name) is :untagged { inside + [""] } else { inside }

@@ -145,6 +145,7 @@ fn random_meaning(edit rng: Rng, model: Model, shape: Shape, depth: Int) -> Mean
       random_meaning(edit rng, model, if rng.below(3) == 0 { :null } else { inner }, depth)
     :named(name) => match model.definition(name) {
       :record(_, fields) => random_meaning(edit rng, model, :record(fields), depth)
+      :variant_sharing(_, _, _) => panic("the model has no shared fields yet")
       :variant(_, cases) => match cases[rng.below(cases.size)] {
         :bare(case) => :case(name, case, [])
         :holding(case, held) =>
@@ -192,6 +193,7 @@ fn resists_tag(model: Model, shape: Shape, field: Str, entered: [Text] = []) -> 
   :named(name) = shape else return true
   match model.definition(name) {
     :record(_, fields) => resists_tag(model, :record(fields), field)
+    :variant_sharing(_, _, _) => panic("the model has no shared fields yet")
     :variant(_, cases) => may_enter(entered, name) and cases.any(case => {
       passes_on = case is :holding(_, held) and resists_tag(model, held, field, entered + [name])
       match model.tagging(name) {
