@@ -23,7 +23,7 @@ internal spec fn Tagging.contents_of(self, tag: Str, value: Tree) -> Tree? {
   }
 }
 
-// Whether a value is a way to write the bare case that has this tag.
+// Whether a value is a way to write the bare case that has this tag, with no shared fields.
 internal spec fn Tagging.is_bare(self, tag: Str, value: Tree) -> Bool {
   match self {
     :wrapper => (value is :text(text) and text == tag) or @contents_of(tag, value) is some(:null)
@@ -31,6 +31,16 @@ internal spec fn Tagging.is_bare(self, tag: Str, value: Tree) -> Bool {
     :side_by_side(name, _) => (has_tag(value, name, tag) and has_only(value, name, name))
       or @contents_of(tag, value) is some(:null)
     :untagged => value is :null
+  }
+}
+
+// The same, for any variant. If it has shared fields, the value is the object without them.
+internal spec fn Tagging.spells_bare(self, tag: Str, value: Tree, is_sharing: Bool) -> Bool {
+  if not is_sharing { return @is_bare(tag, value) }
+  if self is :untagged {
+    is_empty_object(value)
+  } else {
+    value is :object(_) and @is_bare(tag, value)
   }
 }
 
@@ -43,8 +53,8 @@ internal fn Tagging.has_room(self, contents: Tree?) -> Bool {
   }
 }
 
-// Writes a case. `contents` is none if the case is bare.
-internal fn Tagging.attach(self, tag: Str, take contents: Tree?) -> Tree {
+// Writes a case, apart from any shared fields. `contents` is none if the case is bare.
+internal fn Tagging.attach(self, tag: Str, take contents: Tree?, is_sharing: Bool = false) -> Tree {
   require @has_room(contents)
   proved require @has_room(contents)
 
@@ -60,13 +70,13 @@ internal fn Tagging.attach(self, tag: Str, take contents: Tree?) -> Tree {
   claim if old contents is some(held) {
     are_alike(@contents_of(tag, result), held)
   } else {
-    @is_bare(tag, result)
+    @spells_bare(tag, result, is_sharing)
   }
 
   match self {
     :wrapper => match take contents {
       some(value) => object_of(tag, value)
-      none => :text(tag)
+      none => if is_sharing { object_of(tag, :null) } else { :text(tag) }
     }
     :inner(name) => {
       var object = object_of(name, :text(tag))
@@ -78,8 +88,38 @@ internal fn Tagging.attach(self, tag: Str, take contents: Tree?) -> Tree {
       if take contents is some(value) { _ = object.put(content, value) }
       object
     }
-    :untagged => contents else :null
+    :untagged => contents else if is_sharing { json.from_members([]) } else { :null }
   }
+}
+
+// Adds shared fields to what `attach` wrote. They go after its tag field, and before the rest.
+internal fn Tagging.join(self, take shared: Tree, take own: Tree) -> Tree {
+  require are_apart(shared, own)
+
+  var object = json.from_members([])
+  if @tag_field() is some(name) and own.remove(name) is some(tag) { _ = object.put(name, tag) }
+  move_members(shared, edit object)
+  move_members(own, edit object)
+  object
+}
+
+// Whether they're two objects with no name in common.
+fn are_apart(shared: Tree, own: Tree) -> Bool {
+  shared is :object(fields)
+    and own is :object(_)
+    and fields.names.all(name => own.get(name) is none)
+}
+
+// Splits an object into the members that have these names, and the rest. Each keeps its order.
+internal fn split(take value: Tree, names: Set<Text>) -> (Tree, Tree)? {
+  :object(fields) = edit value else return none
+  var shared = json.from_members([]), own = json.from_members([])
+  fields.edit_each((name, edit member) => {
+    moved = replace(edit member, :null)
+    _ = if names.has(name) { shared.put(name, moved) } else { own.put(name, moved) }
+  })
+
+  (shared, own)
 }
 
 // Splits a value into its tag and its contents, or returns none if it isn't tagged in this way.
@@ -117,9 +157,18 @@ internal fn Tagging.detach(self, take value: Tree) -> Detached? {
 }
 
 // Whether what came with a tag says nothing, as it must for a bare case.
-internal fn Tagging.is_blank(self, contents: Tree?) -> Bool {
+internal fn Tagging.is_blank(self, contents: Tree?, is_sharing: Bool = false) -> Bool {
   value = contents else return true
-  if self is :inner(_) { is_empty_object(value) } else { value is :null }
+  is_in_object = self is :inner(_) or (is_sharing and self is :untagged)
+  if is_in_object { is_empty_object(value) } else { value is :null }
+}
+
+// The field whose value is the tag, if there is one.
+internal fn Tagging.tag_field(self) -> Str? {
+  match self {
+    :inner(name) | :side_by_side(name, _) => name
+    :wrapper | :untagged => none
+  }
 }
 
 // The field that holds a case's contents, if they have one of their own.

@@ -42,3 +42,29 @@ test "detaching undoes attaching" (tagging: Tagging, tag: Text, sample: json.Sam
     detached.contents == contents
   }
 }
+
+fn with_shared(tagging: Tagging, contents: Tree?) -> Text {
+  tagging.join(tree(`{"id":1,"at":2}`), tagging.attach("a", contents, is_sharing: true)).json()
+}
+
+test "shared fields are written after the tag field, and before the case's part" {
+  held = tree(`{"y":3,"x":4}`)
+  expect with_shared(:wrapper, held) == `{"id":1,"at":2,"a":{"y":3,"x":4}}`
+  expect with_shared(inner, held) == `{"type":"a","id":1,"at":2,"y":3,"x":4}`
+  expect with_shared(side_by_side, held) == `{"t":"a","id":1,"at":2,"c":{"y":3,"x":4}}`
+  expect with_shared(:untagged, held) == `{"id":1,"at":2,"y":3,"x":4}`
+}
+
+test "a bare case with shared fields is always an object" {
+  expect with_shared(:wrapper, none) == `{"id":1,"at":2,"a":null}`
+  expect with_shared(inner, none) == `{"type":"a","id":1,"at":2}`
+  expect with_shared(side_by_side, none) == `{"t":"a","id":1,"at":2}`
+  expect with_shared(:untagged, none) == `{"id":1,"at":2}`
+}
+
+test "only an object splits into shared fields and the rest, and each part keeps its order" {
+  names: Set<Text> = Set.of(["id", "at", "missing"])
+  (shared, own) = try split(tree(`{"y":3,"at":2,"x":{"id":4},"id":1}`), names)
+  expect shared.json() == `{"at":2,"id":1}` and own.json() == `{"y":3,"x":{"id":4}}`
+  expect split(tree(each(`"id"`, "null", "[]")), names) is none
+}
