@@ -4,12 +4,12 @@ part proofs/forms
 import json { Tree }
 import ./grammar { Form, Grammar, Object, Rule, anything, nothing, only_null }
 import ./meaning { Meaning, Notation, first_rules_mean, valid_by_parts }
-import ./schema { Schema, Variant, is_plain }
+import ./schema { Schema, Shared, Variant, is_plain }
 import ./style { Refusal, StyledCase, StyledVariant, are_styled, cases_match }
 import ./tagging { Tagging, has_only, has_tag, without }
 
 // A node can take its forms from others, even in a cycle, so this repeats until none gains a form.
-// A cycle can't keep adding inner tags, since the second of them would be refused.
+// A cycle can't keep adding inner tags or shared fields, since the second time would be refused.
 internal fn grammar_of(
   schema: Schema,
   variants: Map<Rule, StyledVariant>,
@@ -20,7 +20,12 @@ internal fn grammar_of(
     notation.is_described_by(result) and notation.has_room_for_tags()
   }
 
-  claim if fails refusal { refusal is :not_an_object(_, _) | :tag_is_field(_, _, _) }
+  claim if fails refusal {
+    refusal is :not_an_object(_, _)
+      | :tag_is_field(_, _, _)
+      | :shared_needs_object(_, _)
+      | :shared_is_field(_, _, _)
+  }
 
   builder = Builder.new(schema, variants, notation)
   var rules = List.filled(schema.nodes.size, List<Form>())
@@ -112,7 +117,11 @@ fn Builder.forms_of(self, rules: [List<Form>], rule: Rule) -> List<Form> {
     :array(array) => [:array(array)]
     :object(object) => [:object(object)]
     :nullable(inner) => union(rules, [only_null, inner])
-    :variant(_) => @variant_forms(rules, @variants[rule])
+    :variant(_) => {
+      variant = @variants[rule]
+      shared = variant.shared else return @variant_forms(rules, variant)
+      @sharing_forms(rules, variant, shared)
+    }
   }
 }
 
@@ -130,7 +139,7 @@ fn union(rules: [List<Form>], chosen: [Rule]) -> List<Form> {
 
 fn Builder.variant_forms(self, rules: [List<Form>], variant: StyledVariant) -> List<Form> {
   proved require rules.size == @schema.nodes.size and variant.tagging.has_room(none)
-  proved require every case in variant.cases { case.untagged_rule() < rules.size }
+  proved require every case in variant.cases { case.field_rule() < rules.size }
   claim if succeeds {
     every case in variant.cases { @has_room_in(rules, variant.tagging, case) }
   }
@@ -143,11 +152,40 @@ fn Builder.variant_forms(self, rules: [List<Form>], variant: StyledVariant) -> L
   }
 
   if variant.tagging is :untagged {
-    return union(rules, variant.cases.map(case => case.untagged_rule()))
+    return union(rules, variant.cases.map(case => variant.untagged_rule(case)))
   }
 
   var forms = List<Form>()
   for case in variant.cases { forms.append(@case_forms(rules, variant, case)) }
+
+  forms
+}
+
+// Returns the forms of a variant's whole objects, with the shared fields in them.
+fn Builder.sharing_forms(
+  self,
+  rules: [List<Form>],
+  variant: StyledVariant,
+  shared: Shared,
+) -> List<Form> {
+  :object(record) = @schema.nodes[shared.rule] else panic("shared fields are a record")
+  var forms = List<Form>()
+  for case in variant.cases {
+    var whole = @case_forms(rules, variant, case).map(form => {
+      :object(object) = form else fail Refusal.shared_needs_object(variant.name, case.name)
+      for name in shared.names {
+        if not object.rules_out(name) {
+          fail Refusal.shared_is_field(variant.name, case.name, name)
+        }
+      }
+
+      Form.object(with_fields(object, record))
+    })
+
+    // Only untagged cases can repeat a form, and a chain of variants would multiply the repeats.
+    if variant.tagging is :untagged { whole.retain(form => not forms.has(form)) }
+    forms.append(whole)
+  }
 
   forms
 }
@@ -158,7 +196,7 @@ fn Builder.case_forms(
   variant: StyledVariant,
   case: StyledCase,
 ) -> List<Form> {
-  proved require case.untagged_rule() < rules.size == @schema.nodes.size
+  proved require case.field_rule() < rules.size == @schema.nodes.size
     and variant.tagging.has_room(none)
   claim if succeeds { @has_room_in(rules, variant.tagging, case) }
   claim if succeeds {
@@ -168,30 +206,34 @@ fn Builder.case_forms(
   }
 
   match variant.tagging {
-    :wrapper => @wrapper_forms(case)
+    :wrapper => @wrapper_forms(case, variant.shared is not none)
     :inner(field) => @inner_forms(rules, variant.name, case, field)
     :side_by_side(field, content) => [@side_by_side_form(case, field, content)]
-    :untagged => rules[case.untagged_rule()]
+    :untagged => rules[variant.untagged_rule(case)]
   }
 }
 
-fn Builder.wrapper_forms(self, case: StyledCase) -> List<Form> {
-  proved require case.untagged_rule() < @schema.nodes.size
+fn Builder.wrapper_forms(self, case: StyledCase, is_sharing: Bool) -> List<Form> {
+  proved require case.field_rule() < @schema.nodes.size
   claim every value: Tree { @covers(result, value) == @is_written(:wrapper, case, value) }
 
   proof first_rules_mean(@notation)
-  wrapped = Form.object(with_required(Object {}, case.tag, case.untagged_rule()))
+  wrapped = Form.object(with_required(Object {}, case.tag, case.field_rule()))
   prove every value: Tree {
     @has_form(wrapped, value)
       == (Tagging.wrapper.contents_of(case.tag, value) is some(held)
-        and @allows(case.untagged_rule(), held))
+        and @allows(case.field_rule(), held))
   }
 
-  if case.contents is none { [:exact_text(case.tag), wrapped] } else { [wrapped] }
+  if case.contents is none and not is_sharing {
+    [:exact_text(case.tag), wrapped]
+  } else {
+    [wrapped]
+  }
 }
 
 fn Builder.side_by_side_form(self, case: StyledCase, field: Str, content: Str) -> Form {
-  proved require case.untagged_rule() < @schema.nodes.size and field != content
+  proved require case.field_rule() < @schema.nodes.size and field != content
   claim every value: Tree {
     @has_form(result, value) == @is_written(:side_by_side(field, content), case, value)
   } by {
@@ -200,7 +242,7 @@ fn Builder.side_by_side_form(self, case: StyledCase, field: Str, content: Str) -
 
   proof first_rules_mean(@notation)
   var object = with_required(Object {}, field, @tag_rules[case.tag])
-  object.fields[content] = case.untagged_rule()
+  object.fields[content] = case.field_rule()
   if case.contents is not none { object.required.push(content) }
   :object(object)
 }
@@ -212,7 +254,7 @@ fn Builder.inner_forms(
   case: StyledCase,
   field: Str,
 ) -> List<Form> {
-  proved require case.untagged_rule() < rules.size == @schema.nodes.size
+  proved require case.field_rule() < rules.size == @schema.nodes.size
   claim if succeeds { @has_room_in(rules, :inner(field), case) }
   claim if succeeds {
     every value: Tree {
@@ -242,7 +284,7 @@ fn Builder.inner_forms(
 
 // Returns the forms of a case's contents, if each has room for an inner tag in `field`.
 fn objects_to_tag(rules: [List<Form>], variant: Str, case: StyledCase, field: Str) -> List<Object> {
-  proved require case.untagged_rule() < rules.size
+  proved require case.field_rule() < rules.size
   claim if succeeds {
     every object in result { object.rules_out(field) }
   }
@@ -267,5 +309,11 @@ fn objects_to_tag(rules: [List<Form>], variant: Str, case: StyledCase, field: St
 fn with_required(take object: Object, name: Str, rule: Rule) -> Object {
   object.fields[name] = rule
   object.required.push(name)
+  object
+}
+
+fn with_fields(take object: Object, record: Object) -> Object {
+  for name, rule in record.fields { object.fields[name] = rule }
+  object.required.extend(record.required)
   object
 }

@@ -9,6 +9,7 @@ pub type Rule = Size
 pub const anything: Rule = 0
 pub const nothing: Rule = 1
 pub const only_null: Rule = 2
+pub const empty_object: Rule = 3
 
 pub type Form =
   | null

@@ -168,7 +168,7 @@ fn read_case(
   }
 
   if variant.tagging is :untagged {
-    rules = variant.cases.map(case => case.untagged_rule())
+    rules = variant.cases.map(case => variant.untagged_rule(case))
 
     // A case with no forms may lead straight back to its variant, and the walk would go in circles.
     if choose(grammar, rules, value, edit findings) is some(chosen)

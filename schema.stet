@@ -2,7 +2,7 @@
 part proofs/schema
 
 import json
-import ./grammar { Array, Form, Object, Rule, anything, nothing, only_null }
+import ./grammar { Array, Form, Object, Rule, anything, empty_object, nothing, only_null }
 
 pub type Shape =
   | anything  // Any JSON, which is passed on as it is.
@@ -112,8 +112,9 @@ type Builder { nodes: List<Node>, rules: Map<Shape, Rule> }
   claim every method { @nodes.size >= old @nodes.size }
 
 fn Builder.new() -> Builder {
-  var nodes = List.filled(3, Node.plain([]))
+  var nodes = List.filled(4, Node.plain([]))
   nodes[only_null] = :plain([:null])
+  nodes[empty_object] = :object(Object {})
   nodes[anything] = :plain([
     :null,
     :bool(false),

@@ -3,10 +3,10 @@ part proofs/style
 
 import json { Tree }
 import ./forms { grammar_of }
-import ./grammar { Grammar, Rule, only_null }
+import ./grammar { Grammar, Rule, empty_object, only_null }
 import ./meaning { Notation, first_rules_mean, valid_by_parts }
 import ./overlap { Pair, find_overlap, fits_both }
-import ./schema { Schema, Variant }
+import ./schema { Schema, Shared, Variant }
 import ./tagging { Tagging }
 
 pub data Style {
@@ -24,6 +24,10 @@ pub type Refusal =
   | not_an_object(variant: Text, case: Text)
   | overlap(variant: Text, first: Text, second: Text, value: Tree)  // The value fits both cases.
   | null_overlap(variant: Text, case: Text)
+  | shared_is_reserved(variant: Text, field: Text)  // It's the tag field or the contents field.
+  | shared_is_tag(variant: Text, case: Text, field: Text)
+  | shared_is_field(variant: Text, case: Text, field: Text)
+  | shared_needs_object(variant: Text, case: Text)
 
 Refusal is Shown {
   fn text(self) -> Text {
@@ -42,6 +46,14 @@ Refusal is Shown {
         "{value.json()} fits both {variant}.{first} and {variant}.{second}"
       :null_overlap(variant, case) =>
         "null fits {variant}.{case}, and is also a nullable {variant} that has no value"
+      :shared_is_reserved(variant, field) =>
+        "{variant} has a shared field {json.quote(field)}, where its tag or its contents would go"
+      :shared_is_tag(variant, case, field) =>
+        "{variant}.{case} would be wrapped in {json.quote(field)}, which is a shared field"
+      :shared_is_field(variant, case, field) =>
+        "{variant}.{case} may have a field {json.quote(field)}, which is also a shared field"
+      :shared_needs_object(variant, case) =>
+        "{variant}.{case} doesn't always hold an object, so it can't take shared fields untagged"
     }
   }
 }
@@ -65,6 +77,7 @@ internal spec fn Layout.is_for(self, schema: Schema) -> Bool { identical(@notati
 internal data StyledVariant {
   name: Text,
   tagging: Tagging,
+  shared: Shared?,
   cases: List<StyledCase>,
   positions: Map<Text, Size>,  // By tag.
 }
@@ -88,6 +101,10 @@ internal fn Layout.new(schema: Schema, style: Style) -> Layout fails Refusal {
   }
 
   grammar = grammar_of(schema, variants, notation)
+  if variants.any((_, variant) => variant.shared is not none) {
+    for _, variant in variants { check_held_names(variants, variant) }
+  }
+
   for rule, variant in variants {
     proof cases_fit(notation, grammar, variants, rule)
     if variant.tagging is :untagged { check_cases_differ(grammar, variant) }
@@ -101,6 +118,40 @@ internal fn Layout.new(schema: Schema, style: Style) -> Layout fails Refusal {
 
   proof checks_tell_cases_apart(notation, grammar, variants)
   Layout { grammar, variants, notation }
+}
+
+// Shared fields clash by what's listed, but a variant with no finite value may have no form to show
+// its names. So this looks through the variants that are written in the same object as `outer`.
+fn check_held_names(variants: Map<Rule, StyledVariant>, outer: StyledVariant) {
+  if outer.tagging.tag_field() is none and outer.shared is none { return }
+
+  var seen = Set<Rule>()
+  for case in outer.cases {
+    var waiting = outer.held_in_place([case])
+    while waiting.pop() is some(rule) {
+      held = variants.get(rule) else continue
+      if not seen.add(rule) { continue }
+      if outer.tagging is :inner(tag) and held.shares(tag) {
+        fail Refusal.tag_is_field(outer.name, case.name, tag)
+      }
+
+      names = held.tagging.reserved_fields() + (held.shared?.names.keys() else [])
+      if names.first_where(name => outer.shares(name)) is some(name) {
+        fail Refusal.shared_is_field(outer.name, case.name, name)
+      }
+
+      waiting.append(held.held_in_place(held.cases))
+    }
+  }
+}
+
+// The rules of these cases' contents, unless contents have a field of their own.
+fn StyledVariant.held_in_place(self, cases: [StyledCase]) -> List<Rule> {
+  if @tagging is :inner(_) | :untagged { cases.filter_map(case => case.contents) } else { [] }
+}
+
+fn StyledVariant.shares(self, name: Str) -> Bool {
+  @shared is some(shared) and shared.names.has(name)
 }
 
 fn check_cases_differ(grammar: Grammar, variant: StyledVariant) {
@@ -125,12 +176,14 @@ fn check_cases_differ(grammar: Grammar, variant: StyledVariant) {
 
   overlap = find_overlap(grammar, pairs) else return
   (first, second) = positions[overlap.index]
-  fail Refusal.overlap(
-    variant.name,
-    variant.cases[first].name,
-    variant.cases[second].name,
-    overlap.value,
-  )
+  var value = take overlap.value
+  if variant.shared is some(shared) {
+    // Any value of the shared fields will do. If they have none, no whole object fits either case.
+    sample = find_overlap(grammar, [(shared.rule, shared.rule)]) else return
+    value = variant.tagging.join(sample.value, value)
+  }
+
+  fail Refusal.overlap(variant.name, variant.cases[first].name, variant.cases[second].name, value)
 }
 
 fn pairs_below(count: Size) -> List<(Size, Size)> {
@@ -151,7 +204,7 @@ fn pairs_below(count: Size) -> List<(Size, Size)> {
 }
 
 fn StyledVariant.rules_of(self, first: Size, second: Size) -> Pair {
-  (@cases[first].untagged_rule(), @cases[second].untagged_rule())
+  (@untagged_rule(@cases[first]), @untagged_rule(@cases[second]))
 }
 
 // Where a variant is nullable, null is in effect one more untagged case.
@@ -162,13 +215,13 @@ fn check_never_null(grammar: Grammar, variant: StyledVariant) {
       and name == variant.name
       and variant.tagging is :untagged
       and any case in variant.cases {
-        case.name == case_name and grammar.fits(case.untagged_rule(), :null)
+        case.name == case_name and grammar.fits(variant.untagged_rule(case), :null)
       }
   }
 
   if variant.tagging is not :untagged { return }
   for case in variant.cases {
-    if grammar.rules[case.untagged_rule()].has(:null) {
+    if grammar.rules[variant.untagged_rule(case)].has(:null) {
       fail Refusal.null_overlap(variant.name, case.name)
     }
   }
@@ -194,7 +247,12 @@ fn Style.check_names(self, schema: Schema) {
 fn Style.apply(self, variant: Variant) -> StyledVariant {
   claim if succeeds { result.tagging is :untagged or result.has_own_tags() }
   claim if succeeds { result.is_styled(self, variant) }
-  claim if fails refusal { refusal is :tag_is_content(_, _) | :same_tag(_, _, _, _) }
+  claim if fails refusal {
+    refusal is :tag_is_content(_, _)
+      | :same_tag(_, _, _, _)
+      | :shared_is_reserved(_, _)
+      | :shared_is_tag(_, _, _)
+  }
 
   tagging = @overrides.get(variant.name) else @tagging
   if tagging is :side_by_side(tag, content) and tag == content {
@@ -214,11 +272,29 @@ fn Style.apply(self, variant: Variant) -> StyledVariant {
     cases.push(StyledCase { name, tag, contents })
   }
 
-  StyledVariant { name: variant.name, tagging, cases, positions }
+  styled = StyledVariant { name: variant.name, tagging, shared: variant.shared, cases, positions }
+  styled.check_shared_names()
+  styled
 }
 
-// The rule that a case's value fits when it has no tag.
-internal fn StyledCase.untagged_rule(self) -> Rule { @contents else only_null }
+// Refuses a shared field whose name the tagging needs for itself.
+fn StyledVariant.check_shared_names(self) {
+  if @tagging.reserved_fields().first_where(name => @shares(name)) is some(name) {
+    fail Refusal.shared_is_reserved(@name, name)
+  }
+
+  if @tagging is :wrapper and @cases.first_where(case => @shares(case.tag)) is some(case) {
+    fail Refusal.shared_is_tag(@name, case.name, case.tag)
+  }
+}
+
+// The rule that a case's contents fit when they have a field of their own.
+internal fn StyledCase.field_rule(self) -> Rule { @contents else only_null }
+
+// The rule that a case's value fits when it has no tag, and any shared fields are taken out.
+internal fn StyledVariant.untagged_rule(self, case: StyledCase) -> Rule {
+  case.contents else if @shared is none { only_null } else { empty_object }
+}
 
 // A value that a refusal says fits two ways really does, by the schema and the style alone.
 internal spec fn Refusal.is_borne_out(self, notation: Notation) -> Bool {
@@ -245,7 +321,7 @@ internal spec fn StyledVariant.is_checked(self, grammar: Grammar) -> Bool {
 
 spec fn StyledVariant.is_never_null(self, grammar: Grammar) -> Bool {
   @tagging is not :untagged
-    or every case in @cases { not grammar.fits(case.untagged_rule(), :null) }
+    or every case in @cases { not grammar.fits(@untagged_rule(case), :null) }
 }
 
 // No value fits two of the cases.
@@ -253,7 +329,7 @@ spec fn StyledVariant.has_no_overlap(self, grammar: Grammar) -> Bool {
   every j in 0..@cases.size {
     every i in 0..j {
       every value: Tree {
-        not fits_both(grammar, (@cases[i].untagged_rule(), @cases[j].untagged_rule()), value)
+        not fits_both(grammar, (@untagged_rule(@cases[i]), @untagged_rule(@cases[j])), value)
       }
     }
   }

@@ -163,3 +163,136 @@ test "a null is found at the end of a long chain of variants" {
   expect try_style(untagged, cases, links_to(:null)) fails Refusal.null_overlap("Link0", "next")
   try_style(untagged, cases, links_to(:text))
 }
+
+const wrapper = Style { tagging: :wrapper }
+const side_by_side = Style { tagging: :side_by_side("type", "data") }
+const id_and_at: List<Field> = [:required("id", :text), :optional("at", :integer)]
+
+// Tries a style on the ticket's Event, with more fields for `paid` and more cases.
+fn try_event(style: Style, fields: List<Field> = [], more: List<Case> = []) {
+  paid = Case.holding("paid", :record([Field.required("amount", :number)] + fields))
+  event = Definition.variant_sharing("Event", id_and_at, [paid, Case.bare("ping")] + more)
+  _ = Layout.new(Schema.new(:list(:nullable(:named("Event"))), [event]), style)
+}
+
+test "a variant with shared fields may be nullable in any style" {
+  try_event(each(wrapper, inner, side_by_side, untagged))
+}
+
+test "a shared field can't have the name of the tag field or the contents field" {
+  (tagging, field): (Tagging, Text) = each(
+    (:inner("id"), "id"),
+    (:side_by_side("type", "at"), "at"),
+    (:side_by_side("at", "data"), "at"),
+  )
+
+  expect try_event(Style { tagging }) fails Refusal(refusal)
+    and refusal == Refusal.shared_is_reserved("Event", field)
+}
+
+test "a shared field can have the name of a case's tag, except under a wrapper" {
+  tags: Map<(Text, Text), Text> = Map.of_pairs([(("Event", "paid"), "id")])
+  expect try_event(Style { ..wrapper, tags }) fails Refusal.shared_is_tag("Event", "paid", "id")
+  try_event(Style { ..each(inner, side_by_side, untagged), tags })
+
+  expect try_event(wrapper, more: [:bare("at")]) fails Refusal.shared_is_tag("Event", "at", "at")
+  try_event(Style { ..wrapper, tags: Map.of_pairs([(("Event", "at"), "At")]) }, more: [:bare("at")])
+}
+
+test "a case's field can have a shared field's name only if they're in different objects" {
+  own = each(Field.required("id", :text), :optional("id", :text), :optional("id", :text_in([])))
+  expect try_event(each(inner, untagged), [own]) fails Refusal.shared_is_field(
+    "Event",
+    "paid",
+    "id",
+  )
+  try_event(each(wrapper, side_by_side), [own])
+}
+
+test "unlisted fields clash with each shared field that isn't ruled absent" {
+  others = Field.others(:text)
+  expect try_event(untagged, [others]) fails Refusal.shared_is_field("Event", "paid", "id")
+  expect try_event(untagged, [others, :absent("at")]) fails :shared_is_field("Event", "paid", "id")
+  expect try_event(untagged, [others, :absent("id")]) fails :shared_is_field("Event", "paid", "at")
+  try_event(untagged, [others, :absent("id"), :absent("at")])
+}
+
+test "untagged cases overlap as whole objects, with their required shared fields" {
+  note = Case.holding("note", :record([:optional("memo", :text)]))
+  expect try_event(untagged, more: [note]) fails Refusal(refusal)
+    and refusal == Refusal.overlap("Event", "ping", "note", tree(`{"id":""}`))
+  try_event(each(wrapper, inner, side_by_side), more: [note])
+
+  refund = Case.holding("refund", :record([:required("amount", :integer)]))
+  expect try_event(untagged, more: [refund]) fails Refusal(refusal)
+    and refusal == Refusal.overlap("Event", "paid", "refund", tree(`{"id":"","amount":0}`))
+}
+
+test "untagged cases don't overlap if no whole object can have their shared fields" {
+  never_ends =
+    Definition.variant_sharing("W", [:required("next", :named("W"))], [:bare("a"), :bare("b")])
+
+  try_style(untagged, [], [never_ends])
+}
+
+test "shared fields can tell apart the untagged cases that hold their variants" {
+  cases: List<Case> = [:holding("a", :named("A")), :holding("b", :named("B"))]
+  a = Definition.variant_sharing("A", id_and_at, [:bare("ping")])
+  try_style(untagged, cases, [a, :variant_sharing("B", [:required("id", :bool)], [:bare("ping")])])
+  expect try_style(untagged, cases, [
+    a,
+    :variant_sharing("B", [:optional("id", :text)], [:bare("ping")]),
+  ]) fails Refusal.overlap("V", "a", "b", tree(`{"id":""}`))
+}
+
+test "a case needs an object if it's written among the shared fields" {
+  note = Case.holding("note", each(Shape.text, :anything, :nullable(:record([]))))
+  expect try_event(inner, more: [note]) fails Refusal.not_an_object("Event", "note")
+  expect try_event(untagged, more: [note]) fails Refusal.shared_needs_object("Event", "note")
+  try_event(each(wrapper, side_by_side), more: [note])
+}
+
+test "a held variant's tag and shared fields clash with its holder's, even if it has no value" {
+  cases: List<Case> = each([Case.bare("ping")], [], [Case.holding("void", :text_in([]))])
+  schema = Schema.new(:named("Message"), [
+    :variant_sharing(
+      "Message",
+      [:required("seq", :integer)],
+      [:holding("event", :named(each("Event", "Link")))],
+    ),
+    :variant("Link", [:holding("next", :named("Event"))]),
+    :variant_sharing("Event", id_and_at, cases),
+  ])
+
+  _ = Layout.new(schema, with_tags("kind", "type"))
+  expect Layout.new(schema, with_tags("id", "type")) fails :tag_is_field("Message", "event", "id")
+  expect Layout.new(schema, with_tags("kind", "seq")) fails :shared_is_field(
+    "Message",
+    "event",
+    "seq",
+  )
+}
+
+fn with_tags(message: Str, event: Str) -> Style {
+  overrides: Map<Text, Tagging> =
+    Map.of_pairs([("Message", Tagging.inner(message)), ("Event", Tagging.inner(event))])
+  Style { ..untagged, overrides }
+}
+
+test "a variant can't hold itself in the object that has its shared fields" {
+  others: List<Case> = each([], [Case.bare("end")])
+  again = Definition.variant_sharing("W", id_and_at, [Case.holding("again", :named("W"))] + others)
+  expect try_style(untagged, [], [again]) fails Refusal.shared_is_field("W", "again", "id")
+  try_style(each(wrapper, side_by_side), [], [again])
+}
+
+test "a refusal over a shared field names the variant, the case and the field" {
+  expect "{Refusal.shared_is_reserved("V", "id")}"
+    == `V has a shared field "id", where its tag or its contents would go`
+  expect "{Refusal.shared_is_tag("V", "a", "id")}"
+    == `V.a would be wrapped in "id", which is a shared field`
+  expect "{Refusal.shared_is_field("V", "a", "id")}"
+    == `V.a may have a field "id", which is also a shared field`
+  expect "{Refusal.shared_needs_object("V", "a")}"
+    == "V.a doesn't always hold an object, so it can't take shared fields untagged"
+}

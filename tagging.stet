@@ -171,6 +171,15 @@ internal fn Tagging.tag_field(self) -> Str? {
   }
 }
 
+// The fields that the tagging names, whatever the case.
+internal fn Tagging.reserved_fields(self) -> List<Text> {
+  match self {
+    :inner(name) => [name]
+    :side_by_side(name, content) => [name, content]
+    :wrapper | :untagged => []
+  }
+}
+
 // The field that holds a case's contents, if they have one of their own.
 internal fn Tagging.contents_field(self, tag: Str) -> Str? {
   match self {

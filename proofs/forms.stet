@@ -53,7 +53,7 @@ spec fn Builder.follows_for(
   case: StyledCase,
   value: Tree,
 ) -> Bool {
-  if tagging is :untagged { return @rule_covers(rules, case.untagged_rule(), value) }
+  if tagging is :untagged { return @rule_covers(rules, case.field_rule(), value) }
   if tagging is :inner(_) and case.contents is some(rule) {
     return tagging.contents_of(case.tag, value) is some(contents)
       and @rule_covers(rules, rule, contents)

@@ -47,7 +47,7 @@ proof fn parts_keep_meaning(rewriter: Rewriter, rule: Rule, before: Tree, after:
 
 // What `read_case` goes by: a tagged value's tag, or the rule that an untagged one fits.
 spec fn may_be(grammar: Grammar, variant: StyledVariant, case: StyledCase, value: Tree) -> Bool {
-  if variant.tagging is :untagged { return grammar.fits(case.untagged_rule(), value) }
+  if variant.tagging is :untagged { return grammar.fits(variant.untagged_rule(case), value) }
   variant.tagging.is_bare(case.tag, value)
     or variant.tagging.contents_of(case.tag, value) is not none
 }

@@ -60,7 +60,8 @@ internal proof fn cases_fit(
       })
       and (styled.tagging is not :untagged or every case in styled.cases {
         every value: Tree {
-          grammar.fits(case.untagged_rule(), value) == notation.is_case(variant, case.name, value)
+          grammar.fits(styled.untagged_rule(case), value)
+            == notation.is_case(variant, case.name, value)
         }
       })
   }

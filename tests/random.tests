@@ -209,6 +209,10 @@ fn resists_tag(model: Model, shape: Shape, field: Str, entered: [Text] = []) -> 
 fn is_justified(model: Model, refusal: Refusal) -> Bool {
   match refusal {
     :unknown_variant(_) | :unknown_case(_, _) => false
+    :shared_is_reserved(_, _)
+      | :shared_is_tag(_, _, _)
+      | :shared_is_field(_, _, _)
+      | :shared_needs_object(_, _) => false
     :same_tag(variant, first, second, tag) => first != second
       and model.tagging(variant) is not :untagged
       and model.tag(variant, first) == tag
