@@ -168,7 +168,7 @@ fn Builder.sharing_forms(
   variant: StyledVariant,
   shared: Shared,
 ) -> List<Form> {
-  :object(record) = @schema.nodes[shared.rule] else panic("shared fields are a record")
+  record = @schema.record_of(shared)
   var forms = List<Form>()
   for case in variant.cases {
     var whole = @case_forms(rules, variant, case).map(form => {
@@ -206,7 +206,7 @@ fn Builder.case_forms(
   }
 
   match variant.tagging {
-    :wrapper => @wrapper_forms(case, variant.shared is not none)
+    :wrapper => @wrapper_forms(case, variant.is_sharing())
     :inner(field) => @inner_forms(rules, variant.name, case, field)
     :side_by_side(field, content) => [@side_by_side_form(case, field, content)]
     :untagged => rules[variant.untagged_rule(case)]

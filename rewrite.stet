@@ -7,9 +7,9 @@ import ./grammar { Array, Form, Grammar, Object, Rule, anything, nothing }
 import ./meaning {
   Meaning, Notation, alike_spell_alike, first_rules_mean, null_is_only_null, valid_by_parts,
 }
-import ./schema { Schema, Variant }
+import ./schema { Schema, Shared, Variant }
 import ./style { Layout, StyledCase, StyledVariant, cases_fit, cases_match }
-import ./tagging { are_alike }
+import ./tagging { are_alike, split }
 
 // How deeply shapes may nest in a document, which keeps the walk within the stack. It counts shapes
 // and not levels of JSON, so that it comes to the same in every style.
@@ -68,9 +68,13 @@ internal fn Rewriter.rewrite(self, rule: Rule, edit value: Tree, take findings: 
   match @schema.nodes[rule] {
     :plain(forms) => if not forms.any(form => form.admits(value)) { fail none_of(forms) }
     :array(array) => @rewrite_items(array, edit value, findings)
-    :object(object) => @rewrite_members(object, edit value, findings)
+    :object(object) => @rewrite_members(object, edit value, edit findings)
     :nullable(inner) => if value is not :null { @rewrite(inner, edit value, findings) }
-    :variant(_) => value = @rewrite_variant(rule, replace(edit value, :null), findings)
+    :variant(variant) => if variant.shared is some(shared) {
+      value = @rewrite_sharing(rule, shared, replace(edit value, :null), findings)
+    } else {
+      value = @rewrite_case(rule, replace(edit value, :null), findings)
+    }
   }
 
   proof parts_keep_meaning(self, rule, before, value)
@@ -97,7 +101,7 @@ fn Rewriter.rewrite_items(self, array: Array, edit value: Tree, take findings: F
 }
 
 // allow(deep-input): `rewrite` limits the depth
-fn Rewriter.rewrite_members(self, object: Object, edit value: Tree, take findings: Findings) {
+fn Rewriter.rewrite_members(self, object: Object, edit value: Tree, edit findings: Findings) {
   proved require findings.are_true_of(@source.grammar, value)
   claim if succeeds { @keeps_members(object, old value, value) }
   claim if fails Fault(_) { not @source.notation.has_valid_members(object, old value) }
@@ -116,7 +120,23 @@ fn Rewriter.rewrite_members(self, object: Object, edit value: Tree, take finding
   })
 }
 
-fn Rewriter.rewrite_variant(self, rule: Rule, take value: Tree, take findings: Findings) -> Tree {
+fn Rewriter.rewrite_sharing(
+  self,
+  rule: Rule,
+  shared: Shared,
+  take value: Tree,
+  take findings: Findings,
+) -> Tree {
+  var (fields, own) = split(value, shared.names)
+    else fail Fault { reason: "must be an object, for {@source.variants[rule].name}" }
+
+  @rewrite_members(@schema.record_of(shared), edit fields, edit findings)
+  written = @rewrite_case(rule, own, findings)
+  @target.variants[rule].tagging.join(fields, written)
+}
+
+// Rewrites a variant's value, once any shared fields have been taken out of it.
+fn Rewriter.rewrite_case(self, rule: Rule, take value: Tree, take findings: Findings) -> Tree {
   proved require @schema.nodes.get(rule) is some(:variant(_))
   proved require findings.are_true_of(@source.grammar, value)
   claim if succeeds { @keeps_meaning(rule, old value, result) }
@@ -138,7 +158,7 @@ fn Rewriter.rewrite_variant(self, rule: Rule, take value: Tree, take findings: F
       fail if field is some(name) { e.inside(name) } else { e }
     }
   } else {
-    if not source.tagging.is_blank(contents) {
+    if not source.tagging.is_blank(contents, source.is_sharing()) {
       fail Fault { reason: "must have no contents for {source.name}.{case.name}" }
     }
 
@@ -148,7 +168,7 @@ fn Rewriter.rewrite_variant(self, rule: Rule, take value: Tree, take findings: F
   target = @target.variants[rule]
   proof tag_has_room(self, rule, position, found, contents)
   spec converted = contents
-  written = target.tagging.attach(target.cases[position].tag, contents)
+  written = target.tagging.attach(target.cases[position].tag, contents, target.is_sharing())
   proof case_keeps_meaning(self, rule, position, before, found, converted, written)
   written
 }
@@ -179,8 +199,9 @@ fn read_case(
     fail Fault { reason: "fits no case of {variant.name}" }
   }
 
-  detached = variant.tagging.detach(value)
-    else fail Fault { reason: "must be {variant.tagging.description()}, for {variant.name}" }
+  detached = variant.tagging.detach(value) else fail Fault {
+    reason: "must be {variant.tagging.description(variant.is_sharing())}, for {variant.name}",
+  }
 
   position = variant.positions.get(detached.tag) else fail Fault {
     reason: "has the tag {json.quote(detached.tag)}, which isn't a case of {variant.name}",

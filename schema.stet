@@ -99,6 +99,11 @@ pub fn Schema.new(root: Shape, definitions: [Definition]) -> Schema fails Schema
   Schema { nodes: take builder.nodes, root: root_rule }
 }
 
+internal fn Schema.record_of(self, shared: Shared) -> read Object {
+  :object(record) = @nodes[shared.rule] else panic("shared fields are a record")
+  record
+}
+
 fn Definition.title(self) -> Str {
   match self {
     :variant(name, _) | :variant_sharing(name, _, _) | :record(name, _) => name

@@ -101,7 +101,7 @@ internal fn Layout.new(schema: Schema, style: Style) -> Layout fails Refusal {
   }
 
   grammar = grammar_of(schema, variants, notation)
-  if variants.any((_, variant) => variant.shared is not none) {
+  if variants.any((_, variant) => variant.is_sharing()) {
     for _, variant in variants { check_held_names(variants, variant) }
   }
 
@@ -123,7 +123,7 @@ internal fn Layout.new(schema: Schema, style: Style) -> Layout fails Refusal {
 // Shared fields clash by what's listed, but a variant with no finite value may have no form to show
 // its names. So this looks through the variants that are written in the same object as `outer`.
 fn check_held_names(variants: Map<Rule, StyledVariant>, outer: StyledVariant) {
-  if outer.tagging.tag_field() is none and outer.shared is none { return }
+  if outer.tagging.tag_field() is none and not outer.is_sharing() { return }
 
   var seen = Set<Rule>()
   for case in outer.cases {
@@ -149,6 +149,8 @@ fn check_held_names(variants: Map<Rule, StyledVariant>, outer: StyledVariant) {
 fn StyledVariant.held_in_place(self, cases: [StyledCase]) -> List<Rule> {
   if @tagging is :inner(_) | :untagged { cases.filter_map(case => case.contents) } else { [] }
 }
+
+internal fn StyledVariant.is_sharing(self) -> Bool { @shared is not none }
 
 fn StyledVariant.shares(self, name: Str) -> Bool {
   @shared is some(shared) and shared.names.has(name)
@@ -293,7 +295,7 @@ internal fn StyledCase.field_rule(self) -> Rule { @contents else only_null }
 
 // The rule that a case's value fits when it has no tag, and any shared fields are taken out.
 internal fn StyledVariant.untagged_rule(self, case: StyledCase) -> Rule {
-  case.contents else if @shared is none { only_null } else { empty_object }
+  case.contents else if @is_sharing() { empty_object } else { only_null }
 }
 
 // A value that a refusal says fits two ways really does, by the schema and the style alone.

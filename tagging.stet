@@ -190,12 +190,13 @@ internal fn Tagging.contents_field(self, tag: Str) -> Str? {
 }
 
 // What `detach` expects, for a message.
-internal fn Tagging.description(self) -> Text {
+internal fn Tagging.description(self, is_sharing: Bool) -> Text {
+  aside = if is_sharing { ", apart from shared fields" } else { "" }
   match self {
+    :wrapper if is_sharing => "an object with a tag as its only field{aside}"
     :wrapper => "a tag, or an object with a tag as its only field"
     :inner(name) => "an object with a tag in {json.quote(name)}"
-    :side_by_side(name, content) =>
-      "an object with a tag in {json.quote(name)} and no other field but {json.quote(content)}"
+    :side_by_side(name, content) => "an object with a tag in {json.quote(name)} and no other field but {json.quote(content)}{aside}"
     :untagged => "a value with no tag"
   }
 }

@@ -248,3 +248,122 @@ test "an untagged variant that only holds itself is rejected where it's needed" 
     reason: "fits no case of Never",
   }
 }
+
+const type_and_data = Style { tagging: :side_by_side("type", "data") }
+
+// The ticket's Event, with more shared fields and more fields for `paid`.
+fn event(shared: List<Field> = [], paid: List<Field> = []) -> Definition {
+  :variant_sharing(
+    "Event",
+    [Field.required("id", :text), Field.optional("at", :integer)] + shared,
+    [:holding("paid", :record([Field.required("amount", :number)] + paid)), :bare("ping")],
+  )
+}
+
+fn events(source: Style, target: Style, root: Shape = :named("Event")) -> Converter {
+  Converter.new(Schema.new(root, [event()]), source, target)
+}
+
+test "shared fields convert to every style, and back" {
+  (target, after) = each(
+    (wrapper, `[{"id":"e1","at":7,"paid":{"amount":1.50}},{"id":"e2","ping":null}]`),
+    (inner, `[{"type":"paid","id":"e1","at":7,"amount":1.50},{"type":"ping","id":"e2"}]`),
+    (untagged, `[{"id":"e1","at":7,"amount":1.50},{"id":"e2"}]`),
+  )
+
+  converter = events(type_and_data, target, :list(:named("Event")))
+  before = `[{"id":"e1","type":"paid","data":{"amount":1.50},"at":7},{"type":"ping","id":"e2"}]`
+  expect converter.convert(before) == after
+  expect converter.reversed().convert(after)
+    == `[{"type":"paid","id":"e1","at":7,"data":{"amount":1.50}},{"type":"ping","id":"e2"}]`
+}
+
+test "shared fields are read from anywhere in their object, and keep their order" {
+  expect events(inner, wrapper).convert(`{"amount":2,"at":7,"type":"paid","id":"e3"}`)
+    == `{"at":7,"id":"e3","paid":{"amount":2}}`
+}
+
+test "a bare case with shared fields is read with null contents, and isn't itself null" {
+  expect events(type_and_data, type_and_data).convert(`{"data":null,"id":"e2","type":"ping"}`)
+    == `{"type":"ping","id":"e2"}`
+  expect events(untagged, wrapper, :list(:nullable(:named("Event")))).convert(`[null,{"id":"e2"}]`)
+    == `[null,{"id":"e2","ping":null}]`
+}
+
+test "an event that doesn't fit is rejected, with the place in it" {
+  one_tag = "must be an object with a tag as its only field, apart from shared fields, for Event"
+  (source, document, path, reason): (Style, Text, Text, Text) = each(
+    (wrapper, `{"id":"e1"}`, "", one_tag),
+    (wrapper, `{"id":"e1","paid":{"amount":1},"ping":null}`, "", one_tag),
+    (wrapper, `"ping"`, "", "must be an object, for Event"),
+    (wrapper, `{"ping":null}`, "", `must have the field "id"`),
+    (wrapper, `{"id":"e1","ping":null,"x":1}`, "", one_tag),
+    (wrapper, `{"id":5,"ping":null}`, "/id", "must be a string"),
+    (wrapper, `{"id":"e1","at":null,"ping":null}`, "/at", "must be an integer"),
+    (wrapper, `{"id":"e1","paid":{"amount":1,"at":7}}`, "/paid/at", "isn't allowed"),
+    (wrapper, `{"paid":{"amount":"x"},"id":5}`, "/id", "must be a string"),
+    (inner, `{"type":"paid","id":"e1","amount":"x"}`, "/amount", "must be a number"),
+    (inner, `{"type":"ping","id":"e1","x":1}`, "", "must have no contents for Event.ping"),
+    (type_and_data, `{"type":"paid","id":"e1"}`, "", "must have contents for Event.paid"),
+    (untagged, "null", "", "must be an object, for Event"),
+    (untagged, `{"id":"e1","amount":1,"x":1}`, "/x", "isn't allowed"),
+    (untagged, `{"id":"e1","x":1}`, "", "must have no contents for Event.ping"),
+  )
+
+  expect events(source, inner).convert(document) fails Mismatch(e)
+    and e == Mismatch { path, reason }
+}
+
+test "a case's field stays the case's, even if it has a shared field's name" {
+  schema = Schema.new(:named("Event"), [event(paid: [:required("id", :text)])])
+  converter = Converter.new(schema, type_and_data, wrapper)
+  before = `{"type":"paid","id":"e1","data":{"id":"p9","amount":1}}`
+  after = `{"id":"e1","paid":{"id":"p9","amount":1}}`
+  expect converter.convert(before) == after and converter.reversed().convert(after) == before
+}
+
+test "a variant in a shared field is converted too" {
+  schema = Schema.new(:named("Event"), [event(shared: [:optional("cause", :named("Event"))])])
+  expect Converter.new(schema, wrapper, inner)
+      .convert(`{"id":"e2","cause":{"id":"e1","ping":null},"paid":{"amount":1}}`)
+    == `{"type":"paid","id":"e2","cause":{"type":"ping","id":"e1"},"amount":1}`
+}
+
+test "two variants can have their tags and their shared fields in one object" {
+  schema = Schema.new(:named("Message"), [
+    :variant_sharing("Message", [:required("seq", :integer)], [:holding("event", :named("Event"))]),
+    event(),
+  ])
+
+  flat = Style { ..inner, overrides: Map.of_pairs([("Message", Tagging.inner("kind"))]) }
+  converter = Converter.new(schema, wrapper, flat)
+  before = `{"seq":1,"event":{"id":"e1","ping":null}}`
+  expect converter.convert(before) == `{"kind":"event","seq":1,"type":"ping","id":"e1"}`
+  expect converter.reversed().convert(`{"id":"e1","type":"ping","seq":1,"kind":"event"}`) == before
+}
+
+test "variants nest through a shared field as deep as the limit, in every style" {
+  schema = Schema.new(:named("Chain"), [
+    :variant_sharing("Chain", [:optional("to", :named("Chain"))], [:bare("link")]),
+  ])
+
+  converter = Converter.new(schema, untagged, each(wrapper, inner, side_by_side, untagged))
+  longest = `{"to":`.repeat(4095) + `{}` + "}".repeat(4095)
+  expect converter.reversed().convert(converter.convert(longest)) == longest
+  expect converter.convert(`{"to":` + longest + "}") fails Mismatch(e) and e == too_nested()
+}
+
+test "variants with shared fields nest through their cases as deep as the limit" {
+  schema = Schema.new(:named("Chain"), [
+    :variant_sharing(
+      "Chain",
+      [:optional("id", :text)],
+      [:holding("to", :named("Chain")), :bare("end")],
+    ),
+  ])
+
+  converter = Converter.new(schema, wrapper, side_by_side)
+  longest = `{"to":`.repeat(4095) + `{"end":null}` + "}".repeat(4095)
+  expect converter.reversed().convert(converter.convert(longest)) == longest
+  expect converter.convert(`{"to":` + longest + "}") fails Mismatch(e) and e == too_nested()
+}
