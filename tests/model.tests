@@ -9,6 +9,7 @@ pub type Meaning =
   | items(List<Meaning>)
   | members(List<(Text, Meaning)>)
   | case(variant: Text, case: Text, contents: List<Meaning>)  // A bare case has no contents.
+  | sharing(shared: Meaning, case: Meaning)
 
 pub data Model { definitions: List<Definition>, style: Style }
 
@@ -25,13 +26,34 @@ pub fn case_name(case: Case) -> Str {
 }
 
 pub fn Model.definition(self, name: Str) -> Definition {
-  found = @definitions.first_where(each => each is :variant(it, _) | :record(it, _) and it == name)
+  found = @definitions.first_where(
+    each => each is :variant(it, _) | :variant_sharing(it, _, _) | :record(it, _) and it == name
+  )
   found else panic("{name} is defined")
 }
 
 pub fn Model.case(self, variant: Str, name: Str) -> Case {
-  :variant(_, cases) = @definition(variant) else panic("{variant} is a variant")
-  cases.first_where(case => case_name(case) == name) else panic("{name} is a case")
+  @cases(variant).first_where(case => case_name(case) == name) else panic("{name} is a case")
+}
+
+pub fn Model.cases(self, variant: Str) -> List<Case> {
+  match @definition(variant) {
+    :variant(_, cases) | :variant_sharing(_, _, cases) => cases
+    :record(_, _) => panic("{variant} is a variant")
+  }
+}
+
+pub fn Model.shared(self, variant: Str) -> List<Field> {
+  if @definition(variant) is :variant_sharing(_, fields, _) { fields } else { [] }
+}
+
+pub fn Model.shares(self, variant: Str, name: Str) -> Bool {
+  field_shape(@shared(variant), name) is not none
+}
+
+// An object's shared fields, or else all of its others.
+fn Model.part(self, variant: Str, value: Tree, is_shared: Bool) -> Tree {
+  object(members_of(value).filter(member => @shares(variant, member.0) == is_shared))
 }
 
 pub fn Model.tagging(self, variant: Str) -> Tagging {
@@ -59,6 +81,20 @@ pub fn Model.write(self, meaning: Meaning) -> Tree {
         :untagged => held.first() else :null
       }
     }
+    :sharing(shared, chosen) => {
+      :case(variant, case, contents) = chosen else panic("only a case has shared fields")
+      tag = @tag(variant, case)
+      fields = members_of(@write(shared))
+      held = contents.map(each => @write(each))
+      object(match @tagging(variant) {
+        :wrapper => fields + [(tag, held.first() else :null)]
+        :inner(field) =>
+          [(field, Tree.text(tag))] + fields + held.flat_map(value => members_of(value))
+        :side_by_side(field, content) =>
+          [(field, Tree.text(tag))] + fields + held.map(value => (content, value))
+        :untagged => fields + held.flat_map(value => members_of(value))
+      })
+    }
   }
 }
 
@@ -83,8 +119,8 @@ pub fn Model.read(self, shape: Shape, value: Tree, entered: [Text] = []) -> List
     (:nullable(inner), _) => @read(inner, value, entered)
     (:named(name), _) if may_enter(entered, name) => match @definition(name) {
       :record(_, fields) => @read(:record(fields), value)
-      :variant_sharing(_, _, _) => panic("the model has no shared fields yet")
-      :variant(_, cases) => cases.flat_map(case => @read_case(name, case, value, entered + [name]))
+      :variant(_, cases) | :variant_sharing(_, _, cases) =>
+        cases.flat_map(case => @read_case(name, case, value, entered + [name]))
     }
     else => []
   }
@@ -129,6 +165,27 @@ pub fn Model.read_case(
   case: Case,
   value: Tree,
   entered: [Text] = [],
+) -> List<Meaning> {
+  if @shared(variant).is_empty() { return @read_own_part(variant, case, value, entered) }
+  if value is not :object(_) { return [] }
+  rest = @part(variant, value, is_shared: false)
+  chosen: List<Meaning> = if case is :bare(name) and @tagging(variant) is :untagged {
+    if members_of(rest).is_empty() { [:case(variant, name, [])] } else { [] }
+  } else {
+    @read_own_part(variant, case, rest, entered)
+  }
+
+  if chosen.is_empty() { return [] }
+  @read_record(@shared(variant), @part(variant, value, is_shared: true))
+    .flat_map(shared => chosen.map(each => Meaning.sharing(shared, each)))
+}
+
+fn Model.read_own_part(
+  self,
+  variant: Str,
+  case: Case,
+  value: Tree,
+  entered: [Text],
 ) -> List<Meaning> {
   tag = @tag(variant, case_name(case))
   tagging = @tagging(variant)
@@ -178,9 +235,17 @@ pub fn Model.faults(self, shape: Shape, value: Tree, entered: [Text] = []) -> Li
     (:nullable(inner), _) => @faults(inner, value, entered)
     (:named(name), _) if may_enter(entered, name) => match @definition(name) {
       :record(_, fields) => @faults(:record(fields), value)
-      :variant_sharing(_, _, _) => panic("the model has no shared fields yet")
-      :variant(_, cases) => {
-        inside = cases.flat_map(case => @faults_in_case(name, case, value, entered + [name]))
+      :variant(_, cases) | :variant_sharing(_, _, cases) => {
+        var rest = value
+        if not @shared(name).is_empty() {
+          if value is not :object(_) { return [""] }
+          record = Shape.record(@shared(name))
+          shared = @part(name, value, is_shared: true)
+          if @read(record, shared).is_empty() { return @faults(record, shared) }
+          rest = @part(name, value, is_shared: false)
+        }
+
+        inside = cases.flat_map(case => @faults_in_case(name, case, rest, entered + [name]))
         if inside.is_empty() or @tagging(name) is :untagged { inside + [""] } else { inside }
       }
     }

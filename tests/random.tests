@@ -7,6 +7,9 @@ import ./model { Meaning, Model, case_name, field_shape, may_enter }
 
 const words: List<Text> = ["a", "b", "c", "~/"]
 
+// Shared fields have two more names, or few styles would be accepted.
+const shared_words: List<Text> = words + ["s", "t"]
+
 fn word(edit rng: Rng) -> Text { words[rng.below(words.size)] }
 
 fn some_words(edit rng: Rng, count: Size) -> List<Text> {
@@ -67,7 +70,7 @@ fn random_style(edit rng: Rng, definitions: [Definition]) -> Style {
   var style = Style { tagging: random_tagging(edit rng) }
   if rng.below(3) > 0 { style.overrides["W"] = random_tagging(edit rng) }
   for definition in definitions {
-    :variant(name, cases) = definition else continue
+    (:variant(name, cases) | :variant_sharing(name, _, cases)) = definition else continue
     is_link = name != "V" and name != "W"
     if is_link {
       style.overrides[name] = if rng.below(6) == 0 { :inner(name) } else { :untagged }
@@ -98,6 +101,23 @@ fn random_definitions(edit rng: Rng, links: Size) -> List<Definition> {
   definitions.push(:variant("V", cases))
   if rng.below(2) == 0 { definitions.reverse() } else { rng.shuffle(edit definitions) }
   definitions
+}
+
+// Gives most variants some shared fields, apart from the links.
+fn add_shared_fields(edit rng: Rng, edit definitions: List<Definition>) {
+  for edit definition in definitions {
+    :variant(name, cases) = copy definition else continue
+    if name != "V" and name != "W" and rng.below(6) > 0 { continue }
+    var names = copy shared_words
+    rng.shuffle(edit names)
+    fields = names.first_items(rng.below(3)).map(field => if rng.below(2) == 0 {
+      Field.required(field, random_shape(edit rng, 1))
+    } else {
+      Field.optional(field, random_shape(edit rng, 1))
+    })
+
+    definition = :variant_sharing(name, fields, cases)
+  }
 }
 
 fn random_root(edit rng: Rng) -> Shape {
@@ -131,28 +151,46 @@ fn random_meaning(edit rng: Rng, model: Model, shape: Shape, depth: Int) -> Mean
       :items(items)
     }
     :record(fields) => {
-      var members = List<(Text, Meaning)>()
-      for name in some_words(edit rng, words.size) {
-        member = field_shape(fields, name) else continue
-        if rng.below(2) == 0 or fields.has(:required(name, member)) {
-          members.push((name, try random_meaning(edit rng, model, member, depth - 1)))
-        }
-      }
-
-      :members(members)
+      names = some_words(edit rng, words.size)
+      random_members(edit rng, model, fields, names, depth)
     }
     :nullable(inner) =>
       random_meaning(edit rng, model, if rng.below(3) == 0 { :null } else { inner }, depth)
     :named(name) => match model.definition(name) {
       :record(_, fields) => random_meaning(edit rng, model, :record(fields), depth)
-      :variant_sharing(_, _, _) => panic("the model has no shared fields yet")
-      :variant(_, cases) => match cases[rng.below(cases.size)] {
-        :bare(case) => :case(name, case, [])
-        :holding(case, held) =>
-          :case(name, case, [try random_meaning(edit rng, model, held, depth - 1)])
+      :variant(_, cases) | :variant_sharing(_, _, cases) => {
+        chosen: Meaning = match cases[rng.below(cases.size)] {
+          :bare(case) => :case(name, case, [])
+          :holding(case, held) =>
+            :case(name, case, [try random_meaning(edit rng, model, held, depth - 1)])
+        }
+
+        shared = model.shared(name)
+        if shared.is_empty() { return chosen }
+        var names = copy shared_words
+        rng.shuffle(edit names)
+        :sharing(try random_members(edit rng, model, shared, names, depth), chosen)
       }
     }
   }
+}
+
+fn random_members(
+  edit rng: Rng,
+  model: Model,
+  fields: [Field],
+  names: [Text],
+  depth: Int,
+) -> Meaning? {
+  var members = List<(Text, Meaning)>()
+  for name in names {
+    member = field_shape(fields, name) else continue
+    if rng.below(2) == 0 or fields.has(:required(name, member)) {
+      members.push((name, try random_meaning(edit rng, model, member, depth - 1)))
+    }
+  }
+
+  :members(members)
 }
 
 fn random_json(edit rng: Rng, depth: Int) -> Tree {
@@ -172,14 +210,14 @@ fn random_json(edit rng: Rng, depth: Int) -> Tree {
 }
 
 // Changes, adds or removes one value somewhere inside.
-fn damage(edit rng: Rng, edit value: Tree) {
-  name = word(edit rng)
+fn damage(edit rng: Rng, edit value: Tree, names: [Text]) {
+  name = names[rng.below(names.size)]
   if rng.below(4) > 0 {
     if edit value is :list(items) and not items.is_empty() {
-      return damage(edit rng, edit items[rng.below(items.size)])
+      return damage(edit rng, edit items[rng.below(items.size)], names)
     }
 
-    if value.edit_at([name], member => damage(edit rng, edit member)) is not none { return }
+    if value.edit_at([name], member => damage(edit rng, edit member, names)) is not none { return }
   }
 
   if rng.below(3) == 0 and value.remove(name) is not none { return }
@@ -193,26 +231,23 @@ fn resists_tag(model: Model, shape: Shape, field: Str, entered: [Text] = []) -> 
   :named(name) = shape else return true
   match model.definition(name) {
     :record(_, fields) => resists_tag(model, :record(fields), field)
-    :variant_sharing(_, _, _) => panic("the model has no shared fields yet")
-    :variant(_, cases) => may_enter(entered, name) and cases.any(case => {
-      passes_on = case is :holding(_, held) and resists_tag(model, held, field, entered + [name])
-      match model.tagging(name) {
-        :wrapper => case is :bare(_) or model.tag(name, case_name(case)) == field
-        :inner(tag) => tag == field or passes_on
-        :side_by_side(tag, content) => tag == field or content == field
-        :untagged => case is :bare(_) or passes_on
-      }
-    })
+    :variant(_, cases) | :variant_sharing(_, _, cases) => may_enter(entered, name)
+      and cases.any(case => {
+        passes_on = case is :holding(_, held) and resists_tag(model, held, field, entered + [name])
+        is_plain = case is :bare(_) and model.shared(name).is_empty()
+        model.shares(name, field) or match model.tagging(name) {
+          :wrapper => is_plain or model.tag(name, case_name(case)) == field
+          :inner(tag) => tag == field or passes_on
+          :side_by_side(tag, content) => tag == field or content == field
+          :untagged => is_plain or passes_on
+        }
+      })
   }
 }
 
 fn is_justified(model: Model, refusal: Refusal) -> Bool {
   match refusal {
     :unknown_variant(_) | :unknown_case(_, _) => false
-    :shared_is_reserved(_, _)
-      | :shared_is_tag(_, _, _)
-      | :shared_is_field(_, _, _)
-      | :shared_needs_object(_, _) => false
     :same_tag(variant, first, second, tag) => first != second
       and model.tagging(variant) is not :untagged
       and model.tag(variant, first) == tag
@@ -229,13 +264,52 @@ fn is_justified(model: Model, refusal: Refusal) -> Bool {
       )
     :null_overlap(variant, case) =>
       model.read_case(variant, model.case(variant, case), :null).size > 0
+    :shared_is_reserved(variant, field) =>
+      model.shares(variant, field) and is_reserved(model.tagging(variant), field)
+    :shared_is_tag(variant, case, field) => model.shares(variant, field)
+      and model.tagging(variant) is :wrapper
+      and model.tag(variant, case) == field
+    :shared_is_field(variant, case, field) => model.shares(variant, field)
+      and model.tagging(variant) is :inner(_) | :untagged
+      and is_in_the_way(model, variant, model.case(variant, case), field)
+    :shared_needs_object(variant, case) => model.tagging(variant) is :untagged
+      and shared_words.any(
+        field => model.shares(variant, field)
+          and is_in_the_way(model, variant, model.case(variant, case), field)
+      )
   }
 }
 
+fn is_reserved(tagging: Tagging, field: Str) -> Bool {
+  tagging == :inner(field)
+    or (tagging is :side_by_side(tag, content) and (tag == field or content == field))
+}
+
+// Whether a case's part of its object leaves no room for a shared field.
+fn is_in_the_way(model: Model, variant: Str, case: Case, field: Str) -> Bool {
+  match model.tagging(variant) {
+    :wrapper => model.tag(variant, case_name(case)) == field
+    :side_by_side(_, _) => false
+    :inner(_) | :untagged => case is :holding(_, held) and resists_tag(model, held, field)
+  }
+}
+
+fn has_clashing_shared_field(model: Model) -> Bool {
+  model.definitions.any(
+    definition => definition is :variant_sharing(name, _, cases)
+      and shared_words.any(
+        field => model.shares(name, field)
+          and (is_reserved(model.tagging(name), field)
+            or cases.any(case => is_in_the_way(model, name, case, field)))
+      )
+  )
+}
+
 // Tries one random schema, and counts what happened.
-fn try_schema(seed: Int, links: Size, edit seen: Map<Text, Int>) {
+fn try_schema(seed: Int, links: Size, edit seen: Map<Text, Int>, is_sharing: Bool = false) {
   var rng = random.new(seed)
-  definitions = random_definitions(edit rng, links)
+  var definitions = random_definitions(edit rng, links)
+  if is_sharing { add_shared_fields(edit rng, edit definitions) }
   root = random_root(edit rng)
   schema = Schema.new(root, definitions)
   var accepted = List<Model>()
@@ -247,6 +321,7 @@ fn try_schema(seed: Int, links: Size, edit seen: Map<Text, Int>) {
       continue
     }
 
+    expect not has_clashing_shared_field(model)
     accepted.push(model)
   }
 
@@ -260,9 +335,11 @@ fn try_schema(seed: Int, links: Size, edit seen: Map<Text, Int>) {
       expect converter.convert_tree(document) == target.write(meaning)
       expect converter.reversed().convert_tree(target.write(meaning)) == document
       expect converter.convert(document.json()) == target.write(meaning).json()
-      seen.increment("from {source.tagging("V").name} to {target.tagging("V").name}")
+      if not is_sharing or meaning is :sharing(_, _) {
+        seen.increment("from {source.tagging("V").name} to {target.tagging("V").name}")
+      }
 
-      damage(edit rng, edit document)
+      damage(edit rng, edit document, if is_sharing { shared_words } else { words })
       meanings = source.read(root, document)
       if meanings.is_empty() {
         expect converter.convert_tree(document) fails mismatch
@@ -292,7 +369,18 @@ test "the package agrees with the model on long chains of variants that hold eac
   expect seen.size == 24
 }
 
+test "the package agrees with the model on variants with shared fields" {
+  set_time_limit(120s)
+  var seen = Map<Text, Int>()
+  for seed in 0..12_000 {
+    try_schema(seed, max(seed % 16 - 12, 0), edit seen, is_sharing: true)
+  }
+
+  // Shared fields add 4 kinds of refusal.
+  expect seen.size == 28 and seen.all((_, count) => count >= 100)
+}
+
 test "the package agrees with the model on fresh seeds" (seed: Int) {
   var seen = Map<Text, Int>()
-  try_schema(seed, each(0, 8), edit seen)
+  try_schema(seed, each(0, 8), edit seen, each(false, true))
 }
