@@ -43,6 +43,20 @@ fn main() {
   round_trip("deep", expressions(4), untagged, expression_list(100, 2046))
   round_trip("many cases", expressions(1000), untagged, expression_list(100, 5))
 
+  events = Schema.new(:list(:named("Event")), [
+    :variant_sharing(
+      "Event",
+      [:required("id", :text), :optional("cause", :named("Event"))],
+      [:holding("paid", :record([:required("amount", :number)])), :bare("ping")],
+    ),
+  ])
+
+  event = `{"id":"e2","cause":{"id":"e1","ping":null},"paid":{"amount":1.50}}`
+  log = "[{List.filled(200_000, event).join(",")}]"
+  for tagging in [Tagging.inner("type"), Tagging.side_by_side("t", "c"), Tagging.untagged] {
+    round_trip("shared fields, {tagging.name}", events, Style { tagging }, log)
+  }
+
   members = List.filled_by(500_000, index => "\"{index}\":{index}").join(",")
   counts = Schema.new(:named("V"), [
     :variant("V", [:holding("a", :record([:others(:integer), :absent("type")]))]),

@@ -1,7 +1,7 @@
 // Checks that no job takes far longer than its size explains. Each is timed against a plain job of
 // the same size, so the machine's speed doesn't matter.
 import json
-import variants { Case, Converter, Schema, Shape, Style, Tagging }
+import variants { Case, Converter, Field, Schema, Shape, Style, Tagging }
 
 const wrapper = Style { tagging: :wrapper }
 const untagged = Style { tagging: :untagged }
@@ -80,12 +80,11 @@ fn links() -> List<Link> {
     Link { shape: :record([:others(chain)]), start: `{"key":`, end: "}" },
   ]
 
-  plain + taggings.map(tagging => Link {
-    shape: :named("Holder"),
-    start: `{"holds":{"next":`,
-    end: "}}",
-    tagging,
-  })
+  plain + taggings.flat_map(tagging => [
+    Link { shape: :named("Holder"), start: `{"holds":{"next":`, end: "}}", tagging },
+    Link { shape: :named("Sharer"), start: `{"next":`, end: `,"shares":null}`, tagging },
+    Link { shape: :named("Sharer"), start: `{"holds":{"own":`, end: "}}", tagging },
+  ])
 }
 
 // A Chain is an `a` or a `b`, by a mark that comes after the rest of the chain. In the place of
@@ -98,14 +97,20 @@ fn reads_chains(link: Link, rival: Shape, is_tuple: Bool) -> Bool {
       :holding("b", pair(rival, :text_in(["b"]), is_tuple)),
     ]),
     :variant("Holder", [:holding("holds", :record([:required("next", :named("Chain"))]))]),
+    :variant_sharing(
+      "Sharer",
+      [:optional("next", :named("Chain"))],
+      [:holding("holds", :record([:required("own", :named("Chain"))])), :bare("shares")],
+    ),
     :variant("Either", [:holding("link", link.shape), :holding("flag", :bool)]),
   ])
 
   (start, end) = if is_tuple { ("[", `,["a"]]`) } else { (`{"rest":`, `,"mark":["a"]}`) }
   chains = nested(`{"a":` + start + link.start, `{"end":1}`, link.end + end + "}", depth)
-  style = Style { ..untagged, overrides: Map.of_pairs([("Holder", link.tagging)]) }
+  overrides: Map<Text, Tagging> = Map.of_pairs([("Holder", link.tagging), ("Sharer", link.tagging)])
+  style = Style { ..untagged, overrides }
   holder = if is_tuple { "tuple" } else { "record" }
-  title = "{holder}s of {link.shape}, {link.tagging}, beside {rival}"
+  title = "{holder}s of {link.shape} by {link.start}, {link.tagging}, beside {rival}"
   reads_like_wrapped(title, schema, style, chains)
 }
 
@@ -238,6 +243,48 @@ fn rejects_deep_down(tagging: Tagging, bad_end: Str) -> Bool {
   rejects_like_valid("{bad_end}, {tagging}", there.reversed(), invalid, valid)
 }
 
+// Times converting shared fields there and back, against doing so with records of the same fields.
+// Each object ends with a null `mark`, which is a wrapped bare case or else one more field.
+fn shares_like_records(title: Str, tagging: Tagging, fields: List<Field>, records: Str) -> Bool {
+  root = Shape.list(:named("Item"))
+  plain = Converter.new(
+    Schema.new(root, [:record("Item", fields + [Field.required("mark", :null)])]),
+    wrapper,
+    untagged,
+  )
+  sharing = Converter.new(
+    Schema.new(root, [:variant_sharing("Item", fields, [:bare("mark")])]),
+    wrapper,
+    Style { tagging },
+  )
+  keeps_pace(
+    "{title}, {tagging}",
+    time_of(() => round_trip(sharing, records)),
+    time_of(() => round_trip(plain, records)),
+  )
+}
+
+fn round_trip(converter: Converter, document: Str) {
+  if converter.reversed().convert(converter.convert(document)) != document {
+    panic("a document changed")
+  }
+}
+
+fn shares_deep_and_wide(tagging: Tagging) -> List<Bool> {
+  end = `,"mark":null}`
+  deep = nested(`{"cause":`, `{"mark":null}`, end, depth)
+  names = codes("a", 5 * choices)
+  many = names.map(name => Field.optional(name, :integer))
+  members = names.map(name => "{json.quote(name)}:1")
+  all_at_once = "[\{{members.join(",")}{end}]"
+  one_each = "[{members.map(member => "\{{member}{end}").join(",")}]"
+  [
+    shares_like_records("deep shared fields", tagging, [:optional("cause", :named("Item"))], deep),
+    shares_like_records("all of many shared fields", tagging, many, all_at_once),
+    shares_like_records("one of many shared fields", tagging, many, one_each),
+  ]
+}
+
 fn main() -> u8 {
   var results: List<Bool> = [
     reads_long_sums(),
@@ -261,6 +308,7 @@ fn main() -> u8 {
   }
 
   for tagging in taggings {
+    results.append(shares_deep_and_wide(tagging))
     for bad_end in [`{"words":{"LONG":1}}`, `{"LONG":{}}`] {
       results.push(rejects_deep_down(tagging, bad_end))
     }
