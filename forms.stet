@@ -2,11 +2,13 @@
 part proofs/forms
 
 import json { Tree }
-import ./grammar { Form, Grammar, Object, Rule, anything, nothing, only_null }
-import ./meaning { Meaning, Notation, first_rules_mean, valid_by_parts }
+import ./grammar { Form, Grammar, Object, Rule, anything, empty_object, nothing, only_null }
+import ./meaning {
+  Meaning, Notation, empty_object_means, first_rules_mean, variant_spells, unshared, valid_by_parts,
+}
 import ./schema { Schema, Shared, Variant, is_plain }
 import ./style { Refusal, StyledCase, StyledVariant, are_styled, cases_match }
-import ./tagging { Tagging, has_only, has_tag, without }
+import ./tagging { Tagging, has_none_of, has_only, has_tag, own_part, shared_part, without }
 
 // A node can take its forms from others, even in a cycle, so this repeats until none gains a form.
 // A cycle can't keep adding inner tags or shared fields, since the second time would be refused.
@@ -17,7 +19,9 @@ internal fn grammar_of(
 ) -> Grammar {
   proved require identical(notation.schema, schema) and are_styled(notation, variants)
   claim if succeeds {
-    notation.is_described_by(result) and notation.has_room_for_tags()
+    notation.is_described_by(result)
+      and notation.has_room_for_tags()
+      and notation.has_room_for_shared()
   }
 
   claim if fails refusal {
@@ -94,6 +98,7 @@ fn Builder.add_tag(edit self, tag: Str) {
 fn Builder.finish(self, take rules: List<List<Form>>) -> Grammar {
   proved require @are_sound(rules) and every rule in 0..rules.size { @is_settled(rules, rule) }
   claim @notation.is_described_by(result) and @notation.has_room_for_tags()
+  claim @notation.has_room_for_shared()
 
   spec settled = rules
   rules.append(@tags.map(tag => [Form.exact_text(tag)]))
@@ -138,6 +143,7 @@ fn union(rules: [List<Form>], chosen: [Rule]) -> List<Form> {
 }
 
 fn Builder.variant_forms(self, rules: [List<Form>], variant: StyledVariant) -> List<Form> {
+  proved require not variant.is_sharing()
   proved require rules.size == @schema.nodes.size and variant.tagging.has_room(none)
   proved require every case in variant.cases { case.field_rule() < rules.size }
   claim if succeeds {
@@ -168,26 +174,103 @@ fn Builder.sharing_forms(
   variant: StyledVariant,
   shared: Shared,
 ) -> List<Form> {
-  record = @schema.record_of(shared)
-  var forms = List<Form>()
-  for case in variant.cases {
-    var whole = @case_forms(rules, variant, case).map(form => {
-      :object(object) = form else fail Refusal.shared_needs_object(variant.name, case.name)
-      for name in shared.names {
-        if not object.rules_out(name) {
-          fail Refusal.shared_is_field(variant.name, case.name, name)
-        }
-      }
+  proved require rules.size == @schema.nodes.size and variant.tagging.has_room(none)
+  proved require every case in variant.cases { case.field_rule() < rules.size }
+  proved require identical(variant.shared, some(shared)) and shared.is_in(@schema.nodes)
+  claim if succeeds {
+    every case in variant.cases {
+      @has_room_in(rules, variant.tagging, case) and @leaves_room(rules, variant, case)
+    }
+  }
 
-      Form.object(with_fields(object, record))
-    })
+  claim if succeeds {
+    every value: Tree {
+      @covers(result, value)
+        == any case in variant.cases { @follows_whole(rules, variant, case, value) }
+    }
+  }
+
+  var forms = List<Form>()
+  for index, case in variant.cases {
+    invariant every done in variant.cases[..index] {
+      @has_room_in(rules, variant.tagging, done) and @leaves_room(rules, variant, done)
+    }
+
+    invariant every value: Tree {
+      @covers(forms, value)
+        == any done in variant.cases[..index] { @follows_whole(rules, variant, done, value) }
+    }
 
     // Only untagged cases can repeat a form, and a chain of variants would multiply the repeats.
-    if variant.tagging is :untagged { whole.retain(form => not forms.has(form)) }
-    forms.append(whole)
+    @add_forms(edit forms, @whole_forms(rules, variant, case, shared), variant.tagging is :untagged)
   }
 
   forms
+}
+
+fn Builder.add_forms(self, edit forms: List<Form>, take more: List<Form>, may_repeat: Bool) {
+  claim every value: Tree {
+    @covers(forms, value) == (@covers(old forms, value) or @covers(old more, value))
+  }
+
+  forms.append(if may_repeat { more.filter(form => not forms.has(form)) } else { more })
+}
+
+fn Builder.whole_forms(
+  self,
+  rules: [List<Form>],
+  variant: StyledVariant,
+  case: StyledCase,
+  shared: Shared,
+) -> List<Form> {
+  proved require case.field_rule() < rules.size == @schema.nodes.size
+    and variant.tagging.has_room(none)
+  proved require identical(variant.shared, some(shared)) and shared.is_in(@schema.nodes)
+  claim if succeeds {
+    @has_room_in(rules, variant.tagging, case) and @leaves_room(rules, variant, case)
+  }
+
+  claim if succeeds {
+    every value: Tree {
+      @covers(result, value) == @follows_whole(rules, variant, case, value)
+    }
+  }
+
+  record = @schema.record_of(shared)
+  own_forms = @case_forms(rules, variant, case)
+  objects = objects_to_share(own_forms, variant.name, case.name, shared)
+  forms = objects.map(object => Form.object(with_fields(object, record)))
+  prove every index, object in objects {
+    every value: Tree {
+      @has_form(forms[index], value)
+          == (@has_shared(shared, value)
+            and @has_form(own_forms[index], own_part(value, shared.names)))
+        and (not @has_form(own_forms[index], value) or has_none_of(value, shared.names))
+    }
+  } by {
+    shared_join_object(self, object, forms[index], shared, record, value)
+  }
+
+  forms
+}
+
+// Returns a case's forms, if each has room for the shared fields.
+fn objects_to_share(forms: [Form], variant: Str, case: Str, shared: Shared) -> List<Object> {
+  claim if succeeds {
+    result.size == forms.size and every index, object in result {
+      identical(forms[index], Form.object(object))
+        and every name in shared.names { object.rules_out(name) }
+    }
+  }
+
+  forms.map(form => {
+    :object(object) = form else fail Refusal.shared_needs_object(variant, case)
+    for name in shared.names {
+      if not object.rules_out(name) { fail Refusal.shared_is_field(variant, case, name) }
+    }
+
+    object
+  })
 }
 
 fn Builder.case_forms(
@@ -201,7 +284,7 @@ fn Builder.case_forms(
   claim if succeeds { @has_room_in(rules, variant.tagging, case) }
   claim if succeeds {
     every value: Tree {
-      @covers(result, value) == @follows_for(rules, variant.tagging, case, value)
+      @covers(result, value) == @follows_alone(rules, variant, case, value)
     }
   }
 
@@ -215,7 +298,10 @@ fn Builder.case_forms(
 
 fn Builder.wrapper_forms(self, case: StyledCase, is_sharing: Bool) -> List<Form> {
   proved require case.field_rule() < @schema.nodes.size
-  claim every value: Tree { @covers(result, value) == @is_written(:wrapper, case, value) }
+  claim every value: Tree {
+    @covers(result, value)
+      == (@is_written(:wrapper, case, value) and (not is_sharing or value is :object(_)))
+  }
 
   proof first_rules_mean(@notation)
   wrapped = Form.object(with_required(Object {}, case.tag, case.field_rule()))
@@ -313,7 +399,24 @@ fn with_required(take object: Object, name: Str, rule: Rule) -> Object {
 }
 
 fn with_fields(take object: Object, record: Object) -> Object {
-  for name, rule in record.fields { object.fields[name] = rule }
+  claim result.required == (old object).required + record.required
+  claim every name: Text {
+    result.member(name) == (record.fields.get(name) else (old object).member(name))
+  }
+
+  for name, rule in record.fields {
+    invariant every each: Text {
+      object.fields.get(each)
+        == if record.fields.has(each) and not _rest.has(each) {
+          record.fields.get(each)
+        } else {
+          (old object).fields.get(each)
+        }
+    }
+
+    object.fields[name] = rule
+  }
+
   object.required.extend(record.required)
   object
 }

@@ -3,10 +3,13 @@
 part proofs/meaning
 
 import json { Tree }
-import ./grammar { Array, Grammar, Object, Rule, anything, nothing, only_null }
-import ./schema { Schema, Variant }
+import ./grammar { Array, Grammar, Object, Rule, anything, empty_object, nothing, only_null }
+import ./schema { Schema, Shared, Variant }
 import ./style { Style }
-import ./tagging { Tagging, are_alike, names_of, values_of, without }
+import ./tagging {
+  Tagging, alike_have_alike_parts, are_alike, has_all_in, has_none_of, names_of, own_part,
+  shared_part, values_of, without,
+}
 
 // A document's cases and contents, in no particular style.
 internal spec type Meaning =
@@ -14,7 +17,8 @@ internal spec type Meaning =
   | plain_object(names: List<Text>, values: List<Tree>)
   | items(List<Meaning>)
   | members(names: List<Text>, values: List<Meaning>)
-  | present(Meaning)  // What a nullable shape holds.
+  | present(Meaning)                         // What a nullable shape holds.
+  | variant(shared: Meaning, case: Meaning)  // `shared` is null if the variant shares no fields.
   | bare(case: Text)
   | holding(case: Text, contents: Meaning)
 
@@ -50,15 +54,34 @@ internal spec fn Notation.spells(self, rule: Rule, meaning: Meaning, value: Tree
       :present(held) => held is not :plain(:null) and @spells(inner, held, value)
       else => false
     }
-    :variant(variant) => match meaning {
-      :bare(case) => variant.cases.get(case) is some(none)
-        and @tagging(variant).is_bare(@tag(variant, case), value)
-      :holding(case, held) => variant.cases.get(case) is some(some(held_rule))
-        and @tagging(variant).contents_of(@tag(variant, case), value) is some(contents)
-        and @spells(held_rule, held, contents)
-      else => false
-    }
+    :variant(variant) => meaning is :variant(fields, chosen)
+      and match variant.shared {
+        some(shared) =>
+          value is :object(_) and @spells(shared.rule, fields, shared_part(value, shared.names))
+        none => fields is :plain(:null)
+      }
+      and match chosen {
+        :bare(case) => variant.cases.get(case) is some(none)
+          and @is_bare(variant, case, unshared(variant, value))
+        :holding(case, held) => variant.cases.get(case) is some(some(held_rule))
+          and @contents_of(variant, case, unshared(variant, value)) is some(contents)
+          and @spells(held_rule, held, contents)
+        else => false
+      }
   }
+}
+
+// A variant's value without its shared fields, which leaves its tag and its case's part.
+internal spec fn unshared(variant: Variant, value: Tree) -> Tree {
+  if variant.shared is some(shared) { own_part(value, shared.names) } else { value }
+}
+
+internal spec fn Notation.is_bare(self, variant: Variant, case: Text, own: Tree) -> Bool {
+  @tagging(variant).spells_bare(@tag(variant, case), own, variant.shared is not none)
+}
+
+internal spec fn Notation.contents_of(self, variant: Variant, case: Text, own: Tree) -> Tree? {
+  @tagging(variant).contents_of(@tag(variant, case), own)
 }
 
 internal spec fn as_it_is(value: Tree) -> Meaning {
@@ -70,11 +93,23 @@ internal spec fn Notation.is_valid(self, rule: Rule, value: Tree) -> Bool {
   any meaning: Meaning { @spells(rule, meaning, value) }
 }
 
+// Whether a whole value is this case, with valid shared fields.
 internal spec fn Notation.is_case(self, variant: Variant, case: Text, value: Tree) -> Bool {
+  @has_valid_shared(variant, value) and @is_own_case(variant, case, unshared(variant, value))
+}
+
+internal spec fn Notation.has_valid_shared(self, variant: Variant, value: Tree) -> Bool {
+  if variant.shared is some(shared) {
+    value is :object(_) and @is_valid(shared.rule, shared_part(value, shared.names))
+  }
+}
+
+// Whether a value that has no shared fields in it is this case's tag and part.
+internal spec fn Notation.is_own_case(self, variant: Variant, case: Text, own: Tree) -> Bool {
   match variant.cases.get(case) {
-    some(some(rule)) => @tagging(variant).contents_of(@tag(variant, case), value) is some(contents)
-      and @is_valid(rule, contents)
-    some(none) => @tagging(variant).is_bare(@tag(variant, case), value)
+    some(some(rule)) =>
+      @contents_of(variant, case, own) is some(contents) and @is_valid(rule, contents)
+    some(none) => @is_bare(variant, case, own)
     none => false
   }
 }
@@ -97,6 +132,24 @@ internal spec fn Notation.has_room_in(self, variant: Variant) -> Bool {
   every _, contents in variant.cases {
     every value: Tree {
       if contents is some(rule) and @is_valid(rule, value) { @tagging(variant).has_room(value) }
+    }
+  }
+}
+
+// Where a variant has shared fields, each way to write a case is an object with none of their
+// names.
+internal spec fn Notation.has_room_for_shared(self) -> Bool {
+  every node in @schema.nodes {
+    if node is :variant(variant) { @has_room_beside(variant) }
+  }
+}
+
+internal spec fn Notation.has_room_beside(self, variant: Variant) -> Bool {
+  every case, _ in variant.cases {
+    every own: Tree {
+      if variant.shared is some(shared) and @is_own_case(variant, case, own) {
+        has_none_of(own, shared.names)
+      }
     }
   }
 }

@@ -2,14 +2,16 @@
 part proofs/rewrite
 
 import json { Tree }
-import ./choose { Findings, choose }
+import ./choose { Findings, choose, findings_hold_for_fewer }
 import ./grammar { Array, Form, Grammar, Object, Rule, anything, nothing }
 import ./meaning {
-  Meaning, Notation, alike_spell_alike, first_rules_mean, null_is_only_null, valid_by_parts,
+  Meaning, Notation, alike_are_valid, alike_spell_alike, alike_spell_case,
+  shared_has_only_its_names, unshared, variant_spells, first_rules_mean, null_is_only_null,
+  valid_by_parts,
 }
 import ./schema { Schema, Shared, Variant }
 import ./style { Layout, StyledCase, StyledVariant, cases_fit, cases_match }
-import ./tagging { are_alike, split }
+import ./tagging { are_alike, has_all_in, has_none_of, own_part, shared_part, split }
 
 // How deeply shapes may nest in a document, which keeps the walk within the stack. It counts shapes
 // and not levels of JSON, so that it comes to the same in every style.
@@ -64,6 +66,7 @@ internal fn Rewriter.rewrite(self, rule: Rule, edit value: Tree, take findings: 
   claim if fails Fault(_) { not @source.notation.is_valid(rule, old value) }
 
   spec before = value
+  proof valid_has_case(@source.notation, rule, before)
   if rule == anything { return }
   match @schema.nodes[rule] {
     :plain(forms) => if not forms.any(form => form.admits(value)) { fail none_of(forms) }
@@ -103,6 +106,12 @@ fn Rewriter.rewrite_items(self, array: Array, edit value: Tree, take findings: F
 // allow(deep-input): `rewrite` limits the depth
 fn Rewriter.rewrite_members(self, object: Object, edit value: Tree, edit findings: Findings) {
   proved require findings.are_true_of(@source.grammar, value)
+  claim every other: Tree {
+    if (old findings).are_true_of(@source.grammar, other) {
+      findings.are_true_of(@source.grammar, other)
+    }
+  }
+
   claim if succeeds { @keeps_members(object, old value, value) }
   claim if fails Fault(_) { not @source.notation.has_valid_members(object, old value) }
 
@@ -113,6 +122,12 @@ fn Rewriter.rewrite_members(self, object: Object, edit value: Tree, edit finding
 
   :object(members) = edit value else fail Fault { reason: "must be an object" }
   members.edit_each((name, edit member) => {
+    invariant every other: Tree {
+      if (old findings).are_true_of(@source.grammar, other) {
+        findings.are_true_of(@source.grammar, other)
+      }
+    }
+
     invariant findings.are_true_of(@source.grammar, old value)
 
     inside = findings.take_inside(:member(name))
@@ -127,20 +142,41 @@ fn Rewriter.rewrite_sharing(
   take value: Tree,
   take findings: Findings,
 ) -> Tree {
+  proved require @schema.nodes.get(rule) is some(:variant(variant))
+    and identical(variant.shared, some(shared))
+  proved require findings.are_true_of(@source.grammar, value)
+  claim if succeeds { @keeps_meaning(rule, old value, result) }
+  claim if fails Fault(_) { not @source.notation.is_valid(rule, old value) }
+
+  spec before = value
+  proof valid_has_case(@source.notation, rule, before)
   var (fields, own) = split(value, shared.names)
     else fail Fault { reason: "must be an object, for {@source.variants[rule].name}" }
 
+  spec found = (fields, own)
+  proof findings_hold_in_parts(findings, @source.grammar, before, shared.names, fields, own)
+  proof valid_has_parts(@source.notation, rule, shared, before, fields, own)
   @rewrite_members(@schema.record_of(shared), edit fields, edit findings)
+  proof parts_keep_meaning(self, shared.rule, found.0, fields)
+  proof valid_shared_leave_a_case(@source, rule, shared, found.0)
   written = @rewrite_case(rule, own, findings)
-  @target.variants[rule].tagging.join(fields, written)
+  spec converted = (fields, written)
+  proof shared_have_room(self, rule, shared, found, converted)
+  whole = @target.variants[rule].tagging.join(fields, written)
+  proof whole_keeps_meaning(self, rule, shared, before, found, converted, whole)
+  whole
 }
 
 // Rewrites a variant's value, once any shared fields have been taken out of it.
 fn Rewriter.rewrite_case(self, rule: Rule, take value: Tree, take findings: Findings) -> Tree {
-  proved require @schema.nodes.get(rule) is some(:variant(_))
+  proved require is_ready(@source, rule, value)
   proved require findings.are_true_of(@source.grammar, value)
-  claim if succeeds { @keeps_meaning(rule, old value, result) }
-  claim if fails Fault(_) { not @source.notation.is_valid(rule, old value) }
+  claim if succeeds { @keeps_case(rule, old value, result) }
+  claim if succeeds {
+    @target.variants.get(rule) is some(target) and target.tagging.has_tag_first(result)
+  }
+
+  claim if fails Fault(_) { not has_case(@source.notation, rule, old value) }
 
   spec before = value
   source = @source.variants[rule]
@@ -180,7 +216,8 @@ fn read_case(
   take value: Tree,
   edit findings: Findings,
 ) -> (Size, Tree?) {
-  proved require variant.is_checked(grammar) and findings.are_true_of(grammar, value)
+  proved require variant.has_distinct_parts(grammar) and findings.are_true_of(grammar, value)
+  proved require not variant.is_sharing() or value is :object(_)
   claim findings.are_true_of(grammar, old value)
   claim if succeeds { is_reading(grammar, variant, old value, result.0, result.1) }
   claim if fails {

@@ -80,12 +80,19 @@ pub fn Schema.new(root: Shape, definitions: [Definition]) -> Schema fails Schema
   var builder = Builder.new()
   var rules = List<Rule>()
   for definition in definitions {
-    invariant every rule in rules { rule > only_null }
+    invariant every rule in rules { empty_object < rule < builder.nodes.size }
+    invariant every rule in rules { builder.nodes[rule] is :plain(_) }
+    invariant every j in 0..rules.size {
+      every i in 0..j { rules[i] < rules[j] }
+    }
 
     rules.push(builder.declare(definition.title()))
   }
 
   for index, definition in definitions {
+    // Only placeholders are replaced, so the records of shared fields stay as they are.
+    invariant every rule in rules[index..] { builder.nodes.get(rule) is some(:plain(_)) }
+
     node = match definition {
       :variant(name, cases) => Node.variant(builder.variant(name, [], cases))
       :variant_sharing(name, shared, cases) => Node.variant(builder.variant(name, shared, cases))
@@ -115,6 +122,9 @@ type Builder { nodes: List<Node>, rules: Map<Shape, Rule> }
   claim are_well_formed(@nodes)
   claim every _, rule in @rules { rule < @nodes.size }
   claim every method { @nodes.size >= old @nodes.size }
+  claim every method {
+    every rule, node in old @nodes { identical(@nodes.get(rule), some(node)) }
+  }
 
 fn Builder.new() -> Builder {
   var nodes = List.filled(4, Node.plain([]))
@@ -135,15 +145,18 @@ fn Builder.new() -> Builder {
 
 // Reserves a rule for a definition, so that shapes can refer to it before it's built.
 fn Builder.declare(edit self, name: Str) -> Rule {
-  claim if succeeds { only_null < result < @nodes.size }
+  claim if succeeds {
+    empty_object < result and old @nodes.size == result and @nodes.get(result) is some(:plain(_))
+  }
 
   if @rules.has(:named(name)) { fail SchemaError.repeated_definition(name) }
   @add(:named(name), :plain([]))
 }
 
 fn Builder.add(edit self, shape: Shape, take node: Node) -> Rule {
-  proved require node.is_well_formed(@nodes.size)
-  claim only_null < result < @nodes.size
+  proved require node.is_well_formed(@nodes.size) and node is not :variant(_)
+  claim empty_object < result < @nodes.size and result == old @nodes.size
+  claim identical(@nodes[result], old node)
 
   rule = @nodes.size
   @nodes.push(node)
@@ -177,6 +190,13 @@ fn Builder.rule_for(edit self, shape: Shape) -> Rule {
 
 fn Builder.object(edit self, fields: [Field]) -> Object {
   claim if succeeds { result.refers_below(@nodes.size) }
+  claim if succeeds {
+    every name in result.required { result.fields.has(name) }
+  }
+
+  claim if succeeds {
+    result.others == nothing or fields.any(field => field is :others(_))
+  }
 
   if fields.count(field => field is :others(_)) > 1 { fail SchemaError.repeated_others }
 
@@ -201,6 +221,7 @@ fn Builder.object(edit self, fields: [Field]) -> Object {
 
 fn Builder.variant(edit self, variant: Str, fields: [Field], cases: [Case]) -> Variant {
   claim if succeeds { result.refers_below(@nodes.size) }
+  claim if succeeds and result.shared is some(shared) { shared.is_in(@nodes) }
 
   shared = @shared(variant, fields)
   var rules = Map<Text, Rule?>()
@@ -218,6 +239,8 @@ fn Builder.variant(edit self, variant: Str, fields: [Field], cases: [Case]) -> V
 }
 
 fn Builder.shared(edit self, variant: Str, fields: [Field]) -> Shared? {
+  claim if succeeds and result is some(shared) { shared.is_in(@nodes) }
+
   if fields.is_empty() { return none }
   for field in fields {
     if field is :others(_) { fail SchemaError.shared_others(variant) }

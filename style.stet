@@ -4,10 +4,13 @@ part proofs/style
 import json { Tree }
 import ./forms { grammar_of }
 import ./grammar { Grammar, Rule, empty_object, only_null }
-import ./meaning { Notation, first_rules_mean, valid_by_parts }
+import ./meaning {
+  Notation, empty_object_means, first_rules_mean, shared_has_only_its_names, unshared,
+  valid_by_parts,
+}
 import ./overlap { Pair, find_overlap, fits_both }
 import ./schema { Schema, Shared, Variant }
-import ./tagging { Tagging }
+import ./tagging { Tagging, are_alike, has_all_in, has_none_of, own_part, shared_part }
 
 pub data Style {
   tagging: Tagging,
@@ -68,6 +71,7 @@ internal type Layout {
   claim are_styled(@notation, @variants)
   claim @notation.is_described_by(@grammar)
   claim @notation.has_room_for_tags()
+  claim @notation.has_room_for_shared()
   claim @notation.tells_cases_apart()
   claim every _, variant in @variants { variant.is_checked(@grammar) }
 
@@ -107,11 +111,14 @@ internal fn Layout.new(schema: Schema, style: Style) -> Layout fails Refusal {
 
   for rule, variant in variants {
     proof cases_fit(notation, grammar, variants, rule)
+    proof parts_are_apart(notation, grammar, variants, rule)
     if variant.tagging is :untagged { check_cases_differ(grammar, variant) }
   }
 
   for node in schema.nodes {
     if node is :nullable(rule) and variants.get(rule) is some(variant) {
+      proof cases_fit(notation, grammar, variants, rule)
+      proof parts_are_apart(notation, grammar, variants, rule)
       check_never_null(grammar, variant)
     }
   }
@@ -157,7 +164,8 @@ fn StyledVariant.shares(self, name: Str) -> Bool {
 }
 
 fn check_cases_differ(grammar: Grammar, variant: StyledVariant) {
-  claim if succeeds { variant.has_no_overlap(grammar) }
+  proved require variant.tagging is :untagged and variant.keeps_parts_apart(grammar)
+  claim if succeeds { variant.is_checked(grammar) }
   claim if fails refusal {
     refusal is :overlap(name, first_name, second_name, value)
       and name == variant.name
@@ -165,7 +173,7 @@ fn check_cases_differ(grammar: Grammar, variant: StyledVariant) {
         any i in 0..j {
           variant.cases[i].name == first_name
             and second.name == second_name
-            and fits_both(grammar, variant.rules_of(i, j), value)
+            and variant.fits_whole(grammar, variant.rules_of(i, j), value)
         }
       }
   }
@@ -182,7 +190,9 @@ fn check_cases_differ(grammar: Grammar, variant: StyledVariant) {
   if variant.shared is some(shared) {
     // Any value of the shared fields will do. If they have none, no whole object fits either case.
     sample = find_overlap(grammar, [(shared.rule, shared.rule)]) else return
+    spec (fields, own) = (sample.value, value)
     value = variant.tagging.join(sample.value, value)
+    proof joined_fit(grammar, shared, variant.rules_of(first, second), fields, own, value)
   }
 
   fail Refusal.overlap(variant.name, variant.cases[first].name, variant.cases[second].name, value)
@@ -318,7 +328,23 @@ internal spec fn Refusal.is_borne_out(self, notation: Notation) -> Bool {
 }
 
 internal spec fn StyledVariant.is_checked(self, grammar: Grammar) -> Bool {
+  @has_distinct_parts(grammar)
+    or (@tagging is :untagged
+      and @shared is some(shared)
+      and every value: Tree { not grammar.fits(shared.rule, value) })
+}
+
+// A value's case can be told once its shared fields are taken out.
+internal spec fn StyledVariant.has_distinct_parts(self, grammar: Grammar) -> Bool {
   if @tagging is :untagged { @has_no_overlap(grammar) } else { @has_own_tags() }
+}
+
+// The value has valid shared fields, if there are any, and the rest of it fits both rules.
+spec fn StyledVariant.fits_whole(self, grammar: Grammar, pair: Pair, value: Tree) -> Bool {
+  shared = @shared else return fits_both(grammar, pair, value)
+  value is :object(_)
+    and grammar.fits(shared.rule, shared_part(value, shared.names))
+    and fits_both(grammar, pair, own_part(value, shared.names))
 }
 
 spec fn StyledVariant.is_never_null(self, grammar: Grammar) -> Bool {

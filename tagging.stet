@@ -44,6 +44,12 @@ internal spec fn Tagging.spells_bare(self, tag: Str, value: Tree, is_sharing: Bo
   }
 }
 
+// An object's members that have one of these names, in their order.
+internal spec fn shared_part(value: Tree, names: Set<Text>) -> Tree { part_of(value, names, true) }
+
+// An object's other members, in their order.
+internal spec fn own_part(value: Tree, names: Set<Text>) -> Tree { part_of(value, names, false) }
+
 // Whether a tag can be added to these contents without overwriting anything.
 internal fn Tagging.has_room(self, contents: Tree?) -> Bool {
   match self {
@@ -67,6 +73,7 @@ internal fn Tagging.attach(self, tag: Str, take contents: Tree?, is_sharing: Boo
       }
   }
 
+  claim @has_tag_first(result)
   claim if old contents is some(held) {
     are_alike(@contents_of(tag, result), held)
   } else {
@@ -95,11 +102,34 @@ internal fn Tagging.attach(self, tag: Str, take contents: Tree?, is_sharing: Boo
 // Adds shared fields to what `attach` wrote. They go after its tag field, and before the rest.
 internal fn Tagging.join(self, take shared: Tree, take own: Tree) -> Tree {
   require are_apart(shared, own)
+  proved require are_apart(shared, own) and @has_tag_first(own)
 
+  // Each member keeps its value, and each of the two parts keeps its order.
+  claim every names: Set<Text> {
+    if has_all_in(old shared, names) and has_none_of(old own, names) {
+      result is :object(_)
+        and are_alike(shared_part(result, names), old shared)
+        and are_alike(own_part(result, names), old own)
+    }
+  }
+
+  spec given = own
+  spec fields = shared
   var object = json.from_members([])
   if @tag_field() is some(name) and own.remove(name) is some(tag) { _ = object.put(name, tag) }
+  spec head = names_of(object)
+  spec tail = names_of(own)
+  prove names_of(given) == head + tail
   move_members(shared, edit object)
   move_members(own, edit object)
+  prove every names: Set<Text> {
+    if has_all_in(fields, names) and has_none_of(given, names) {
+      are_alike(shared_part(object, names), fields) and are_alike(own_part(object, names), given)
+    }
+  } by {
+    parts_of_joined(object, names, fields, given, head, tail)
+  }
+
   object
 }
 
@@ -112,14 +142,46 @@ fn are_apart(shared: Tree, own: Tree) -> Bool {
 
 // Splits an object into the members that have these names, and the rest. Each keeps its order.
 internal fn split(take value: Tree, names: Set<Text>) -> (Tree, Tree)? {
+  claim (result is not none) == (old value is :object(_))
+  claim if result is some((shared, own)) {
+    are_alike(shared, shared_part(old value, names)) and are_alike(own, own_part(old value, names))
+  }
+
+  spec whole = value
   :object(fields) = edit value else return none
   var shared = json.from_members([]), own = json.from_members([])
+  spec var count = 0
   fields.edit_each((name, edit member) => {
+    invariant is_part(shared, whole, count, names, true)
+    invariant is_part(own, whole, count, names, false)
+
+    prove name == names_of(whole)[count] and member == values_of(whole)[count]
+    proof one_more_name(whole, count, names, true)
+    proof one_more_name(whole, count, names, false)
     moved = replace(edit member, :null)
-    _ = if names.has(name) { shared.put(name, moved) } else { own.put(name, moved) }
+    if names.has(name) {
+      add_member(edit shared, name, moved)
+    } else {
+      add_member(edit own, name, moved)
+    }
+
+    spec count += 1
   })
 
+  proof part_is_done(shared, whole, names, true)
+  proof part_is_done(own, whole, names, false)
   (shared, own)
+}
+
+fn add_member(edit object: Tree, name: Str, take value: Tree) {
+  proved require object is :object(_) and not names_of(object).has(name)
+  claim object is :object(_) and names_of(object) == names_of(old object) + [name]
+  claim every each: Text {
+    object.member_named(each)
+      == if each == name { some(old value) } else { (old object).member_named(each) }
+  }
+
+  _ = object.put(name, value)
 }
 
 // Splits a value into its tag and its contents, or returns none if it isn't tagged in this way.

@@ -46,7 +46,7 @@ pub fn check_style(schema: Schema, style: Style) fails Refusal {
   spec notation = Notation { schema, style }
 
   claim if succeeds {
-    notation.tells_cases_apart() and notation.has_room_for_tags()
+    notation.tells_cases_apart() and notation.has_room_for_tags() and notation.has_room_for_shared()
   }
 
   claim if fails refusal { refusal.is_borne_out(notation) }

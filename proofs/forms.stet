@@ -42,7 +42,47 @@ spec fn Builder.follows_from(self, rules: [List<Form>], rule: Rule, value: Tree)
     :plain(_) | :array(_) | :object(_) => @notation.is_valid(rule, value)
     :nullable(inner) => @rule_covers(rules, only_null, value) or @rule_covers(rules, inner, value)
     :variant(_) => @variants.get(rule) is some(variant)
-      and any case in variant.cases { @follows_for(rules, variant.tagging, case, value) }
+      and any case in variant.cases { @follows_whole(rules, variant, case, value) }
+  }
+}
+
+spec fn Builder.has_shared(self, shared: Shared, value: Tree) -> Bool {
+  value is :object(_) and @notation.is_valid(shared.rule, shared_part(value, shared.names))
+}
+
+spec fn Builder.follows_whole(
+  self,
+  rules: [List<Form>],
+  variant: StyledVariant,
+  case: StyledCase,
+  value: Tree,
+) -> Bool {
+  shared = variant.shared else return @follows_for(rules, variant.tagging, case, value)
+  @has_shared(shared, value) and @follows_alone(rules, variant, case, own_part(value, shared.names))
+}
+
+// The same, for a value whose shared fields have been taken out.
+spec fn Builder.follows_alone(
+  self,
+  rules: [List<Form>],
+  variant: StyledVariant,
+  case: StyledCase,
+  own: Tree,
+) -> Bool {
+  if variant.tagging is :untagged { return @rule_covers(rules, variant.untagged_rule(case), own) }
+  @follows_for(rules, variant.tagging, case, own) and (variant.shared is none or own is :object(_))
+}
+
+spec fn Builder.leaves_room(
+  self,
+  rules: [List<Form>],
+  variant: StyledVariant,
+  case: StyledCase,
+) -> Bool {
+  every own: Tree {
+    if variant.shared is some(shared) and @follows_alone(rules, variant, case, own) {
+      has_none_of(own, shared.names)
+    }
   }
 }
 
@@ -70,7 +110,9 @@ spec fn Builder.has_room_in(self, rules: [List<Form>], tagging: Tagging, case: S
 
 spec fn Builder.has_room_at(self, rules: [List<Form>], rule: Rule) -> Bool {
   if @schema.nodes.get(rule) is some(:variant(_)) and @variants.get(rule) is some(variant) {
-    every case in variant.cases { @has_room_in(rules, variant.tagging, case) }
+    every case in variant.cases {
+      @has_room_in(rules, variant.tagging, case) and @leaves_room(rules, variant, case)
+    }
   }
 }
 
@@ -148,6 +190,62 @@ proof fn tag_joins_object(
   claim if builder.has_form(:object(object), value) { Tagging.inner(field).has_room(value) }
 }
 
+spec fn has_required(object: Object, value: Tree) -> Bool {
+  every name in object.required { value.member_named(name) is not none }
+}
+
+spec fn Builder.allows_members(self, object: Object, value: Tree) -> Bool {
+  every name: Text {
+    if value.member_named(name) is some(member) { @allows(object.member(name), member) }
+  }
+}
+
+proof fn shared_join_object(
+  builder: Builder,
+  object: Object,
+  form: Form,
+  shared: Shared,
+  record: Object,
+  value: Tree,
+) {
+  require shared.is_in(builder.schema.nodes)
+  require builder.schema.nodes[shared.rule] is :object(its) and identical(its, record)
+  require every name in shared.names { object.rules_out(name) }
+  require form is :object(whole)
+    and whole.required == object.required + record.required
+    and every name: Text {
+      whole.member(name) == (record.fields.get(name) else object.member(name))
+    }
+
+  claim builder.has_form(form, value)
+    == (builder.has_shared(shared, value)
+      and builder.has_form(:object(object), own_part(value, shared.names)))
+  claim if builder.has_form(:object(object), value) { has_none_of(value, shared.names) }
+
+  first_rules_mean(builder.notation)
+  own_forms_are_exact(builder, shared.rule)
+  form_by_name(builder, form, value)
+  form_by_name(builder, :object(object), value)
+  form_by_name(builder, :object(object), own_part(value, shared.names))
+  form_by_name(builder, :object(record), shared_part(value, shared.names))
+  :object(merged) = form else return
+  (fields, own) = (shared_part(value, shared.names), own_part(value, shared.names))
+  prove every name in object.required { not shared.names.has(name) }
+  prove every name in record.required { shared.names.has(name) }
+  prove every name: Text {
+    merged.required.has(name) == (object.required.has(name) or record.required.has(name))
+  }
+
+  prove has_required(merged, value) == (has_required(object, own) and has_required(record, fields))
+  prove every name: Text {
+    merged.member(name)
+      == if shared.names.has(name) { record.member(name) } else { object.member(name) }
+  }
+
+  prove builder.allows_members(merged, value)
+    == (builder.allows_members(object, own) and builder.allows_members(record, fields))
+}
+
 // Most nodes have forms of their own, which are right from the first round.
 proof fn own_forms_are_exact(builder: Builder, rule: Rule) {
   require rule < builder.schema.nodes.size
@@ -175,6 +273,92 @@ proof fn next_forms_are_sound(builder: Builder, rules: [List<Form>], rule: Rule,
     if builder.covers(forms, value) { builder.notation.is_valid(rule, value) }
   } by {
     valid_by_parts(builder.notation, rule, value)
+    if builder.schema.nodes.get(rule) is some(:variant(variant)) {
+      styled = builder.variants[rule]
+      cases_match(builder.notation, variant, styled)
+      prove every case in styled.cases {
+        if builder.follows_whole(rules, styled, case, value) {
+          builder.notation.is_case(variant, case.name, value)
+        }
+      } by {
+        case_is_sound(builder, rules, variant, styled, case, unshared(variant, value))
+      }
+    }
+  }
+}
+
+spec fn is_case_of(
+  notation: Notation,
+  variant: Variant,
+  styled: StyledVariant,
+  case: StyledCase,
+) -> Bool {
+  styled.tagging == notation.tagging(variant)
+    and identical(styled.shared, variant.shared)
+    and variant.cases.get(case.name) == some(case.contents)
+    and case.tag == notation.tag(variant, case.name)
+}
+
+proof fn case_is_sound(
+  builder: Builder,
+  rules: [List<Form>],
+  variant: Variant,
+  styled: StyledVariant,
+  case: StyledCase,
+  own: Tree,
+) {
+  require builder.are_sound(rules), is_case_of(builder.notation, variant, styled, case)
+  claim if builder.follows_alone(rules, styled, case, own) {
+    builder.notation.is_own_case(variant, case.name, own)
+  }
+
+  first_rules_mean(builder.notation)
+  empty_object_means(builder.notation)
+}
+
+proof fn case_is_complete(
+  builder: Builder,
+  rules: [List<Form>],
+  variant: Variant,
+  styled: StyledVariant,
+  case: StyledCase,
+  own: Tree,
+) {
+  require rules.size == builder.schema.nodes.size,
+    is_case_of(builder.notation, variant, styled, case)
+  require builder.is_settled(rules, only_null), builder.is_settled(rules, empty_object)
+  require builder.notation.is_own_case(variant, case.name, own)
+  require variant.shared is none or own is :object(_) or styled.tagging is :untagged
+  require if case.contents is some(rule)
+      and styled.tagging.contents_of(case.tag, own) is some(contents) {
+    builder.rule_covers(rules, rule, contents)
+  }
+
+  claim builder.follows_alone(rules, styled, case, own)
+
+  first_rules_mean(builder.notation)
+  empty_object_means(builder.notation)
+  prove builder.follows_from(rules, only_null, :null)
+  prove builder.follows_from(rules, empty_object, own)
+    == builder.notation.is_valid(empty_object, own)
+}
+
+proof fn shared_have_room(builder: Builder, rules: [List<Form>], rule: Rule, variant: Variant) {
+  require builder.are_exact(rules), every each in 0..rules.size { builder.is_settled(rules, each) }
+  require builder.schema.nodes.get(rule) is some(:variant(its)) and identical(its, variant)
+  claim builder.notation.has_room_beside(variant)
+
+  styled = builder.variants[rule]
+  cases_match(builder.notation, variant, styled)
+  prove builder.has_room_at(rules, rule)
+  prove every case in styled.cases {
+    every own: Tree {
+      if variant.shared is some(shared) and builder.notation.is_own_case(variant, case.name, own) {
+        has_none_of(own, shared.names)
+      }
+    }
+  } by {
+    case_is_complete(builder, rules, variant, styled, case, own)
   }
 }
 
@@ -198,14 +382,24 @@ proof fn settled_rules_are_complete(
     settled_rules_are_complete(builder, rules, inner, held, value)
   }
 
-  if node is :variant(variant) and meaning is :bare(name) | :holding(name, _) {
+  if node is :variant(variant)
+      and meaning is :variant(_, chosen)
+      and chosen is :bare(name) | :holding(name, _) {
     styled = builder.variants[rule]
+    own = unshared(variant, value)
     cases_match(notation, variant, styled)
-    if meaning is :holding(_, held)
+    variant_spells(notation, rule, meaning, value)
+    if chosen is :holding(_, held)
         and variant.cases.get(name) is some(some(held_rule))
-        and notation.tagging(variant).contents_of(notation.tag(variant, name), value)
-          is some(contents) {
+        and notation.contents_of(variant, name, own) is some(contents) {
       settled_rules_are_complete(builder, rules, held_rule, held, contents)
+    }
+
+    prove notation.is_case(variant, name, value)
+    prove every case in styled.cases {
+      if case.name == name { builder.follows_whole(rules, styled, case, value) }
+    } by {
+      case_is_complete(builder, rules, variant, styled, case, own)
     }
   }
 
@@ -265,6 +459,7 @@ proof fn settled_rules_are_exact(builder: Builder, rules: [List<Form>], grammar:
   require every rule in 0..rules.size { builder.is_settled(rules, rule) }
   claim builder.notation.is_described_by(grammar)
   claim builder.notation.has_room_for_tags()
+  claim builder.notation.has_room_for_shared()
 
   notation = builder.notation
   prove every rule in 0..rules.size {
@@ -279,6 +474,12 @@ proof fn settled_rules_are_exact(builder: Builder, rules: [List<Form>], grammar:
 
   // So the rules cover every valid value, and they never covered any other.
   prove builder.are_exact(rules)
+  prove every rule, node in builder.schema.nodes {
+    if node is :variant(variant) { notation.has_room_beside(variant) }
+  } by {
+    if node is :variant(variant) { shared_have_room(builder, rules, rule, variant) }
+  }
+
   prove every rule in 0..rules.size {
     every value: Tree { grammar.fits(rule, value) == notation.is_valid(rule, value) }
   } by {

@@ -24,6 +24,36 @@ internal spec fn Notation.has_valid_members(self, object: Object, value: Tree) -
     and every index, name in fields.names { @is_valid(object.member(name), fields.values[index]) }
 }
 
+// The two halves of what `spells` asks of a variant.
+internal spec fn Notation.spells_shared(
+  self,
+  variant: Variant,
+  fields: Meaning,
+  value: Tree,
+) -> Bool {
+  shared = variant.shared else return fields is :plain(:null)
+  value is :object(_) and @spells(shared.rule, fields, shared_part(value, shared.names))
+}
+
+internal spec fn Notation.spells_case(self, variant: Variant, chosen: Meaning, own: Tree) -> Bool {
+  match chosen {
+    :bare(case) => variant.cases.get(case) is some(none) and @is_bare(variant, case, own)
+    :holding(case, held) => variant.cases.get(case) is some(some(held_rule))
+      and @contents_of(variant, case, own) is some(contents)
+      and @spells(held_rule, held, contents)
+    else => false
+  }
+}
+
+internal proof fn variant_spells(notation: Notation, rule: Rule, meaning: Meaning, value: Tree) {
+  claim if notation.schema.nodes.get(rule) is some(:variant(variant)) {
+    notation.spells(rule, meaning, value)
+      == (meaning is :variant(fields, chosen)
+        and notation.spells_shared(variant, fields, value)
+        and notation.spells_case(variant, chosen, unshared(variant, value)))
+  }
+}
+
 internal proof fn valid_by_parts(notation: Notation, rule: Rule, value: Tree) {
   claim notation.is_valid(rule, value) == notation.has_valid_parts(rule, value)
 
@@ -37,6 +67,18 @@ internal proof fn first_rules_mean(notation: Notation) {
       and notation.is_valid(only_null, value) == (value is :null)
   } by {
     valid_by_parts(notation, anything, value)
+  }
+}
+
+internal proof fn empty_object_means(notation: Notation) {
+  claim every value: Tree {
+    notation.is_valid(empty_object, value) == (value is :object(fields) and fields.names.is_empty())
+  } by {
+    valid_by_parts(notation, empty_object, value)
+    first_rules_mean(notation)
+    if value is :object(fields) and fields.names.size > 0 {
+      prove not notation.is_valid(nothing, fields.values[0])
+    }
   }
 }
 
@@ -154,16 +196,42 @@ proof fn case_is_valid(notation: Notation, rule: Rule, variant: Variant, case: T
   require notation.is_case(variant, case, value)
   claim notation.is_valid(rule, value)
 
+  if variant.shared is some(shared) {
+    prove every fields: Meaning {
+      if notation.spells(shared.rule, fields, shared_part(value, shared.names)) {
+        notation.is_valid(rule, value)
+      }
+    } by {
+      case_is_valid_with(notation, rule, variant, case, value, fields)
+    }
+  } else {
+    case_is_valid_with(notation, rule, variant, case, value, :plain(:null))
+  }
+}
+
+proof fn case_is_valid_with(
+  notation: Notation,
+  rule: Rule,
+  variant: Variant,
+  case: Text,
+  value: Tree,
+  fields: Meaning,
+) {
+  require rule < notation.schema.nodes.size
+  require notation.schema.nodes[rule] is :variant(its) and identical(its, variant)
+  require notation.spells_shared(variant, fields, value)
+  require notation.is_own_case(variant, case, unshared(variant, value))
+  claim notation.is_valid(rule, value)
+
   if variant.cases.get(case) is some(some(held_rule))
-      and notation.tagging(variant).contents_of(notation.tag(variant, case), value)
-        is some(contents) {
+      and notation.contents_of(variant, case, unshared(variant, value)) is some(contents) {
     prove every held: Meaning {
       if notation.spells(held_rule, held, contents) { notation.is_valid(rule, value) }
     } by {
-      valid_by(notation, rule, :holding(case, held), value)
+      valid_by(notation, rule, :variant(fields, :holding(case, held)), value)
     }
   } else {
-    valid_by(notation, rule, :bare(case), value)
+    valid_by(notation, rule, :variant(fields, :bare(case)), value)
   }
 }
 
@@ -182,17 +250,72 @@ internal proof fn alike_spell_alike(
     alike_spell_alike(notation, inner, held, a, b)
   }
 
-  if node is :variant(variant) and meaning is :bare(case) | :holding(case, _) {
+  if node is :variant(variant)
+      and meaning is :variant(fields, chosen)
+      and chosen is :bare(case) | :holding(case, _) {
+    variant_spells(notation, rule, meaning, a)
+    variant_spells(notation, rule, meaning, b)
+    if variant.shared is some(shared) {
+      alike_have_alike_parts(a, b, shared.names)
+      alike_spell_alike(
+        notation,
+        shared.rule,
+        fields,
+        shared_part(a, shared.names),
+        shared_part(b, shared.names),
+      )
+    }
+
     tagging = notation.tagging(variant)
     tag = notation.tag(variant, case)
-    alike_hold_alike(tagging, tag, a, b)
-    if meaning is :holding(_, held)
+    alike_hold_alike(tagging, tag, unshared(variant, a), unshared(variant, b))
+    if chosen is :holding(_, held)
         and variant.cases.get(case) is some(some(held_rule))
-        and tagging.contents_of(tag, a) is some(x)
-        and tagging.contents_of(tag, b) is some(y) {
+        and tagging.contents_of(tag, unshared(variant, a)) is some(x)
+        and tagging.contents_of(tag, unshared(variant, b)) is some(y) {
       alike_spell_alike(notation, held_rule, held, x, y)
     }
   }
+}
+
+internal proof fn alike_are_valid(notation: Notation, rule: Rule, a: Tree, b: Tree) {
+  require are_alike(a, b), notation.is_valid(rule, a)
+  claim notation.is_valid(rule, b)
+
+  prove every meaning: Meaning {
+    if notation.spells(rule, meaning, a) { notation.spells(rule, meaning, b) }
+  } by {
+    alike_spell_alike(notation, rule, meaning, a, b)
+  }
+}
+
+internal proof fn alike_spell_case(
+  notation: Notation,
+  variant: Variant,
+  chosen: Meaning,
+  a: Tree,
+  b: Tree,
+) {
+  require are_alike(a, b), notation.spells_case(variant, chosen, a)
+  claim notation.spells_case(variant, chosen, b)
+
+  (:bare(case) | :holding(case, _)) = chosen else return
+  alike_hold_alike(notation.tagging(variant), notation.tag(variant, case), a, b)
+  if chosen is :holding(_, held)
+      and variant.cases.get(case) is some(some(held_rule))
+      and notation.contents_of(variant, case, a) is some(x)
+      and notation.contents_of(variant, case, b) is some(y) {
+    alike_spell_alike(notation, held_rule, held, x, y)
+  }
+}
+
+// A valid record of shared fields has no other members.
+internal proof fn shared_has_only_its_names(notation: Notation, shared: Shared, value: Tree) {
+  require shared.is_in(notation.schema.nodes), notation.is_valid(shared.rule, value)
+  claim has_all_in(value, shared.names)
+
+  valid_by_parts(notation, shared.rule, value)
+  first_rules_mean(notation)
 }
 
 proof fn alike_hold_alike(tagging: Tagging, tag: Text, a: Tree, b: Tree) {
@@ -245,17 +368,24 @@ internal proof fn meaning_is_unique(
   }
 
   if node is :variant(variant)
-      and a is :bare(first) | :holding(first, _)
-      and b is :bare(second) | :holding(second, _) {
+      and a is :variant(a_fields, a_case)
+      and b is :variant(b_fields, b_case)
+      and a_case is :bare(first) | :holding(first, _)
+      and b_case is :bare(second) | :holding(second, _) {
+    variant_spells(notation, rule, a, value)
+    variant_spells(notation, rule, b, value)
+    if variant.shared is some(shared) {
+      meaning_is_unique(notation, shared.rule, a_fields, b_fields, shared_part(value, shared.names))
+    }
+
     prove notation.is_case(variant, first, value) and notation.is_case(variant, second, value)
 
     // No value is two cases, so only their contents could differ.
     prove first == second
-    if a is :holding(_, x)
-        and b is :holding(_, y)
+    if a_case is :holding(_, x)
+        and b_case is :holding(_, y)
         and variant.cases.get(first) is some(some(held_rule))
-        and notation.tagging(variant).contents_of(notation.tag(variant, first), value)
-          is some(contents) {
+        and notation.contents_of(variant, first, unshared(variant, value)) is some(contents) {
       meaning_is_unique(notation, held_rule, x, y, contents)
     }
   }

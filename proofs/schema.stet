@@ -1,13 +1,35 @@
 // What the other proofs need to know about a schema's nodes.
 part of schema
 
-// They begin with the three rules that every grammar has, and refer only to each other.
+// They begin with the four rules that every grammar has, and refer only to each other.
 internal spec fn are_well_formed(nodes: [Node]) -> Bool {
-  nodes.size > only_null
+  nodes.size > empty_object
     and (nodes[anything] is :plain(forms) and are_all_kinds(forms))
     and (nodes[nothing] is :plain(none_at_all) and none_at_all.size == 0)
     and (nodes[only_null] is :plain(just_null) and just_null.size == 1 and just_null[0] is :null)
-    and every node in nodes { node.is_well_formed(nodes.size) }
+    and (nodes[empty_object] is :object(empty) and is_empty_record(empty))
+    and every node in nodes {
+      node.is_well_formed(nodes.size) and node.has_its_record(nodes)
+    }
+}
+
+internal spec fn is_empty_record(record: Object) -> Bool {
+  record.fields.size == 0 and record.required.size == 0 and record.others == nothing
+}
+
+internal spec fn Node.has_its_record(self, nodes: [Node]) -> Bool {
+  if self is :variant(variant) and variant.shared is some(shared) { shared.is_in(nodes) }
+}
+
+internal spec fn Shared.is_in(self, nodes: [Node]) -> Bool {
+  nodes.get(@rule) is some(:object(record)) and lists_only(record, @names)
+}
+
+// The record lists just these names, and allows no others.
+internal spec fn lists_only(record: Object, names: Set<Text>) -> Bool {
+  record.others == nothing
+    and (every name: Text { record.fields.has(name) == names.has(name) })
+    and every name in record.required { names.has(name) }
 }
 
 internal spec fn are_all_kinds(forms: [Form]) -> Bool {

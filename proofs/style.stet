@@ -15,6 +15,7 @@ internal spec fn StyledVariant.is_styled(self, style: Style, variant: Variant) -
   @name == variant.name
     and @tagging == (style.overrides.get(variant.name) else style.tagging)
     and @tagging.has_room(none)
+    and identical(@shared, variant.shared)
     and @cases.size == variant.cases.size
     and every index, case in @cases { case.is_styled(style, variant, index) }
 }
@@ -44,7 +45,73 @@ internal proof fn cases_match(notation: Notation, variant: Variant, styled: Styl
   }
 }
 
-// A value fits an untagged case's rule just if it is that case.
+// Shared fields and untagged cases are objects that can be joined.
+spec fn StyledVariant.keeps_parts_apart(self, grammar: Grammar) -> Bool {
+  shared = @shared else return true
+  (every value: Tree {
+    if grammar.fits(shared.rule, value) { has_all_in(value, shared.names) }
+  })
+    and every case in @cases {
+      every value: Tree {
+        if grammar.fits(@untagged_rule(case), value) { has_none_of(value, shared.names) }
+      }
+    }
+}
+
+proof fn alike_fit_alike(grammar: Grammar, rule: Rule, a: Tree, b: Tree) {
+  require are_alike(a, b), grammar.fits(rule, b)
+  claim grammar.fits(rule, a)
+
+  prove every form in grammar.rules[rule] { grammar.has_form(form, a) == grammar.has_form(form, b) }
+}
+
+proof fn joined_fit(
+  grammar: Grammar,
+  shared: Shared,
+  pair: Pair,
+  fields: Tree,
+  own: Tree,
+  value: Tree,
+) {
+  require grammar.fits(shared.rule, fields), fits_both(grammar, pair, own)
+  require are_alike(shared_part(value, shared.names), fields),
+    are_alike(own_part(value, shared.names), own)
+  claim grammar.fits(shared.rule, shared_part(value, shared.names))
+  claim fits_both(grammar, pair, own_part(value, shared.names))
+
+  alike_fit_alike(grammar, shared.rule, shared_part(value, shared.names), fields)
+  alike_fit_alike(grammar, pair.0, own_part(value, shared.names), own)
+  alike_fit_alike(grammar, pair.1, own_part(value, shared.names), own)
+}
+
+proof fn parts_are_apart(
+  notation: Notation,
+  grammar: Grammar,
+  variants: Map<Rule, StyledVariant>,
+  rule: Rule,
+) {
+  require are_styled(notation, variants),
+    notation.is_described_by(grammar),
+    notation.has_room_for_shared()
+  claim if notation.schema.nodes.get(rule) is some(:variant(_))
+      and variants.get(rule) is some(styled)
+      and styled.tagging is :untagged {
+    styled.keeps_parts_apart(grammar)
+  }
+
+  some(:variant(variant)) = notation.schema.nodes.get(rule) else return
+  shared = variant.shared else return
+  cases_fit(notation, grammar, variants, rule)
+  cases_match(notation, variant, variants[rule])
+  prove notation.has_room_beside(variant) and shared.is_in(notation.schema.nodes)
+  prove every value: Tree {
+    if grammar.fits(shared.rule, value) { has_all_in(value, shared.names) }
+  } by {
+    shared_has_only_its_names(notation, shared, value)
+  }
+}
+
+// Apart from shared fields, a value fits an untagged case's rule just if it is that case.
 internal proof fn cases_fit(
   notation: Notation,
   grammar: Grammar,
@@ -55,18 +122,28 @@ internal proof fn cases_fit(
   claim if notation.schema.nodes.get(rule) is some(:variant(variant)) {
     variants.get(rule) is some(styled)
       and styled.name == variant.name
+      and identical(styled.shared, variant.shared)
+      and (if variant.shared is some(shared) {
+        every value: Tree {
+          grammar.fits(shared.rule, value) == notation.is_valid(shared.rule, value)
+        }
+      })
       and (every j, second in styled.cases {
         every i in 0..j { styled.cases[i].name != second.name }
       })
       and (styled.tagging is not :untagged or every case in styled.cases {
         every value: Tree {
           grammar.fits(styled.untagged_rule(case), value)
-            == notation.is_case(variant, case.name, value)
+            == notation.is_own_case(variant, case.name, value)
         }
       })
   }
 
   first_rules_mean(notation)
+  empty_object_means(notation)
+  if notation.schema.nodes.get(rule) is some(:variant(variant)) {
+    cases_match(notation, variant, variants[rule])
+  }
 }
 
 proof fn tag_is_unique(tagging: Tagging, a: Text, b: Text, value: Tree) {
@@ -110,7 +187,7 @@ proof fn checks_tell_cases_apart(
         }
       } by {
         if styled.tagging is not :untagged {
-          tag_is_unique(styled.tagging, styled.cases[i].tag, second.tag, value)
+          tag_is_unique(styled.tagging, styled.cases[i].tag, second.tag, unshared(variant, value))
         }
       }
     }
