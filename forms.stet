@@ -24,12 +24,7 @@ internal fn grammar_of(
       and notation.has_room_for_shared()
   }
 
-  claim if fails refusal {
-    refusal is :not_an_object(_, _)
-      | :tag_is_field(_, _, _)
-      | :shared_needs_object(_, _)
-      | :shared_is_field(_, _, _)
-  }
+  claim if fails refusal { refusal.is_about_room() }
 
   builder = Builder.new(schema, variants, notation)
   var rules = List.filled(schema.nodes.size, List<Form>())
@@ -115,6 +110,8 @@ fn Builder.forms_of(self, rules: [List<Form>], rule: Rule) -> List<Form> {
     every value: Tree { @covers(result, value) == @follows_from(rules, rule, value) }
   }
 
+  claim if fails refusal { refusal.is_about_room() }
+
   proof own_forms_are_exact(self, rule)
 
   match @schema.nodes[rule] {
@@ -190,6 +187,8 @@ fn Builder.sharing_forms(
     }
   }
 
+  claim if fails refusal { refusal.is_about_room() }
+
   var forms = List<Form>()
   for index, case in variant.cases {
     invariant every done in variant.cases[..index] {
@@ -236,6 +235,8 @@ fn Builder.whole_forms(
     }
   }
 
+  claim if fails refusal { refusal.is_about_room() }
+
   record = @schema.record_of(shared)
   own_forms = @case_forms(rules, variant, case)
   objects = objects_to_share(own_forms, variant.name, case.name, shared)
@@ -261,6 +262,10 @@ fn objects_to_share(forms: [Form], variant: Str, case: Str, shared: Shared) -> L
       identical(forms[index], Form.object(object))
         and every name in shared.names { object.rules_out(name) }
     }
+  }
+
+  claim if fails refusal {
+    refusal is :shared_needs_object(_, _) | :shared_is_field(_, _, _)
   }
 
   forms.map(form => {

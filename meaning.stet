@@ -136,8 +136,7 @@ internal spec fn Notation.has_room_in(self, variant: Variant) -> Bool {
   }
 }
 
-// Where a variant has shared fields, each way to write a case is an object with none of their
-// names.
+// Where a variant has shared fields, a case is always written as an object without their names.
 internal spec fn Notation.has_room_for_shared(self) -> Bool {
   every node in @schema.nodes {
     if node is :variant(variant) { @has_room_beside(variant) }

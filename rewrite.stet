@@ -2,12 +2,11 @@
 part proofs/rewrite
 
 import json { Tree }
-import ./choose { Findings, choose, findings_hold_for_fewer }
+import ./choose { Findings, choose }
 import ./grammar { Array, Form, Grammar, Object, Rule, anything, nothing }
 import ./meaning {
-  Meaning, Notation, alike_are_valid, alike_spell_alike, alike_spell_case,
-  shared_has_only_its_names, unshared, variant_spells, first_rules_mean, null_is_only_null,
-  valid_by_parts,
+  Meaning, Notation, alike_spell_alike, alike_spell_case, shared_has_only_its_names, unshared,
+  variant_spells, first_rules_mean, null_is_only_null, valid_by_parts,
 }
 import ./schema { Schema, Shared, Variant }
 import ./style { Layout, StyledCase, StyledVariant, cases_fit, cases_match }
@@ -66,7 +65,6 @@ internal fn Rewriter.rewrite(self, rule: Rule, edit value: Tree, take findings: 
   claim if fails Fault(_) { not @source.notation.is_valid(rule, old value) }
 
   spec before = value
-  proof valid_has_case(@source.notation, rule, before)
   if rule == anything { return }
   match @schema.nodes[rule] {
     :plain(forms) => if not forms.any(form => form.admits(value)) { fail none_of(forms) }
@@ -122,14 +120,6 @@ fn Rewriter.rewrite_members(self, object: Object, edit value: Tree, edit finding
 
   :object(members) = edit value else fail Fault { reason: "must be an object" }
   members.edit_each((name, edit member) => {
-    invariant every other: Tree {
-      if (old findings).are_true_of(@source.grammar, other) {
-        findings.are_true_of(@source.grammar, other)
-      }
-    }
-
-    invariant findings.are_true_of(@source.grammar, old value)
-
     inside = findings.take_inside(:member(name))
     @rewrite(object.member(name), edit member, inside) catch Fault(e) { fail e.inside(name) }
   })

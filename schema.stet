@@ -81,7 +81,6 @@ pub fn Schema.new(root: Shape, definitions: [Definition]) -> Schema fails Schema
   var rules = List<Rule>()
   for definition in definitions {
     invariant every rule in rules { empty_object < rule < builder.nodes.size }
-    invariant every rule in rules { builder.nodes[rule] is :plain(_) }
     invariant every j in 0..rules.size {
       every i in 0..j { rules[i] < rules[j] }
     }

@@ -110,6 +110,9 @@ internal fn Layout.new(schema: Schema, style: Style) -> Layout fails Refusal {
   }
 
   for rule, variant in variants {
+    // Stating this keeps the proof quick.
+    invariant every done, each in variants { _rest.has(done) or each.is_checked(grammar) }
+
     proof cases_fit(notation, grammar, variants, rule)
     proof parts_are_apart(notation, grammar, variants, rule)
     if variant.tagging is :untagged { check_cases_differ(grammar, variant) }
@@ -130,6 +133,8 @@ internal fn Layout.new(schema: Schema, style: Style) -> Layout fails Refusal {
 // Shared fields clash by what's listed, but a variant with no finite value may have no form to show
 // its names. So this looks through the variants that are written in the same object as `outer`.
 fn check_held_names(variants: Map<Rule, StyledVariant>, outer: StyledVariant) {
+  claim if fails refusal { refusal.is_about_room() }
+
   if outer.tagging.tag_field() is none and not outer.is_sharing() { return }
 
   var seen = Set<Rule>()
@@ -325,6 +330,13 @@ internal spec fn Refusal.is_borne_out(self, notation: Notation) -> Bool {
     }
     else => true
   }
+}
+
+internal spec fn Refusal.is_about_room(self) -> Bool {
+  self is :not_an_object(_, _)
+    | :tag_is_field(_, _, _)
+    | :shared_needs_object(_, _)
+    | :shared_is_field(_, _, _)
 }
 
 internal spec fn StyledVariant.is_checked(self, grammar: Grammar) -> Bool {

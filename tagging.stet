@@ -119,7 +119,6 @@ internal fn Tagging.join(self, take shared: Tree, take own: Tree) -> Tree {
   if @tag_field() is some(name) and own.remove(name) is some(tag) { _ = object.put(name, tag) }
   spec head = names_of(object)
   spec tail = names_of(own)
-  prove names_of(given) == head + tail
   move_members(shared, edit object)
   move_members(own, edit object)
   prove every names: Set<Text> {
@@ -157,7 +156,6 @@ internal fn split(take value: Tree, names: Set<Text>) -> (Tree, Tree)? {
 
     prove name == names_of(whole)[count] and member == values_of(whole)[count]
     proof one_more_name(whole, count, names, true)
-    proof one_more_name(whole, count, names, false)
     moved = replace(edit member, :null)
     if names.has(name) {
       add_member(edit shared, name, moved)

@@ -65,21 +65,3 @@ spec fn Finding.is_true_of(self, grammar: Grammar, part: Tree) -> Bool {
     })
     and @inside.are_true_of(grammar, part)
 }
-
-internal proof fn findings_hold_for_fewer(
-  findings: Findings,
-  grammar: Grammar,
-  whole: Tree,
-  part: Tree,
-) {
-  require findings.are_true_of(grammar, whole), part is :object(_)
-  require every name: Text {
-    part.member_named(name) is none or part.member_named(name) == whole.member_named(name)
-  }
-
-  claim findings.are_true_of(grammar, part)
-
-  prove every step: Step {
-    part_at(part, step) is none or part_at(part, step) == part_at(whole, step)
-  }
-}

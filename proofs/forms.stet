@@ -222,19 +222,13 @@ proof fn shared_join_object(
       and builder.has_form(:object(object), own_part(value, shared.names)))
   claim if builder.has_form(:object(object), value) { has_none_of(value, shared.names) }
 
-  first_rules_mean(builder.notation)
   own_forms_are_exact(builder, shared.rule)
   form_by_name(builder, form, value)
-  form_by_name(builder, :object(object), value)
   form_by_name(builder, :object(object), own_part(value, shared.names))
-  form_by_name(builder, :object(record), shared_part(value, shared.names))
   :object(merged) = form else return
   (fields, own) = (shared_part(value, shared.names), own_part(value, shared.names))
   prove every name in object.required { not shared.names.has(name) }
   prove every name in record.required { shared.names.has(name) }
-  prove every name: Text {
-    merged.required.has(name) == (object.required.has(name) or record.required.has(name))
-  }
 
   prove has_required(merged, value) == (has_required(object, own) and has_required(record, fields))
   prove every name: Text {
@@ -275,7 +269,6 @@ proof fn next_forms_are_sound(builder: Builder, rules: [List<Form>], rule: Rule,
     valid_by_parts(builder.notation, rule, value)
     if builder.schema.nodes.get(rule) is some(:variant(variant)) {
       styled = builder.variants[rule]
-      cases_match(builder.notation, variant, styled)
       prove every case in styled.cases {
         if builder.follows_whole(rules, styled, case, value) {
           builder.notation.is_case(variant, case.name, value)
@@ -312,7 +305,6 @@ proof fn case_is_sound(
     builder.notation.is_own_case(variant, case.name, own)
   }
 
-  first_rules_mean(builder.notation)
   empty_object_means(builder.notation)
 }
 
@@ -337,10 +329,6 @@ proof fn case_is_complete(
   claim builder.follows_alone(rules, styled, case, own)
 
   first_rules_mean(builder.notation)
-  empty_object_means(builder.notation)
-  prove builder.follows_from(rules, only_null, :null)
-  prove builder.follows_from(rules, empty_object, own)
-    == builder.notation.is_valid(empty_object, own)
 }
 
 proof fn shared_have_room(builder: Builder, rules: [List<Form>], rule: Rule, variant: Variant) {
@@ -350,15 +338,12 @@ proof fn shared_have_room(builder: Builder, rules: [List<Form>], rule: Rule, var
 
   styled = builder.variants[rule]
   cases_match(builder.notation, variant, styled)
-  prove builder.has_room_at(rules, rule)
   prove every case in styled.cases {
     every own: Tree {
       if variant.shared is some(shared) and builder.notation.is_own_case(variant, case.name, own) {
         has_none_of(own, shared.names)
       }
     }
-  } by {
-    case_is_complete(builder, rules, variant, styled, case, own)
   }
 }
 

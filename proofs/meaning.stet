@@ -75,10 +75,6 @@ internal proof fn empty_object_means(notation: Notation) {
     notation.is_valid(empty_object, value) == (value is :object(fields) and fields.names.is_empty())
   } by {
     valid_by_parts(notation, empty_object, value)
-    first_rules_mean(notation)
-    if value is :object(fields) and fields.names.size > 0 {
-      prove not notation.is_valid(nothing, fields.values[0])
-    }
   }
 }
 
@@ -254,7 +250,6 @@ internal proof fn alike_spell_alike(
       and meaning is :variant(fields, chosen)
       and chosen is :bare(case) | :holding(case, _) {
     variant_spells(notation, rule, meaning, a)
-    variant_spells(notation, rule, meaning, b)
     if variant.shared is some(shared) {
       alike_have_alike_parts(a, b, shared.names)
       alike_spell_alike(
@@ -275,17 +270,6 @@ internal proof fn alike_spell_alike(
         and tagging.contents_of(tag, unshared(variant, b)) is some(y) {
       alike_spell_alike(notation, held_rule, held, x, y)
     }
-  }
-}
-
-internal proof fn alike_are_valid(notation: Notation, rule: Rule, a: Tree, b: Tree) {
-  require are_alike(a, b), notation.is_valid(rule, a)
-  claim notation.is_valid(rule, b)
-
-  prove every meaning: Meaning {
-    if notation.spells(rule, meaning, a) { notation.spells(rule, meaning, b) }
-  } by {
-    alike_spell_alike(notation, rule, meaning, a, b)
   }
 }
 
@@ -313,9 +297,6 @@ internal proof fn alike_spell_case(
 internal proof fn shared_has_only_its_names(notation: Notation, shared: Shared, value: Tree) {
   require shared.is_in(notation.schema.nodes), notation.is_valid(shared.rule, value)
   claim has_all_in(value, shared.names)
-
-  valid_by_parts(notation, shared.rule, value)
-  first_rules_mean(notation)
 }
 
 proof fn alike_hold_alike(tagging: Tagging, tag: Text, a: Tree, b: Tree) {

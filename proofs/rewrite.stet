@@ -49,17 +49,6 @@ proof fn valid_has_case(notation: Notation, rule: Rule, value: Tree) {
       and notation.is_valid(rule, value) {
     notation.has_valid_shared(variant, value) and has_case(notation, rule, unshared(variant, value))
   }
-
-  some(:variant(variant)) = notation.schema.nodes.get(rule) else return
-  prove every meaning: Meaning {
-    if notation.spells(rule, meaning, value) {
-      meaning is :variant(_, chosen)
-        and notation.has_valid_shared(variant, value)
-        and spells_own(notation, rule, chosen, unshared(variant, value))
-    }
-  } by {
-    variant_spells(notation, rule, meaning, value)
-  }
 }
 
 proof fn unshared_keeps_meaning(rewriter: Rewriter, rule: Rule, before: Tree, after: Tree) {
@@ -78,10 +67,6 @@ proof fn unshared_keeps_meaning(rewriter: Rewriter, rule: Rule, before: Tree, af
     if source.spells(rule, meaning, before) {
       rewriter.target.notation.spells(rule, meaning, after)
     }
-  } by {
-    variant_spells(source, rule, meaning, before)
-    variant_spells(rewriter.target.notation, rule, meaning, after)
-    prove meaning is :variant(_, chosen) and spells_own(source, rule, chosen, before)
   }
 }
 
@@ -156,11 +141,6 @@ proof fn valid_by_case(layout: Layout, rule: Rule, value: Tree) {
   }
 
   cases_fit(layout.notation, layout.grammar, layout.variants, rule)
-  :variant(variant) = layout.notation.schema.nodes[rule] else return
-  cases_match(layout.notation, variant, layout.variants[rule])
-  prove if has_case(layout.notation, rule, value) {
-    any case, _ in variant.cases { layout.notation.is_own_case(variant, case, value) }
-  }
 }
 
 // Whether a case with these contents has this meaning.
@@ -357,9 +337,6 @@ proof fn findings_hold_in_parts(
     fields.member_named(name) == shared_part(whole, names).member_named(name)
       and own.member_named(name) == own_part(whole, names).member_named(name)
   }
-
-  findings_hold_for_fewer(findings, grammar, whole, fields)
-  findings_hold_for_fewer(findings, grammar, whole, own)
 }
 
 proof fn valid_has_parts(
@@ -380,7 +357,6 @@ proof fn valid_has_parts(
   prove shared.is_in(notation.schema.nodes)
   if not notation.is_valid(rule, whole) { return }
   valid_has_case(notation, rule, whole)
-  alike_are_valid(notation, shared.rule, shared_part(whole, shared.names), fields)
   valid_by_parts(notation, shared.rule, fields)
   prove every chosen: Meaning {
     if spells_own(notation, rule, chosen, own_part(whole, shared.names)) {
@@ -396,9 +372,6 @@ proof fn valid_shared_leave_a_case(layout: Layout, rule: Rule, shared: Shared, f
   require has_shared(layout.notation.schema, rule, shared),
     layout.notation.is_valid(shared.rule, fields)
   claim layout.variants.get(rule) is some(variant) and variant.has_distinct_parts(layout.grammar)
-
-  cases_fit(layout.notation, layout.grammar, layout.variants, rule)
-  prove layout.grammar.fits(shared.rule, fields)
 }
 
 // Each pair is a value's shared fields and the rest of it.
@@ -427,7 +400,6 @@ proof fn shared_have_room(
 
   notation = rewriter.target.notation
   :variant(variant) = rewriter.schema.nodes[rule] else return
-  prove notation.is_valid(shared.rule, after.0) and shared.is_in(notation.schema.nodes)
   shared_has_only_its_names(notation, shared, after.0)
   prove notation.has_room_beside(variant) and has_case(notation, rule, after.1)
   prove any case, _ in variant.cases { notation.is_own_case(variant, case, after.1) }
@@ -447,20 +419,11 @@ proof fn split_spells(
       and notation.spells(shared.rule, fields, parts.0)
       and spells_own(notation, rule, chosen, parts.1))
 
-  variant_spells(notation, rule, meaning, whole)
   :variant(variant) = notation.schema.nodes[rule] else return
   :variant(common, case) = meaning else return
   (a, b) = (shared_part(whole, shared.names), own_part(whole, shared.names))
   if notation.spells(shared.rule, common, a) {
     alike_spell_alike(notation, shared.rule, common, a, parts.0)
-  }
-
-  if notation.spells(shared.rule, common, parts.0) {
-    alike_spell_alike(notation, shared.rule, common, parts.0, a)
-  }
-
-  if notation.spells_case(variant, case, b) {
-    alike_spell_case(notation, variant, case, b, parts.1)
   }
 
   if notation.spells_case(variant, case, parts.1) {

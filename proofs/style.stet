@@ -61,8 +61,6 @@ spec fn StyledVariant.keeps_parts_apart(self, grammar: Grammar) -> Bool {
 proof fn alike_fit_alike(grammar: Grammar, rule: Rule, a: Tree, b: Tree) {
   require are_alike(a, b), grammar.fits(rule, b)
   claim grammar.fits(rule, a)
-
-  prove every form in grammar.rules[rule] { grammar.has_form(form, a) == grammar.has_form(form, b) }
 }
 
 proof fn joined_fit(
@@ -80,8 +78,6 @@ proof fn joined_fit(
   claim fits_both(grammar, pair, own_part(value, shared.names))
 
   alike_fit_alike(grammar, shared.rule, shared_part(value, shared.names), fields)
-  alike_fit_alike(grammar, pair.0, own_part(value, shared.names), own)
-  alike_fit_alike(grammar, pair.1, own_part(value, shared.names), own)
 }
 
 proof fn parts_are_apart(
@@ -99,16 +95,7 @@ proof fn parts_are_apart(
     styled.keeps_parts_apart(grammar)
   }
 
-  some(:variant(variant)) = notation.schema.nodes.get(rule) else return
-  shared = variant.shared else return
   cases_fit(notation, grammar, variants, rule)
-  cases_match(notation, variant, variants[rule])
-  prove notation.has_room_beside(variant) and shared.is_in(notation.schema.nodes)
-  prove every value: Tree {
-    if grammar.fits(shared.rule, value) { has_all_in(value, shared.names) }
-  } by {
-    shared_has_only_its_names(notation, shared, value)
-  }
 }
 
 // Apart from shared fields, a value fits an untagged case's rule just if it is that case.

@@ -107,17 +107,11 @@ proof fn one_more_name(value: Tree, index: Int, names: Set<Text>, is_shared: Boo
       + if names.has(all[index]) == is_shared { [all[index]] } else { [] }
   claim not chosen_names(all[..index], names, is_shared).has(all[index])
   claim value.member_named(all[index]) == values_of(value)[index]
-
-  prove all[..index + 1] == all[..index] + [all[index]]
 }
 
 proof fn names_without(value: Tree, before: [Text], name: Text, after: [Text]) {
   require names_of(value) == before + [name] + after
   claim without(value, name) is :object(_) and names_of(without(value, name)) == before + after
-
-  prove names_of(value)[before.size] == name
-  prove value.member_named(name) is not none
-  prove every k, each in names_of(value) { each != name or k == before.size }
 }
 
 // Of the first `count` members of `whole`, it has those that are shared, or those that aren't.
@@ -131,19 +125,12 @@ spec fn is_part(part: Tree, whole: Tree, count: Int, names: Set<Text>, is_shared
 proof fn part_is_done(part: Tree, whole: Tree, names: Set<Text>, is_shared: Bool) {
   require whole is :object(_), is_part(part, whole, names_of(whole).size, names, is_shared)
   claim are_alike(part, part_of(whole, names, is_shared))
-
-  prove names_of(whole)[..names_of(whole).size] == names_of(whole)
-
-  alike_by_name(part, part_of(whole, names, is_shared))
 }
 
 internal proof fn alike_by_name(a: Tree, b: Tree) {
   require a is :object(_), b is :object(_), names_of(a) == names_of(b)
   require every name in names_of(a) { a.member_named(name) == b.member_named(name) }
   claim are_alike(a, b)
-
-  prove every i, name in names_of(a) { a.member_named(name) == values_of(a)[i] }
-  prove every i, name in names_of(b) { b.member_named(name) == values_of(b)[i] }
 }
 
 internal proof fn alike_have_alike_parts(a: Tree, b: Tree, names: Set<Text>) {
