@@ -100,6 +100,7 @@ internal fn Layout.new(schema: Schema, style: Style) -> Layout fails Refusal {
     // Each variant so far has its style, which is what `grammar_of` requires of them all.
     invariant every done in 0..rule { is_styled_at(notation, variants, done) }
     invariant every each, _ in variants { schema.nodes.get(each) is some(:variant(_)) }
+    invariant every _, each in variants { each.tagging is :untagged or each.has_own_tags() }
 
     if node is :variant(variant) { variants[rule] = style.apply(variant) }
   }
