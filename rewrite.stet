@@ -171,14 +171,14 @@ fn Rewriter.rewrite_case(self, rule: Rule, take value: Tree, take findings: Find
   spec before = value
   source = @source.variants[rule]
   proof valid_by_case(@source, rule, value)
-  var (position, contents) = read_case(@source.grammar, source, value, edit findings)
+  var (position, tag, contents) = read_case(@source.grammar, source, value, edit findings)
   spec found = contents
   proof case_is_read(@source, rule, position, before, found)
   case = source.cases[position]
   if case.contents is some(contents_rule) {
     edit held = contents
       else fail Fault { reason: "must have contents for {source.name}.{case.name}" }
-    field = source.tagging.contents_field(case.tag)
+    field = source.tagging.contents_field(tag)
     if field is some(name) { findings = findings.take_inside(:member(name)) }
     @rewrite(contents_rule, edit held, findings) catch Fault(e) {
       fail if field is some(name) { e.inside(name) } else { e }
@@ -199,17 +199,18 @@ fn Rewriter.rewrite_case(self, rule: Rule, take value: Tree, take findings: Find
   written
 }
 
-// Returns the position of the value's case, and the value without its tag.
+// Returns the position of the value's case, its tag as the value spells it, and the value without
+// that tag. An untagged value's tag is empty.
 fn read_case(
   grammar: Grammar,
   variant: StyledVariant,
   take value: Tree,
   edit findings: Findings,
-) -> (Size, Tree?) {
+) -> (Size, Text, Tree?) {
   proved require variant.has_distinct_parts(grammar) and findings.are_true_of(grammar, value)
   proved require not variant.is_sharing() or value is :object(_)
   claim findings.are_true_of(grammar, old value)
-  claim if succeeds { is_reading(grammar, variant, old value, result.0, result.1) }
+  claim if succeeds { is_reading(grammar, variant, old value, result.0, result.2) }
   claim if fails {
     every case in variant.cases { not may_be(grammar, variant, case, old value) }
   }
@@ -220,7 +221,7 @@ fn read_case(
     // A case with no forms may lead straight back to its variant, and the walk would go in circles.
     if choose(grammar, rules, value, edit findings) is some(chosen)
         and not grammar.rules[rules[chosen]].is_empty() {
-      return (chosen, value)
+      return (chosen, "", value)
     }
 
     fail Fault { reason: "fits no case of {variant.name}" }
@@ -234,7 +235,7 @@ fn read_case(
     reason: "has the tag {json.quote(detached.tag)}, which isn't a case of {variant.name}",
   }
 
-  (position, take detached.contents)
+  (position, take detached.tag, take detached.contents)
 }
 
 fn Fault.inside(take self, step: Str) -> Fault {

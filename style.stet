@@ -16,6 +16,7 @@ pub data Style {
   tagging: Tagging,
   overrides: Map<Text, Tagging> = Map(),  // For variants that are tagged in another way, by name.
   tags: Map<(Text, Text), Text> = Map(),  // By variant and case. The default is the case's name.
+  old_tags: Map<(Text, Text), List<Text>> = Map(),  // By variant and case. They're only read.
 }
 
 pub type Refusal =
@@ -83,10 +84,15 @@ internal data StyledVariant {
   tagging: Tagging,
   shared: Shared?,
   cases: List<StyledCase>,
-  positions: Map<Text, Size>,  // By tag.
+  positions: Map<Text, Size>,  // By tag, current or old.
 }
 
-internal data StyledCase { name: Text, tag: Text, contents: Rule? }
+internal data StyledCase {
+  name: Text,
+  tag: Text,              // The one that's written.
+  spellings: List<Text>,  // The tags that are read, once each: that one, and then the old ones.
+  contents: Rule?,
+}
 
 internal fn Layout.new(schema: Schema, style: Style) -> Layout fails Refusal {
   claim if succeeds { identical(result.notation, Notation { schema, style }) }
@@ -256,7 +262,8 @@ fn Style.check_names(self, schema: Schema) {
     if not known.has(name) { fail Refusal.unknown_variant(name) }
   }
 
-  for (name, case), _ in @tags {
+  respelled = @old_tags.filter((_, tags) => not tags.is_empty())
+  for (name, case) in @tags.keys() + respelled.keys() {
     variant = known.get(name) else fail Refusal.unknown_variant(name)
     if not variant.cases.has(case) { fail Refusal.unknown_case(name, case) }
   }
@@ -282,17 +289,26 @@ fn Style.apply(self, variant: Variant) -> StyledVariant {
     invariant every index, case in cases { case.is_styled(self, variant, index) }
 
     tag = @tags.get((variant.name, name)) else name
-    if tagging is not :untagged and positions.get(tag) is some(earlier) {
-      fail Refusal.same_tag(variant.name, cases[earlier].name, name, tag)
+    spellings = @spellings(variant.name, name, tag)
+    for spelling in spellings {
+      if tagging is not :untagged and positions.get(spelling) is some(earlier) {
+        fail Refusal.same_tag(variant.name, cases[earlier].name, name, spelling)
+      }
+
+      positions[spelling] = cases.size
     }
 
-    positions[tag] = cases.size
-    cases.push(StyledCase { name, tag, contents })
+    cases.push(StyledCase { name, tag, spellings, contents })
   }
 
   styled = StyledVariant { name: variant.name, tagging, shared: variant.shared, cases, positions }
   styled.check_shared_names()
   styled
+}
+
+fn Style.spellings(self, variant: Str, case: Str, tag: Text) -> List<Text> {
+  old_tags = @old_tags.get((variant, case)) else return [tag]
+  Set.of([tag] + old_tags).into_list()
 }
 
 // Refuses a shared field whose name the tagging needs for itself.
@@ -301,8 +317,11 @@ fn StyledVariant.check_shared_names(self) {
     fail Refusal.shared_is_reserved(@name, name)
   }
 
-  if @tagging is :wrapper and @cases.first_where(case => @shares(case.tag)) is some(case) {
-    fail Refusal.shared_is_tag(@name, case.name, case.tag)
+  if @tagging is not :wrapper { return }
+  for case in @cases {
+    if case.spellings.first_where(tag => @shares(tag)) is some(tag) {
+      fail Refusal.shared_is_tag(@name, case.name, tag)
+    }
   }
 }
 

@@ -296,3 +296,28 @@ test "a refusal over a shared field names the variant, the case and the field" {
   expect "{Refusal.shared_needs_object("V", "a")}"
     == "V.a doesn't always hold an object, so it can't take shared fields untagged"
 }
+
+fn Style.with_old(take self, variant: Str, case: Str, tags: List<Text>) -> Style {
+  @old_tags[(variant, case)] = tags
+  self
+}
+
+test "an old tag can't be another case's tag, current or old, unless they're untagged" {
+  cases: List<Case> = [:bare("a"), :holding("b", :record([]))]
+  (for_a, for_b, tag) = each(("b", "y", "b"), ("x", "a", "a"), ("x", "x", "x"))
+  style = each(wrapper, inner, side_by_side).with_old("V", "a", [for_a]).with_old("V", "b", [for_b])
+  expect try_style(style, cases) fails Refusal(refusal)
+    and refusal == Refusal.same_tag("V", "a", "b", tag)
+  try_style(Style { ..style, tagging: :untagged }, cases)
+}
+
+test "an old tag can be the name of a case that's been renamed" {
+  renamed = Style { ..wrapper, tags: Map.of_pairs([(("V", "b"), "B")]) }
+  try_style(renamed.with_old("V", "a", ["b"]), [:bare("a"), :bare("b")])
+}
+
+test "a shared field can have the name of an old tag, except under a wrapper" {
+  expect try_event(wrapper.with_old("Event", "paid", ["payed", "at"])) fails Refusal(refusal)
+    and refusal == Refusal.shared_is_tag("Event", "paid", "at")
+  try_event(each(inner, side_by_side, untagged).with_old("Event", "paid", ["at"]))
+}

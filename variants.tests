@@ -367,3 +367,109 @@ test "variants with shared fields nest through their cases as deep as the limit"
   expect converter.reversed().convert(converter.convert(longest)) == longest
   expect converter.convert(`{"to":` + longest + "}") fails Mismatch(e) and e == too_nested()
 }
+
+fn status(shared: List<Field> = []) -> Definition {
+  :variant_sharing("Status", shared, [
+    :holding("cancelled", :record([:required("reason", :text)])),
+    :bare("open"),
+  ])
+}
+
+fn statuses(source: Style, target: Style, root: Shape = :named("Status")) -> Converter {
+  Converter.new(Schema.new(root, [status()]), source, target)
+}
+
+fn with_old_tags(take style: Style, for_open: List<Text> = ["new"]) -> Style {
+  style.old_tags[("Status", "cancelled")] = ["canceled", "void"]
+  style.old_tags[("Status", "open")] = for_open
+  style
+}
+
+test "old tags are read as their cases, which come back with their current tags" {
+  converter = statuses(with_old_tags(wrapper), inner, :list(:named("Status")))
+  before = `[{"canceled":{"reason":"void"}},{"void":{"reason":"x"}},"new",{"new":null},"open"]`
+  after = `[{"type":"cancelled","reason":"void"},{"type":"cancelled","reason":"x"},`
+    + `{"type":"open"},{"type":"open"},{"type":"open"}]`
+  expect converter.convert(before) == after
+  expect converter.reversed().convert(after)
+    == `[{"cancelled":{"reason":"void"}},{"cancelled":{"reason":"x"}},"open","open","open"]`
+}
+
+test "converting from a style to itself updates the old tags that match exactly" {
+  converter = statuses(with_old_tags(inner), with_old_tags(inner))
+  expect converter.convert(`{"reason":"x","type":"void"}`) == `{"type":"cancelled","reason":"x"}`
+  expect converter.convert(`{"type":"Void","reason":"x"}`) fails Mismatch(e)
+    and e == Mismatch { reason: `has the tag "Void", which isn't a case of Status` }
+}
+
+test "old tags are read beside shared fields" {
+  schema = Schema.new(:named("Status"), [status([:required("id", :text)])])
+  converter = Converter.new(schema, with_old_tags(type_and_data), with_old_tags(wrapper))
+  expect converter.convert(`{"id":"e1","type":"canceled","data":{"reason":"x"}}`)
+    == `{"id":"e1","cancelled":{"reason":"x"}}`
+  expect converter.reversed().convert(`{"new":null,"id":"e2"}`) == `{"type":"open","id":"e2"}`
+}
+
+test "a rejection's path has an old tag as the document spells it" {
+  (document, path, reason): (Text, Text, Text) = each(
+    (`{"void":{"reason":5}}`, "/void/reason", "must be a string"),
+    (`{"cancelled":{"reason":5}}`, "/cancelled/reason", "must be a string"),
+    (`"void"`, "", "must have contents for Status.cancelled"),
+    (
+      `{"void":{"reason":"x"},"cancelled":{"reason":"x"}}`,
+      "",
+      "must be a tag, or an object with a tag as its only field, for Status",
+    ),
+  )
+
+  expect statuses(with_old_tags(wrapper), inner).convert(document) fails Mismatch(e)
+    and e == Mismatch { path, reason }
+}
+
+test "the target's old tags are read only on the way back" {
+  converter = statuses(wrapper, with_old_tags(inner))
+  expect converter.convert(`"new"`) fails Mismatch(e)
+    and e == Mismatch { reason: `has the tag "new", which isn't a case of Status` }
+  expect converter.reversed().convert(`{"type":"new"}`) == `"open"`
+}
+
+test "a renamed case keeps its old tags, and its name isn't one of them" {
+  renamed = Style { ..wrapper, tags: Map.of_pairs([(("Status", "open"), "OPEN")]) }
+  converter = statuses(with_old_tags(renamed), inner)
+  expect converter.convert(each(`"new"`, `"OPEN"`)) == `{"type":"open"}`
+  expect converter.reversed().convert(`{"type":"open"}`) == `"OPEN"`
+  expect converter.convert(`"open"`) fails Mismatch(e)
+    and e == Mismatch { reason: `has the tag "open", which isn't a case of Status` }
+}
+
+test "a case may list an old tag twice, or list its current tag" {
+  converter = statuses(with_old_tags(wrapper, ["new", "new", "open"]), with_old_tags(untagged))
+  expect converter.convert(`"new"`) == "null"
+  expect converter.convert(`{"void":{"reason":"x"}}`) == `{"reason":"x"}`
+  expect converter.reversed().convert(`"new"`) fails Mismatch(e)
+    and e == Mismatch { reason: "fits no case of Status" }
+}
+
+test "old tags can't be listed for what the schema doesn't have, but an empty list is none" {
+  (variant, refusal): (Text, Refusal) =
+    each(("Status", :unknown_case("Status", "closed")), ("Order", :unknown_variant("Order")))
+  schema = Schema.new(:named("Status"), [status()])
+  var style = each(wrapper, untagged)
+  style.old_tags[(variant, "closed")] = ["done"]
+  expect check_style(schema, style) fails e and e == refusal
+
+  style.old_tags[(variant, "closed")] = []
+  check_style(schema, style)
+}
+
+test "a string or a field that's spelled like an old tag stays as it is" {
+  root = Shape.record([
+    :required("void", :named("Status")),
+    :required("new", :text_in(["new"])),
+    :others(:anything),
+  ])
+
+  expect statuses(with_old_tags(wrapper), with_old_tags(wrapper), root)
+      .convert(`{"void":"new","new":"new","canceled":{"void":{"reason":"new"}}}`)
+    == `{"void":"open","new":"new","canceled":{"void":{"reason":"new"}}}`
+}
