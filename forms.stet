@@ -56,16 +56,17 @@ fn adds_to(forms: [Form], known: [Form]) -> Bool {
   forms.size > known.size or (forms != known and forms.any(form => not known.has(form)))
 }
 
-// A grammar has the rules of its schema's nodes, followed by a rule for each of `tags`.
+// A grammar has the rules of its schema's nodes, followed by a rule for each of `tags`. Such a rule
+// allows all of a case's spellings, so old tags don't multiply the forms that have a tag field.
 type Builder {
   schema: read Schema,
   variants: read Map<Rule, StyledVariant>,
-  tags: List<Text>,
-  tag_rules: Map<Text, Rule>,
+  tags: List<List<Text>>,
+  tag_rules: Map<List<Text>, Rule>,
   notation: ProofOnly<Notation>,
 }
   claim identical(@notation.schema, @schema) and are_styled(@notation, @variants)
-  claim every tag, rule in @tag_rules { @tags.get(rule - @schema.nodes.size) == tag }
+  claim every spellings, rule in @tag_rules { @tags.get(rule - @schema.nodes.size) == spellings }
 
 fn Builder.new(
   schema: Schema,
@@ -78,16 +79,20 @@ fn Builder.new(
   var builder = Builder { schema, variants, tags: [], tag_rules: Map(), notation }
   for _, variant in variants {
     if variant.tagging is :wrapper | :untagged { continue }
-    for case in variant.cases { builder.add_tag(case.tag) }
+    for case in variant.cases { builder.add_tag(case.spellings) }
   }
 
   builder
 }
 
-fn Builder.add_tag(edit self, tag: Str) {
-  if @tag_rules.has(tag) { return }
-  @tag_rules[tag] = @schema.nodes.size + @tags.size
-  @tags.push(tag)
+fn Builder.add_tag(edit self, spellings: List<Text>) {
+  if @tag_rules.has(spellings) { return }
+  @tag_rules[spellings] = @schema.nodes.size + @tags.size
+  @tags.push(spellings)
+}
+
+fn tag_form(spellings: [Text]) -> Form {
+  if spellings is [tag] { :exact_text(tag) } else { :text_in(Set.of(spellings)) }
 }
 
 fn Builder.finish(self, take rules: List<List<Form>>) -> Grammar {
@@ -96,7 +101,7 @@ fn Builder.finish(self, take rules: List<List<Form>>) -> Grammar {
   claim @notation.has_room_for_shared()
 
   spec settled = rules
-  rules.append(@tags.map(tag => [Form.exact_text(tag)]))
+  rules.append(@tags.map(spellings => [tag_form(spellings)]))
   grammar = Grammar { rules }
   proof settled_rules_are_exact(self, settled, grammar)
   grammar
@@ -309,17 +314,19 @@ fn Builder.wrapper_forms(self, case: StyledCase, is_sharing: Bool) -> List<Form>
   }
 
   proof first_rules_mean(@notation)
-  wrapped = Form.object(with_required(Object {}, case.tag, case.field_rule()))
-  prove every value: Tree {
-    @has_form(wrapped, value)
-      == (Tagging.wrapper.contents_of(case.tag, value) is some(held)
-        and @allows(case.field_rule(), held))
+  wrapped = case.spellings.map(tag => Form.object(with_required(Object {}, tag, case.field_rule())))
+  prove every index, tag in case.spellings {
+    every value: Tree {
+      @has_form(wrapped[index], value)
+        == (Tagging.wrapper.contents_of(tag, value) is some(held)
+          and @allows(case.field_rule(), held))
+    }
   }
 
   if case.contents is none and not is_sharing {
-    [:exact_text(case.tag), wrapped]
+    [tag_form(case.spellings)] + wrapped
   } else {
-    [wrapped]
+    wrapped
   }
 }
 
@@ -332,7 +339,7 @@ fn Builder.side_by_side_form(self, case: StyledCase, field: Str, content: Str) -
   }
 
   proof first_rules_mean(@notation)
-  var object = with_required(Object {}, field, @tag_rules[case.tag])
+  var object = with_required(Object {}, field, @tag_rules[case.spellings])
   object.fields[content] = case.field_rule()
   if case.contents is not none { object.required.push(content) }
   :object(object)
@@ -353,7 +360,7 @@ fn Builder.inner_forms(
     }
   }
 
-  tag_rule = @tag_rules[case.tag]
+  tag_rule = @tag_rules[case.spellings]
   objects = objects_to_tag(rules, variant, case, field)
   forms = objects.map(object => Form.object(with_required(object, field, tag_rule)))
   prove every index, object in objects {
@@ -363,7 +370,7 @@ fn Builder.inner_forms(
         and (not @has_form(:object(object), value) or Tagging.inner(field).has_room(value))
     }
   } by {
-    tag_joins_object(self, object, forms[index], field, case.tag, value)
+    tag_joins_object(self, object, forms[index], field, case.spellings, value)
   }
 
   prove every value: Tree {

@@ -321,3 +321,39 @@ test "a shared field can have the name of an old tag, except under a wrapper" {
     and refusal == Refusal.shared_is_tag("Event", "paid", "at")
   try_event(each(inner, side_by_side, untagged).with_old("Event", "paid", ["at"]))
 }
+
+// Tries a style on an untagged V, whose case `a` holds a W and whose case `b` holds the rival.
+fn try_beside(tagging: Tagging, old_tags: List<Text>, rival: Shape) {
+  style = Style { ..untagged, overrides: Map.of_pairs([("W", tagging)]) }
+  try_style(
+    style.with_old("W", "open", old_tags),
+    [:holding("a", :named("W")), :holding("b", rival)],
+    [:variant("W", [:bare("open")])],
+  )
+}
+
+test "untagged cases overlap if a value with an old tag fits both" {
+  (tagging, rival, value): (Tagging, Shape, Text) = each(
+    (:wrapper, :text_in(["new"]), `"new"`),
+    (:wrapper, :record([:required("new", :null)]), `{"new":null}`),
+    (:inner("t"), :record([:required("t", :text_in(["new"]))]), `{"t":"new"}`),
+    (:side_by_side("t", "c"), :record([:required("t", :text_in(["new"]))]), `{"t":"new"}`),
+  )
+
+  try_beside(tagging, ["fresh"], rival)
+  expect try_beside(tagging, ["fresh", "new"], rival) fails Refusal(refusal)
+    and refusal == Refusal.overlap("V", "a", "b", tree(value))
+}
+
+test "a held wrapper's old tag is in the way of an inner tag or a shared field" {
+  held = Definition.variant("W", [:holding("x", :text)])
+  cases = [Case.holding("a", :named("W"))]
+  style = Style { ..inner, overrides: Map.of_pairs([("W", Tagging.wrapper)]) }
+  try_style(style.with_old("W", "x", ["id"]), cases, [held])
+  expect try_style(style.with_old("W", "x", ["type"]), cases, [held]) fails Refusal(refusal)
+    and refusal == Refusal.tag_is_field("V", "a", "type")
+
+  sharer = Definition.variant_sharing("Sharer", id_and_at, cases)
+  expect try_style(style.with_old("W", "x", ["id"]), [], [held, sharer]) fails Refusal(clash)
+    and clash == Refusal.shared_is_field("Sharer", "a", "id")
+}

@@ -473,3 +473,30 @@ test "a string or a field that's spelled like an old tag stays as it is" {
       .convert(`{"void":"new","new":"new","canceled":{"void":{"reason":"new"}}}`)
     == `{"void":"open","new":"new","canceled":{"void":{"reason":"new"}}}`
 }
+
+test "an old tag tells which untagged case holds it, and belongs to its own variant" {
+  schema = Schema.new(:named("Update"), [
+    :variant("Update", [:holding("order", :named("Status")), :holding("door", :named("Door"))]),
+    :variant("Door", [:holding("open", :record([:required("by", :text)]))]),
+    status(),
+  ])
+
+  (tagging, order, door, mixed): (Tagging, Text, Text, Text) = each(
+    (:wrapper, `"new"`, `{"ajar":{"by":"x"}}`, `{"new":{"by":"x"}}`),
+    (:inner("type"), `{"type":"new"}`, `{"by":"x","type":"ajar"}`, `{"type":"ajar"}`),
+    (
+      :side_by_side("type", "data"),
+      `{"type":"new"}`,
+      `{"data":{"by":"x"},"type":"ajar"}`,
+      `{"type":"ajar"}`,
+    ),
+  )
+
+  var source = with_old_tags(Style { tagging })
+  source.overrides["Update"] = :untagged
+  source.old_tags[("Door", "open")] = ["ajar"]
+  converter = Converter.new(schema, source, wrapper)
+  expect converter.convert(order) == `{"order":"open"}`
+  expect converter.convert(door) == `{"door":{"open":{"by":"x"}}}`
+  expect converter.convert(mixed) fails Mismatch(_)
+}
