@@ -64,6 +64,14 @@ pub fn Model.tag(self, variant: Str, case: Str) -> Text {
   @style.tags.get((variant, case)) else case
 }
 
+// The tags that are read as a case. Old tags have no effect on an untagged variant.
+pub fn Model.read_tags(self, variant: Str, case: Str) -> List<Text> {
+  var tags: List<Text> = [@tag(variant, case)]
+  if @tagging(variant) is :untagged { return tags }
+  for tag in @style.old_tags.get((variant, case)) else [] { tags.push_unique(tag) }
+  tags
+}
+
 pub fn Model.write(self, meaning: Meaning) -> Tree {
   match meaning {
     :plain(tree) => tree
@@ -187,17 +195,29 @@ fn Model.read_own_part(
   value: Tree,
   entered: [Text],
 ) -> List<Meaning> {
-  tag = @tag(variant, case_name(case))
+  @read_tags(variant, case_name(case))
+    .flat_map(tag => @read_with_tag(variant, case, tag, value, entered))
+}
+
+fn Model.read_with_tag(
+  self,
+  variant: Str,
+  case: Case,
+  tag: Str,
+  value: Tree,
+  entered: [Text],
+) -> List<Meaning> {
   tagging = @tagging(variant)
   :holding(name, shape) = case else {
-    bare = Meaning.case(variant, case_name(case), [])
-    is_spelled_with_null = match tagging {
-      :wrapper => value == object([(tag, :null)])
-      :side_by_side(field, content) => same(value, object([(field, :text(tag)), (content, :null)]))
-      else => false
+    is_bare = match tagging {
+      :wrapper => value == :text(tag) or value == object([(tag, :null)])
+      :inner(field) => value == object([(field, :text(tag))])
+      :side_by_side(field, content) => value == object([(field, :text(tag))])
+        or same(value, object([(field, :text(tag)), (content, :null)]))
+      :untagged => value is :null
     }
 
-    return if value == @write(bare) or is_spelled_with_null { [bare] } else { [] }
+    return if is_bare { [:case(variant, case_name(case), [])] } else { [] }
   }
 
   contents = contents_of(tagging, tag, value) else return []
@@ -271,13 +291,14 @@ fn Model.faults_in_case(
   entered: [Text],
 ) -> List<Text> {
   :holding(name, shape) = case else return []
-  tag = @tag(variant, name)
-  contents = contents_of(@tagging(variant), tag, value) else return []
-  match @tagging(variant) {
-    :wrapper => under(tag, @faults(shape, contents))
-    :side_by_side(_, content) => under(content, @faults(shape, contents))
-    :inner(_) | :untagged => @faults(shape, contents, entered)
-  }
+  @read_tags(variant, name).flat_map(tag => {
+    contents = contents_of(@tagging(variant), tag, value) else return []
+    match @tagging(variant) {
+      :wrapper => under(tag, @faults(shape, contents))
+      :side_by_side(_, content) => under(content, @faults(shape, contents))
+      :inner(_) | :untagged => @faults(shape, contents, entered)
+    }
+  })
 }
 
 fn under(step: Str, paths: [Text]) -> List<Text> {

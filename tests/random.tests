@@ -7,7 +7,7 @@ import ./model { Meaning, Model, case_name, field_shape, may_enter }
 
 const words: List<Text> = ["a", "b", "c", "~/"]
 
-// Shared fields have two more names, or few styles would be accepted.
+// Shared fields and old tags have two more names, or few styles would be accepted.
 const shared_words: List<Text> = words + ["s", "t"]
 
 fn word(edit rng: Rng) -> Text { words[rng.below(words.size)] }
@@ -80,6 +80,29 @@ fn random_style(edit rng: Rng, definitions: [Definition]) -> Style {
   }
 
   style
+}
+
+// Gives some cases old tags, which may repeat, and some an empty list.
+fn add_old_tags(edit rng: Rng, edit style: Style, definitions: [Definition]) {
+  for definition in definitions {
+    (:variant(name, cases) | :variant_sharing(name, _, cases)) = definition else continue
+    for case in cases {
+      if rng.below(3) == 0 { continue }
+      style.old_tags[(name, case_name(case))] =
+        List.filled_by(rng.below(3), _ => shared_words[rng.below(shared_words.size)])
+    }
+  }
+}
+
+// Returns the model of an older sender, which writes each case with any one of its tags.
+fn older_sender(edit rng: Rng, model: Model) -> Model {
+  var older = model
+  for (variant, case), _ in model.style.old_tags {
+    tags = model.read_tags(variant, case)
+    older.style.tags[(variant, case)] = tags[rng.below(tags.size)]
+  }
+
+  older
 }
 
 // With links, V has a case that only reaches W through that many other variants. The definitions
@@ -236,7 +259,7 @@ fn resists_tag(model: Model, shape: Shape, field: Str, entered: [Text] = []) -> 
         passes_on = case is :holding(_, held) and resists_tag(model, held, field, entered + [name])
         is_plain = case is :bare(_) and model.shared(name).is_empty()
         model.shares(name, field) or match model.tagging(name) {
-          :wrapper => is_plain or model.tag(name, case_name(case)) == field
+          :wrapper => is_plain or model.read_tags(name, case_name(case)).has(field)
           :inner(tag) => tag == field or passes_on
           :side_by_side(tag, content) => tag == field or content == field
           :untagged => is_plain or passes_on
@@ -250,8 +273,8 @@ fn is_justified(model: Model, refusal: Refusal) -> Bool {
     :unknown_variant(_) | :unknown_case(_, _) => false
     :same_tag(variant, first, second, tag) => first != second
       and model.tagging(variant) is not :untagged
-      and model.tag(variant, first) == tag
-      and model.tag(variant, second) == tag
+      and model.read_tags(variant, first).has(tag)
+      and model.read_tags(variant, second).has(tag)
     :tag_is_content(variant, field) => model.tagging(variant) == :side_by_side(field, field)
     :tag_is_field(variant, _, field) if model.tagging(variant) != :inner(field) => false
     :tag_is_field(variant, case, _) | :not_an_object(variant, case) => model.tagging(variant)
@@ -268,7 +291,7 @@ fn is_justified(model: Model, refusal: Refusal) -> Bool {
       model.shares(variant, field) and is_reserved(model.tagging(variant), field)
     :shared_is_tag(variant, case, field) => model.shares(variant, field)
       and model.tagging(variant) is :wrapper
-      and model.tag(variant, case) == field
+      and model.read_tags(variant, case).has(field)
     :shared_is_field(variant, case, field) => model.shares(variant, field)
       and model.tagging(variant) is :inner(_) | :untagged
       and is_in_the_way(model, variant, model.case(variant, case), field)
@@ -288,7 +311,7 @@ fn is_reserved(tagging: Tagging, field: Str) -> Bool {
 // Whether a case's part of its object leaves no room for a shared field.
 fn is_in_the_way(model: Model, variant: Str, case: Case, field: Str) -> Bool {
   match model.tagging(variant) {
-    :wrapper => model.tag(variant, case_name(case)) == field
+    :wrapper => model.read_tags(variant, case_name(case)).has(field)
     :side_by_side(_, _) => false
     :inner(_) | :untagged => case is :holding(_, held) and resists_tag(model, held, field)
   }
@@ -306,7 +329,13 @@ fn has_clashing_shared_field(model: Model) -> Bool {
 }
 
 // Tries one random schema, and counts what happened.
-fn try_schema(seed: Int, links: Size, edit seen: Map<Text, Int>, is_sharing: Bool = false) {
+fn try_schema(
+  seed: Int,
+  links: Size,
+  edit seen: Map<Text, Int>,
+  is_sharing: Bool = false,
+  has_old_tags: Bool = false,
+) {
   var rng = random.new(seed)
   var definitions = random_definitions(edit rng, links)
   if is_sharing { add_shared_fields(edit rng, edit definitions) }
@@ -314,7 +343,8 @@ fn try_schema(seed: Int, links: Size, edit seen: Map<Text, Int>, is_sharing: Boo
   schema = Schema.new(root, definitions)
   var accepted = List<Model>()
   for _ in 0..6 {
-    model = Model { definitions, style: random_style(edit rng, definitions) }
+    var model = Model { definitions, style: random_style(edit rng, definitions) }
+    if has_old_tags { add_old_tags(edit rng, edit model.style, definitions) }
     variants.check_style(schema, model.style) catch refusal {
       expect is_justified(model, refusal)
       seen.increment(refusal.name)
@@ -339,7 +369,15 @@ fn try_schema(seed: Int, links: Size, edit seen: Map<Text, Int>, is_sharing: Boo
         seen.increment("from {source.tagging("V").name} to {target.tagging("V").name}")
       }
 
-      damage(edit rng, edit document, if is_sharing { shared_words } else { words })
+      older = older_sender(edit rng, source).write(meaning)
+      if older != document {
+        document = older
+        expect source.read(root, document) == [meaning]
+        expect converter.convert_tree(document) == target.write(meaning)
+        seen.increment("old tags, from {source.tagging("V").name}")
+      }
+
+      damage(edit rng, edit document, if is_sharing or has_old_tags { shared_words } else { words })
       meanings = source.read(root, document)
       if meanings.is_empty() {
         expect converter.convert_tree(document) fails mismatch
@@ -380,7 +418,18 @@ test "the package agrees with the model on variants with shared fields" {
   expect seen.size == 28 and seen.all((_, count) => count >= 100)
 }
 
+test "the package agrees with the model on styles with old tags" {
+  set_time_limit(120s)
+  var seen = Map<Text, Int>()
+  for seed in 0..12_000 {
+    try_schema(seed, max(seed % 16 - 12, 0), edit seen, seed % 3 > 0, has_old_tags: true)
+  }
+
+  // Documents with old tags are counted under each of the 4 taggings.
+  expect seen.size == 32 and seen.all((_, count) => count >= 100)
+}
+
 test "the package agrees with the model on fresh seeds" (seed: Int) {
   var seen = Map<Text, Int>()
-  try_schema(seed, each(0, 8), edit seen, each(false, true))
+  try_schema(seed, each(0, 8), edit seen, each(false, true), each(false, true))
 }
