@@ -33,10 +33,13 @@ fn keeps_pace(title: Str, time: Duration, plain_time: Duration) -> Bool {
   is_in_time
 }
 
-// Times reading a document in a style against reading it wrapped, where every case is named.
+// Times reading a document in a style against reading it wrapped, where every case is named. If
+// the style has old tags, the document uses them.
 fn reads_like_wrapped(title: Str, schema: Schema, style: Style, wrapped: Str) -> Bool {
-  there = Converter.new(schema, wrapper, style)
-  back = there.reversed()
+  var older = Style { ..style, old_tags: Map() }
+  for case, tags in style.old_tags { older.tags[case] = tags[0] }
+  there = Converter.new(schema, wrapper, older)
+  back = Converter.new(schema, style, wrapper)
   styled = there.convert(wrapped)
   time = time_of(() => if back.convert(styled) != wrapped { panic("{title} changed") })
   keeps_pace(title, time, time_of(() => _ = there.convert(wrapped)))
@@ -89,7 +92,7 @@ fn links() -> List<Link> {
 
 // A Chain is an `a` or a `b`, by a mark that comes after the rest of the chain. In the place of
 // a's link, b has a `rival` shape, which the rest of the chain fits too.
-fn reads_chains(link: Link, rival: Shape, is_tuple: Bool) -> Bool {
+fn reads_chains(link: Link, rival: Shape, is_tuple: Bool, has_old_tags: Bool = false) -> Bool {
   schema = Schema.new(:list(:named("Chain")), [
     :variant("Chain", [
       :holding("end", :integer),
@@ -108,10 +111,16 @@ fn reads_chains(link: Link, rival: Shape, is_tuple: Bool) -> Bool {
   (start, end) = if is_tuple { ("[", `,["a"]]`) } else { (`{"rest":`, `,"mark":["a"]}`) }
   chains = nested(`{"a":` + start + link.start, `{"end":1}`, link.end + end + "}", depth)
   overrides: Map<Text, Tagging> = Map.of_pairs([("Holder", link.tagging), ("Sharer", link.tagging)])
-  style = Style { ..untagged, overrides }
+  var style = Style { ..untagged, overrides }
+  if has_old_tags {
+    style.old_tags[("Holder", "holds")] = ["held"]
+    style.old_tags[("Sharer", "holds")] = ["held"]
+    style.old_tags[("Sharer", "shares")] = ["shared"]
+  }
+
   holder = if is_tuple { "tuple" } else { "record" }
   title = "{holder}s of {link.shape} by {link.start}, {link.tagging}, beside {rival}"
-  reads_like_wrapped(title, schema, style, chains)
+  reads_like_wrapped(if has_old_tags { "{title}, old tags" } else { title }, schema, style, chains)
 }
 
 fn pair(rest: Shape, mark: Shape, is_tuple: Bool) -> Shape {
@@ -200,6 +209,31 @@ fn takes_many_codes(place: Place, tagging: Tagging?) -> Bool {
     "{tagging.map(each => "{each} cases") else "strings"}, {place.name}",
     time_of(() => convert_codes(place, tagging, choices)),
     time_of(() => for _ in 0..choices / few { convert_codes(place, tagging, few) }),
+  )
+}
+
+// Checks a style in which one case has `count` old tags, and reads each of them once.
+fn convert_old_tags(place: Place, tagging: Tagging, count: Size) {
+  names = codes("old", count)
+  schema = place.schema(:named("Code"), 1)
+  var style = Style { ..untagged, overrides: Map.of_pairs([("Code", tagging)]) }
+  style.old_tags[("Code", "a00000")] = names
+  tags = names.map(name => json.quote(name))
+  values = if tagging is :wrapper { tags } else { tags.map(tag => `{"t":` + tag + "}") }
+  current = List.filled(count, place.start + `"a00000"` + place.end)
+  if Converter.new(schema, style, wrapper).convert("[{values.join(",")}]")
+      != "[{current.join(",")}]" {
+    panic("old tags weren't brought up to date")
+  }
+}
+
+// Times one long list of old tags against many short ones.
+fn takes_many_old_tags(place: Place, tagging: Tagging) -> Bool {
+  few = 20
+  keeps_pace(
+    "{tagging} old tags, {place.name}",
+    time_of(() => convert_old_tags(place, tagging, choices)),
+    time_of(() => for _ in 0..choices / few { convert_old_tags(place, tagging, few) }),
   )
 }
 
@@ -295,6 +329,9 @@ fn main() -> u8 {
   for link in links() {
     for rival in [link.shape, :nullable(link.shape), :named("Either"), :anything] {
       for is_tuple in [false, true] { results.push(reads_chains(link, rival, is_tuple)) }
+      if link.shape is :named("Holder" | "Sharer") and link.tagging is not :untagged {
+        results.push(reads_chains(link, rival, false, has_old_tags: true))
+      }
     }
   }
 
@@ -304,6 +341,14 @@ fn main() -> u8 {
   for place in [Place.alone, :nullable] {
     for tagging in [Tagging.wrapper, :inner("t"), :side_by_side("t", "c")] {
       results.push(takes_many_codes(place, tagging))
+    }
+  }
+
+  // There, a wrapper's old tags cost as much as cases do, but those in a tag field are looked up.
+  for place in [Place.alone, :nullable] { results.push(takes_many_old_tags(place, :wrapper)) }
+  for place in [Place.alone, :nullable, :beside_number] {
+    for tagging in [Tagging.inner("t"), :side_by_side("t", "c")] {
+      results.push(takes_many_old_tags(place, tagging))
     }
   }
 
