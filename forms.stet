@@ -56,17 +56,20 @@ fn adds_to(forms: [Form], known: [Form]) -> Bool {
   forms.size > known.size or (forms != known and forms.any(form => not known.has(form)))
 }
 
-// A grammar has the rules of its schema's nodes, followed by a rule for each of `tags`. Such a rule
-// allows all of a case's spellings, so old tags don't multiply the forms that have a tag field.
+// A case's tag, and its old tags. One rule allows them all, so that old tags don't multiply the
+// forms that have a tag field.
+type Tags = (Text, List<Text>)
+
+// A grammar has the rules of its schema's nodes, followed by a rule for each of `tags`.
 type Builder {
   schema: read Schema,
   variants: read Map<Rule, StyledVariant>,
-  tags: List<List<Text>>,
-  tag_rules: Map<List<Text>, Rule>,
+  tags: List<Tags>,
+  tag_rules: Map<Tags, Rule>,
   notation: ProofOnly<Notation>,
 }
   claim identical(@notation.schema, @schema) and are_styled(@notation, @variants)
-  claim every spellings, rule in @tag_rules { @tags.get(rule - @schema.nodes.size) == spellings }
+  claim every tags, rule in @tag_rules { @tags.get(rule - @schema.nodes.size) == tags }
 
 fn Builder.new(
   schema: Schema,
@@ -79,20 +82,21 @@ fn Builder.new(
   var builder = Builder { schema, variants, tags: [], tag_rules: Map(), notation }
   for _, variant in variants {
     if variant.tagging is :wrapper | :untagged { continue }
-    for case in variant.cases { builder.add_tag(case.spellings) }
+    for case in variant.cases { builder.add_tags((case.tag, case.old_tags)) }
   }
 
   builder
 }
 
-fn Builder.add_tag(edit self, spellings: List<Text>) {
-  if @tag_rules.has(spellings) { return }
-  @tag_rules[spellings] = @schema.nodes.size + @tags.size
-  @tags.push(spellings)
+fn Builder.add_tags(edit self, take tags: Tags) {
+  if @tag_rules.has(tags) { return }
+  @tag_rules[tags] = @schema.nodes.size + @tags.size
+  @tags.push(tags)
 }
 
-fn tag_form(spellings: [Text]) -> Form {
-  if spellings is [tag] { :exact_text(tag) } else { :text_in(Set.of(spellings)) }
+fn tag_form(tags: Tags) -> Form {
+  (tag, old_tags) = tags
+  if old_tags.is_empty() { :exact_text(tag) } else { :text_in(Set.of([tag] + old_tags)) }
 }
 
 fn Builder.finish(self, take rules: List<List<Form>>) -> Grammar {
@@ -101,7 +105,7 @@ fn Builder.finish(self, take rules: List<List<Form>>) -> Grammar {
   claim @notation.has_room_for_shared()
 
   spec settled = rules
-  rules.append(@tags.map(spellings => [tag_form(spellings)]))
+  rules.append(@tags.map(tags => [tag_form(tags)]))
   grammar = Grammar { rules }
   proof settled_rules_are_exact(self, settled, grammar)
   grammar
@@ -299,14 +303,21 @@ fn Builder.case_forms(
   }
 
   match variant.tagging {
-    :wrapper => @wrapper_forms(case, variant.is_sharing())
+    :wrapper => {
+      var forms = @wrapper_forms(case, case.tag, variant.is_sharing())
+      for tag in case.old_tags {
+        forms.append(@wrapper_forms(case, tag, variant.is_sharing()))
+      }
+
+      forms
+    }
     :inner(field) => @inner_forms(rules, variant.name, case, field)
     :side_by_side(field, content) => [@side_by_side_form(case, field, content)]
     :untagged => rules[variant.untagged_rule(case)]
   }
 }
 
-fn Builder.wrapper_forms(self, case: StyledCase, is_sharing: Bool) -> List<Form> {
+fn Builder.wrapper_forms(self, case: StyledCase, tag: Str, is_sharing: Bool) -> List<Form> {
   proved require case.field_rule() < @schema.nodes.size
   claim every value: Tree {
     @covers(result, value)
@@ -314,20 +325,14 @@ fn Builder.wrapper_forms(self, case: StyledCase, is_sharing: Bool) -> List<Form>
   }
 
   proof first_rules_mean(@notation)
-  wrapped = case.spellings.map(tag => Form.object(with_required(Object {}, tag, case.field_rule())))
-  prove every index, tag in case.spellings {
-    every value: Tree {
-      @has_form(wrapped[index], value)
-        == (Tagging.wrapper.contents_of(tag, value) is some(held)
-          and @allows(case.field_rule(), held))
-    }
+  wrapped = Form.object(with_required(Object {}, tag, case.field_rule()))
+  prove every value: Tree {
+    @has_form(wrapped, value)
+      == (Tagging.wrapper.contents_of(tag, value) is some(held)
+        and @allows(case.field_rule(), held))
   }
 
-  if case.contents is none and not is_sharing {
-    [tag_form(case.spellings)] + wrapped
-  } else {
-    wrapped
-  }
+  if case.contents is none and not is_sharing { [:exact_text(tag), wrapped] } else { [wrapped] }
 }
 
 fn Builder.side_by_side_form(self, case: StyledCase, field: Str, content: Str) -> Form {
@@ -339,7 +344,7 @@ fn Builder.side_by_side_form(self, case: StyledCase, field: Str, content: Str) -
   }
 
   proof first_rules_mean(@notation)
-  var object = with_required(Object {}, field, @tag_rules[case.spellings])
+  var object = with_required(Object {}, field, @tag_rules[(case.tag, case.old_tags)])
   object.fields[content] = case.field_rule()
   if case.contents is not none { object.required.push(content) }
   :object(object)
@@ -360,7 +365,7 @@ fn Builder.inner_forms(
     }
   }
 
-  tag_rule = @tag_rules[case.spellings]
+  tag_rule = @tag_rules[(case.tag, case.old_tags)]
   objects = objects_to_tag(rules, variant, case, field)
   forms = objects.map(object => Form.object(with_required(object, field, tag_rule)))
   prove every index, object in objects {
@@ -370,7 +375,7 @@ fn Builder.inner_forms(
         and (not @has_form(:object(object), value) or Tagging.inner(field).has_room(value))
     }
   } by {
-    tag_joins_object(self, object, forms[index], field, case.spellings, value)
+    tag_joins_object(self, object, forms[index], field, (case.tag, case.old_tags), value)
   }
 
   prove every value: Tree {

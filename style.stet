@@ -89,8 +89,8 @@ internal data StyledVariant {
 
 internal data StyledCase {
   name: Text,
-  tag: Text,              // The one that's written.
-  spellings: List<Text>,  // The tags that are read, once each: that one, and then the old ones.
+  tag: Text,             // The one that's written.
+  old_tags: List<Text>,  // The others that are read, once each.
   contents: Rule?,
 }
 
@@ -289,26 +289,44 @@ fn Style.apply(self, variant: Variant) -> StyledVariant {
     invariant every index, case in cases { case.is_styled(self, variant, index) }
 
     tag = @tags.get((variant.name, name)) else name
-    spellings = @spellings(variant.name, name, tag)
-    for spelling in spellings {
-      if tagging is not :untagged and positions.get(spelling) is some(earlier) {
-        fail Refusal.same_tag(variant.name, cases[earlier].name, name, spelling)
-      }
-
-      positions[spelling] = cases.size
+    if tagging is not :untagged and positions.get(tag) is some(earlier) {
+      fail Refusal.same_tag(variant.name, cases[earlier].name, name, tag)
     }
 
-    cases.push(StyledCase { name, tag, spellings, contents })
+    positions[tag] = cases.size
+    cases.push(StyledCase { name, tag, old_tags: @old_tags_of(variant.name, name, tag), contents })
   }
 
-  styled = StyledVariant { name: variant.name, tagging, shared: variant.shared, cases, positions }
+  var styled = StyledVariant {
+    name: variant.name,
+    tagging,
+    shared: variant.shared,
+    cases,
+    positions,
+  }
+
+  if tagging is not :untagged { styled.place_old_tags() }
   styled.check_shared_names()
   styled
 }
 
-fn Style.spellings(self, variant: Str, case: Str, tag: Text) -> List<Text> {
-  old_tags = @old_tags.get((variant, case)) else return [tag]
-  Set.of([tag] + old_tags).into_list()
+fn Style.old_tags_of(self, variant: Str, case: Str, current: Str) -> List<Text> {
+  listed = @old_tags.get((variant, case)) else return []
+  Set.of(listed).keys().filter(tag => tag != current)
+}
+
+// Has each old tag lead to its case, and refuses one that leads to another already.
+fn StyledVariant.place_old_tags(edit self) {
+  for position, case in @cases {
+    for tag in case.old_tags {
+      if @positions.get(tag) is some(other) {
+        (first, second) = (min(position, other), max(position, other))
+        fail Refusal.same_tag(@name, @cases[first].name, @cases[second].name, tag)
+      }
+
+      @positions[tag] = position
+    }
+  }
 }
 
 // Refuses a shared field whose name the tagging needs for itself.
@@ -319,7 +337,8 @@ fn StyledVariant.check_shared_names(self) {
 
   if @tagging is not :wrapper { return }
   for case in @cases {
-    if case.spellings.first_where(tag => @shares(tag)) is some(tag) {
+    if @shares(case.tag) { fail Refusal.shared_is_tag(@name, case.name, case.tag) }
+    if case.old_tags.first_where(tag => @shares(tag)) is some(tag) {
       fail Refusal.shared_is_tag(@name, case.name, tag)
     }
   }

@@ -5,12 +5,14 @@
 // nothing, every valid value has one of its rule's forms.
 part of forms
 
-// A rule past the schema's nodes allows just the spellings of its tag.
+spec fn is_among(tag: Text, tags: Tags) -> Bool { tag == tags.0 or tags.1.has(tag) }
+
+// A rule past the schema's nodes allows just its tags.
 spec fn Builder.allows(self, rule: Rule, value: Tree) -> Bool {
   @notation.is_valid(rule, value)
     or (value is :text(text)
-      and @tags.get(rule - @schema.nodes.size) is some(spellings)
-      and spellings.has(text))
+      and @tags.get(rule - @schema.nodes.size) is some(tags)
+      and is_among(text, tags))
 }
 
 spec fn Builder.has_form(self, form: Form, value: Tree) -> Bool {
@@ -179,16 +181,16 @@ proof fn tag_joins_object(
   object: Object,
   form: Form,
   field: Text,
-  spellings: List<Text>,
+  tags: Tags,
   value: Tree,
 ) {
   require object.rules_out(field)
   require form is :object(tagged)
-    and builder.tag_rules.get(spellings) == tagged.member(field)
+    and builder.tag_rules.get(tags) == tagged.member(field)
     and tagged.required == object.required + [field]
     and every name: Text { name == field or tagged.member(name) == object.member(name) }
   claim builder.has_form(form, value)
-    == ((any tag in spellings { has_tag(value, field, tag) })
+    == ((value.member_named(field) is some(:text(tag)) and is_among(tag, tags))
       and builder.has_form(:object(object), without(value, field)))
   claim if builder.has_form(:object(object), value) { Tagging.inner(field).has_room(value) }
 }
@@ -397,9 +399,7 @@ proof fn settled_rules_are_complete(
 spec fn Builder.is_finished_as(self, rules: [List<Form>], grammar: Grammar) -> Bool {
   grammar.rules.size == rules.size + @tags.size
     and (every rule, forms in rules { identical(grammar.rules[rule], forms) })
-    and every index, spellings in @tags {
-      grammar.rules[rules.size + index] == [tag_form(spellings)]
-    }
+    and every index, tags in @tags { grammar.rules[rules.size + index] == [tag_form(tags)] }
 }
 
 spec fn Builder.are_exact(self, rules: [List<Form>]) -> Bool {
