@@ -8,7 +8,9 @@ import ./meaning {
 }
 import ./schema { Schema, Shared, Variant, is_plain }
 import ./style { Refusal, StyledCase, StyledVariant, are_styled, cases_match }
-import ./tagging { Tagging, has_none_of, has_only, has_tag, own_part, shared_part, without }
+import ./tagging {
+  Tagging, has_none_of, has_only, has_tag, own_part, shared_part, tag_is_its_own, without,
+}
 
 // A node can take its forms from others, even in a cycle, so this repeats until none gains a form.
 // A cycle can't keep adding inner tags or shared fields, since the second time would be refused.
@@ -95,6 +97,8 @@ fn Builder.add_tags(edit self, take tags: Tags) {
 }
 
 fn tag_form(tags: Tags) -> Form {
+  claim is_form_of(result, tags)
+
   (tag, old_tags) = tags
   if old_tags.is_empty() { :exact_text(tag) } else { :text_in(Set.of([tag] + old_tags)) }
 }
@@ -303,25 +307,40 @@ fn Builder.case_forms(
   }
 
   match variant.tagging {
-    :wrapper => {
-      var forms = @wrapper_forms(case, case.tag, variant.is_sharing())
-      for tag in case.old_tags {
-        forms.append(@wrapper_forms(case, tag, variant.is_sharing()))
-      }
-
-      forms
-    }
+    :wrapper => @wrapper_forms(case, variant.is_sharing())
     :inner(field) => @inner_forms(rules, variant.name, case, field)
     :side_by_side(field, content) => [@side_by_side_form(case, field, content)]
     :untagged => rules[variant.untagged_rule(case)]
   }
 }
 
-fn Builder.wrapper_forms(self, case: StyledCase, tag: Str, is_sharing: Bool) -> List<Form> {
+fn Builder.wrapper_forms(self, case: StyledCase, is_sharing: Bool) -> List<Form> {
   proved require case.field_rule() < @schema.nodes.size
   claim every value: Tree {
     @covers(result, value)
       == (@is_written(:wrapper, case, value) and (not is_sharing or value is :object(_)))
+  } by {
+    wrapped_with_any_tag(self, case, is_sharing, value)
+  }
+
+  var forms = @wrapped_in(case.tag, case, is_sharing)
+  for index, tag in case.old_tags {
+    invariant every value: Tree {
+      @covers(forms, value)
+        == (@is_wrapped(case.tag, case, is_sharing, value)
+          or any done in case.old_tags[..index] { @is_wrapped(done, case, is_sharing, value) })
+    }
+
+    @add_forms(edit forms, @wrapped_in(tag, case, is_sharing), may_repeat: false)
+  }
+
+  forms
+}
+
+fn Builder.wrapped_in(self, tag: Str, case: StyledCase, is_sharing: Bool) -> List<Form> {
+  proved require case.field_rule() < @schema.nodes.size
+  claim every value: Tree {
+    @covers(result, value) == @is_wrapped(tag, case, is_sharing, value)
   }
 
   proof first_rules_mean(@notation)
@@ -371,7 +390,8 @@ fn Builder.inner_forms(
   prove every index, object in objects {
     every value: Tree {
       @has_form(forms[index], value)
-          == (has_tag(value, field, case.tag) and @has_form(:object(object), without(value, field)))
+          == (has_tag(value, field, case.tag_for(:inner(field), value))
+            and @has_form(:object(object), without(value, field)))
         and (not @has_form(:object(object), value) or Tagging.inner(field).has_room(value))
     }
   } by {

@@ -8,7 +8,7 @@ import ./schema { Schema, Shared, Variant }
 import ./style { Style }
 import ./tagging {
   Tagging, alike_have_alike_parts, are_alike, has_all_in, has_none_of, names_of, own_part,
-  shared_part, values_of, without,
+  shared_part, tag_is_its_own, values_of, without,
 }
 
 // A document's cases and contents, in no particular style.
@@ -30,6 +30,24 @@ internal spec fn Notation.tagging(self, variant: Variant) -> Tagging {
 
 internal spec fn Notation.tag(self, variant: Variant, case: Text) -> Text {
   @style.tags.get((variant.name, case)) else case
+}
+
+internal spec fn Notation.is_old_tag(self, variant: Variant, case: Text, tag: Text) -> Bool {
+  @style.old_tags.get((variant.name, case)) is some(tags) and tags.has(tag)
+}
+
+// The tag that a value needs in order to be this case: the current one, unless it has an old one.
+internal spec fn Notation.tag_for(self, variant: Variant, case: Text, own: Tree) -> Text {
+  if @tagging(variant).tag_of(own) is some(tag) and @is_old_tag(variant, case, tag) {
+    tag
+  } else {
+    @tag(variant, case)
+  }
+}
+
+// The same notation with no old tags, which is the one that documents are written in.
+internal spec fn Notation.current(self) -> Notation {
+  Notation { schema: @schema, style: Style { ..@style, old_tags: Map() } }
 }
 
 // Whether a value of the rule's shape is a way to write this meaning.
@@ -77,11 +95,11 @@ internal spec fn unshared(variant: Variant, value: Tree) -> Tree {
 }
 
 internal spec fn Notation.is_bare(self, variant: Variant, case: Text, own: Tree) -> Bool {
-  @tagging(variant).spells_bare(@tag(variant, case), own, variant.shared is not none)
+  @tagging(variant).spells_bare(@tag_for(variant, case, own), own, variant.shared is not none)
 }
 
 internal spec fn Notation.contents_of(self, variant: Variant, case: Text, own: Tree) -> Tree? {
-  @tagging(variant).contents_of(@tag(variant, case), own)
+  @tagging(variant).contents_of(@tag_for(variant, case, own), own)
 }
 
 internal spec fn as_it_is(value: Tree) -> Meaning {

@@ -5,8 +5,9 @@ import json { Tree }
 import ./choose { Findings, choose }
 import ./grammar { Array, Form, Grammar, Object, Rule, anything, nothing }
 import ./meaning {
-  Meaning, Notation, alike_spell_alike, alike_spell_case, shared_has_only_its_names, unshared,
-  variant_spells, first_rules_mean, null_is_only_null, valid_by_parts,
+  Meaning, Notation, alike_spell_alike, alike_spell_case, current_case_is_read, current_is_read,
+  shared_has_only_its_names, unshared, variant_spells, first_rules_mean, null_is_only_null,
+  valid_by_parts,
 }
 import ./schema { Schema, Shared, Variant }
 import ./style { Layout, StyledCase, StyledVariant, cases_fit, cases_match }
@@ -46,11 +47,12 @@ internal fn Rewriter.new(schema: Schema, source: Layout, target: Layout) -> Rewr
   Rewriter { schema, source, target }
 }
 
-// The first value is valid in the source style, and the second means the same in the target.
+// The first value is valid in the source style, and the second means the same in the target, with
+// no old tags.
 internal spec fn Rewriter.keeps_meaning(self, rule: Rule, before: Tree, after: Tree) -> Bool {
   @source.notation.is_valid(rule, before) and every meaning: Meaning {
     if @source.notation.spells(rule, meaning, before) {
-      @target.notation.spells(rule, meaning, after)
+      @target.notation.current().spells(rule, meaning, after)
     }
   }
 }
@@ -211,6 +213,10 @@ fn read_case(
   proved require not variant.is_sharing() or value is :object(_)
   claim findings.are_true_of(grammar, old value)
   claim if succeeds { is_reading(grammar, variant, old value, result.0, result.2) }
+  claim if succeeds {
+    variant.tagging is :untagged or variant.tagging.tag_of(old value) == result.1
+  }
+
   claim if fails {
     every case in variant.cases { not may_be(grammar, variant, case, old value) }
   }

@@ -311,14 +311,29 @@ fn Style.apply(self, variant: Variant) -> StyledVariant {
 }
 
 fn Style.old_tags_of(self, variant: Str, case: Str, current: Str) -> List<Text> {
+  claim every tag: Text {
+    result.has(tag)
+      == (tag != current and @old_tags.get((variant, case)) is some(tags) and tags.has(tag))
+  }
+
   listed = @old_tags.get((variant, case)) else return []
   Set.of(listed).keys().filter(tag => tag != current)
 }
 
 // Has each old tag lead to its case, and refuses one that leads to another already.
 fn StyledVariant.place_old_tags(edit self) {
+  proved require @is_placed_up_to(0)
+  claim identical(self, StyledVariant { ..old self, positions: @positions })
+  claim if succeeds { @has_own_tags() }
+  claim if fails refusal { refusal is :same_tag(_, _, _, _) }
+
   for position, case in @cases {
-    for tag in case.old_tags {
+    invariant @is_placed_up_to(position)
+
+    for index, tag in case.old_tags {
+      invariant @is_placed_up_to(position)
+      invariant every done in case.old_tags[..index] { @positions.get(done) == position }
+
       if @positions.get(tag) is some(other) {
         (first, second) = (min(position, other), max(position, other))
         fail Refusal.same_tag(@name, @cases[first].name, @cases[second].name, tag)
@@ -414,8 +429,22 @@ spec fn StyledVariant.has_no_overlap(self, grammar: Grammar) -> Bool {
   }
 }
 
-// Each case's tag leads back to that case, so no two cases share one. No other tag leads anywhere.
-spec fn StyledVariant.has_own_tags(self) -> Bool {
+// Each of a case's tags, current or old, leads back to that case, so no two cases share one. No
+// other tag leads anywhere.
+spec fn StyledVariant.has_own_tags(self) -> Bool { @is_placed_up_to(@cases.size) }
+
+// The same, but only the first `count` cases need to have their old tags in `positions`.
+spec fn StyledVariant.is_placed_up_to(self, count: Int) -> Bool {
   (every position, case in @cases { @positions.get(case.tag) == position })
-    and every tag, position in @positions { position < @cases.size and @cases[position].tag == tag }
+    and (every position, case in @cases {
+      position >= count or every tag in case.old_tags { @positions.get(tag) == position }
+    })
+    and every tag, position in @positions { position < @cases.size and @cases[position].reads(tag) }
+}
+
+internal spec fn StyledCase.reads(self, tag: Text) -> Bool { tag == @tag or @old_tags.has(tag) }
+
+// The tag that a value needs in order to be this case.
+internal spec fn StyledCase.tag_for(self, tagging: Tagging, value: Tree) -> Text {
+  if tagging.tag_of(value) is some(tag) and @old_tags.has(tag) { tag } else { @tag }
 }

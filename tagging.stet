@@ -11,6 +11,15 @@ pub type Tagging =
 
 internal data Detached { tag: Text, contents: Tree? }
 
+// The text that a value has in the place of a tag, if it has any.
+internal spec fn Tagging.tag_of(self, value: Tree) -> Text? {
+  match self {
+    :wrapper => if value is :text(tag) { some(tag) } else { names_of(value).first() }
+    :inner(name) | :side_by_side(name, _) if value.member_named(name) is some(:text(tag)) => tag
+    else => none
+  }
+}
+
 // What a value holds, if it's written with this tag. The claims about documents are in these terms.
 internal spec fn Tagging.contents_of(self, tag: Str, value: Tree) -> Tree? {
   match self {
@@ -193,6 +202,8 @@ internal fn Tagging.detach(self, take value: Tree) -> Detached? {
       @contents_of(tag, old value) is none and not @is_bare(tag, old value)
     }
   }
+
+  claim if result is some(detached) { @tag_of(old value) == detached.tag }
 
   match self {
     :wrapper => {

@@ -9,7 +9,7 @@ pub module
 
 import json { Tree }
 import ./choose { Findings }
-import ./meaning { Meaning, Notation, meaning_is_unique }
+import ./meaning { Meaning, Notation, current_is_read, meaning_is_unique }
 import ./rewrite { Fault, Rewriter, max_nesting }
 import ./schema as schemas
 import ./style as styles { Layout }
@@ -130,11 +130,12 @@ fn too_nested() -> Mismatch {
 // It's under 1 GiB, and at most 10,000 levels deep.
 spec fn is_within_limits(document: Tree) -> Bool { document.is_within((1 << 30) - 1, 10_000) }
 
-// One meaning is written as `before` in the source style, and as `after` in the target.
+// One meaning is written as `before` in the source style, and as `after` in the target, with no
+// old tags.
 spec fn Converter.translates(self, before: Tree, after: Tree) -> Bool {
   any meaning: Meaning {
     @source.notation.spells(@schema.root, meaning, before)
-      and @target.notation.spells(@schema.root, meaning, after)
+      and @target.notation.current().spells(@schema.root, meaning, after)
   }
 }
 
@@ -151,6 +152,21 @@ pub proof fn round_trip_keeps_meaning(converter: Converter, document: Tree) {
   }
 
   no_document_has_two_meanings(converter)
+  no_document_has_two_meanings(converter.reversed())
+  written_documents_are_read(converter.source.notation, root)
+  written_documents_are_read(converter.target.notation, root)
+}
+
+proof fn written_documents_are_read(notation: Notation, root: Size) {
+  claim every document: Tree {
+    every meaning: Meaning {
+      if notation.current().spells(root, meaning, document) {
+        notation.spells(root, meaning, document)
+      }
+    }
+  } by {
+    current_is_read(notation, root, meaning, document)
+  }
 }
 
 pub proof fn no_document_has_two_meanings(converter: Converter) {

@@ -7,6 +7,14 @@ part of forms
 
 spec fn is_among(tag: Text, tags: Tags) -> Bool { tag == tags.0 or tags.1.has(tag) }
 
+spec fn is_form_of(form: Form, tags: Tags) -> Bool {
+  match form {
+    :exact_text(only) => every tag: Text { (tag == only) == is_among(tag, tags) }
+    :text_in(all) => every tag: Text { all.has(tag) == is_among(tag, tags) }
+    else => false
+  }
+}
+
 // A rule past the schema's nodes allows just its tags.
 spec fn Builder.allows(self, rule: Rule, value: Tree) -> Bool {
   @notation.is_valid(rule, value)
@@ -36,8 +44,40 @@ spec fn Builder.rule_covers(self, rules: [List<Form>], rule: Rule, value: Tree) 
 }
 
 spec fn Builder.is_written(self, tagging: Tagging, case: StyledCase, value: Tree) -> Bool {
-  rule = case.contents else return tagging.is_bare(case.tag, value)
-  tagging.contents_of(case.tag, value) is some(contents) and @notation.is_valid(rule, contents)
+  @is_written_with(tagging, case, case.tag_for(tagging, value), value)
+}
+
+spec fn Builder.is_written_with(
+  self,
+  tagging: Tagging,
+  case: StyledCase,
+  tag: Str,
+  value: Tree,
+) -> Bool {
+  rule = case.contents else return tagging.is_bare(tag, value)
+  tagging.contents_of(tag, value) is some(contents) and @notation.is_valid(rule, contents)
+}
+
+spec fn Builder.is_wrapped(
+  self,
+  tag: Str,
+  case: StyledCase,
+  is_sharing: Bool,
+  value: Tree,
+) -> Bool {
+  @is_written_with(:wrapper, case, tag, value) and (not is_sharing or value is :object(_))
+}
+
+proof fn wrapped_with_any_tag(builder: Builder, case: StyledCase, is_sharing: Bool, value: Tree) {
+  claim builder.is_wrapped(case.tag_for(:wrapper, value), case, is_sharing, value)
+    == (builder.is_wrapped(case.tag, case, is_sharing, value)
+      or any tag in case.old_tags { builder.is_wrapped(tag, case, is_sharing, value) })
+
+  prove every tag: Text {
+    if builder.is_wrapped(tag, case, is_sharing, value) { Tagging.wrapper.tag_of(value) == tag }
+  } by {
+    tag_is_its_own(:wrapper, tag, value)
+  }
 }
 
 // Whether the next round gives the rule a form that the value has.
@@ -99,7 +139,7 @@ spec fn Builder.follows_for(
 ) -> Bool {
   if tagging is :untagged { return @rule_covers(rules, case.field_rule(), value) }
   if tagging is :inner(_) and case.contents is some(rule) {
-    return tagging.contents_of(case.tag, value) is some(contents)
+    return tagging.contents_of(case.tag_for(tagging, value), value) is some(contents)
       and @rule_covers(rules, rule, contents)
   }
 
@@ -294,7 +334,9 @@ spec fn is_case_of(
   styled.tagging == notation.tagging(variant)
     and identical(styled.shared, variant.shared)
     and variant.cases.get(case.name) == some(case.contents)
-    and case.tag == notation.tag(variant, case.name)
+    and every own: Tree {
+      case.tag_for(styled.tagging, own) == notation.tag_for(variant, case.name, own)
+    }
 }
 
 proof fn case_is_sound(
@@ -327,7 +369,7 @@ proof fn case_is_complete(
   require builder.notation.is_own_case(variant, case.name, own)
   require variant.shared is none or own is :object(_) or styled.tagging is :untagged
   require if case.contents is some(rule)
-      and styled.tagging.contents_of(case.tag, own) is some(contents) {
+      and styled.tagging.contents_of(case.tag_for(styled.tagging, own), own) is some(contents) {
     builder.rule_covers(rules, rule, contents)
   }
 
@@ -399,7 +441,9 @@ proof fn settled_rules_are_complete(
 spec fn Builder.is_finished_as(self, rules: [List<Form>], grammar: Grammar) -> Bool {
   grammar.rules.size == rules.size + @tags.size
     and (every rule, forms in rules { identical(grammar.rules[rule], forms) })
-    and every index, tags in @tags { grammar.rules[rules.size + index] == [tag_form(tags)] }
+    and every index, tags in @tags {
+      grammar.rules[rules.size + index] is [form] and is_form_of(form, tags)
+    }
 }
 
 spec fn Builder.are_exact(self, rules: [List<Form>]) -> Bool {

@@ -262,7 +262,7 @@ internal proof fn alike_spell_alike(
     }
 
     tagging = notation.tagging(variant)
-    tag = notation.tag(variant, case)
+    tag = notation.tag_for(variant, case, unshared(variant, a))
     alike_hold_alike(tagging, tag, unshared(variant, a), unshared(variant, b))
     if chosen is :holding(_, held)
         and variant.cases.get(case) is some(some(held_rule))
@@ -284,7 +284,7 @@ internal proof fn alike_spell_case(
   claim notation.spells_case(variant, chosen, b)
 
   (:bare(case) | :holding(case, _)) = chosen else return
-  alike_hold_alike(notation.tagging(variant), notation.tag(variant, case), a, b)
+  alike_hold_alike(notation.tagging(variant), notation.tag_for(variant, case, a), a, b)
   if chosen is :holding(_, held)
       and variant.cases.get(case) is some(some(held_rule))
       and notation.contents_of(variant, case, a) is some(x)
@@ -303,6 +303,68 @@ proof fn alike_hold_alike(tagging: Tagging, tag: Text, a: Tree, b: Tree) {
   require are_alike(a, b)
   claim are_alike(tagging.contents_of(tag, a), tagging.contents_of(tag, b))
   claim tagging.is_bare(tag, a) == tagging.is_bare(tag, b)
+  claim tagging.tag_of(a) == tagging.tag_of(b)
+}
+
+// Listing old tags takes no meaning away from a document that has the current ones.
+internal proof fn current_is_read(notation: Notation, rule: Rule, meaning: Meaning, value: Tree) {
+  require notation.current().spells(rule, meaning, value)
+  claim notation.spells(rule, meaning, value)
+
+  node = notation.schema.nodes[rule]
+  if node is :array(array) and value is :list(items) and meaning is :items(all) {
+    prove every i, each in all { notation.spells(array.item(i), each, items[i]) } by {
+      current_is_read(notation, array.item(i), each, items[i])
+    }
+  }
+
+  if node is :object(object) and value is :object(fields) and meaning is :members(_, all) {
+    prove every i, each in all {
+      notation.spells(object.member(fields.names[i]), each, fields.values[i])
+    } by {
+      current_is_read(notation, object.member(fields.names[i]), each, fields.values[i])
+    }
+  }
+
+  if node is :nullable(inner) and meaning is :present(held) {
+    current_is_read(notation, inner, held, value)
+  }
+
+  if node is :variant(variant)
+      and meaning is :variant(fields, chosen)
+      and chosen is :bare(case) | :holding(case, _) {
+    own = unshared(variant, value)
+    variant_spells(notation.current(), rule, meaning, value)
+    variant_spells(notation, rule, meaning, value)
+    if variant.shared is some(shared) {
+      current_is_read(notation, shared.rule, fields, shared_part(value, shared.names))
+    }
+
+    tag_is_its_own(notation.tagging(variant), notation.tag(variant, case), own)
+    if chosen is :holding(_, held)
+        and variant.cases.get(case) is some(some(held_rule))
+        and notation.current().contents_of(variant, case, own) is some(contents) {
+      current_is_read(notation, held_rule, held, contents)
+    }
+  }
+}
+
+internal proof fn current_case_is_read(
+  notation: Notation,
+  variant: Variant,
+  chosen: Meaning,
+  own: Tree,
+) {
+  require notation.current().spells_case(variant, chosen, own)
+  claim notation.spells_case(variant, chosen, own)
+
+  (:bare(case) | :holding(case, _)) = chosen else return
+  tag_is_its_own(notation.tagging(variant), notation.tag(variant, case), own)
+  if chosen is :holding(_, held)
+      and variant.cases.get(case) is some(some(held_rule))
+      and notation.current().contents_of(variant, case, own) is some(contents) {
+    current_is_read(notation, held_rule, held, contents)
+  }
 }
 
 internal proof fn null_is_only_null(notation: Notation, rule: Rule, meaning: Meaning, value: Tree) {

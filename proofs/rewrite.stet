@@ -31,7 +31,7 @@ spec fn has_case(notation: Notation, rule: Rule, own: Tree) -> Bool {
 spec fn Rewriter.keeps_case(self, rule: Rule, before: Tree, after: Tree) -> Bool {
   has_case(@source.notation, rule, before) and every meaning: Meaning {
     if spells_own(@source.notation, rule, meaning, before) {
-      spells_own(@target.notation, rule, meaning, after)
+      spells_own(@target.notation.current(), rule, meaning, after)
     }
   }
 }
@@ -65,7 +65,7 @@ proof fn unshared_keeps_meaning(rewriter: Rewriter, rule: Rule, before: Tree, af
 
   prove every meaning: Meaning {
     if source.spells(rule, meaning, before) {
-      rewriter.target.notation.spells(rule, meaning, after)
+      rewriter.target.notation.current().spells(rule, meaning, after)
     }
   }
 }
@@ -99,7 +99,7 @@ proof fn parts_keep_meaning(rewriter: Rewriter, rule: Rule, before: Tree, after:
 
   prove every meaning: Meaning {
     if source.spells(rule, meaning, before) {
-      rewriter.target.notation.spells(rule, meaning, after)
+      rewriter.target.notation.current().spells(rule, meaning, after)
     }
   } by {
     null_is_only_null(source, rule, meaning, before)
@@ -109,8 +109,8 @@ proof fn parts_keep_meaning(rewriter: Rewriter, rule: Rule, before: Tree, after:
 // What `read_case` goes by: a tagged value's tag, or the rule that an untagged one fits.
 spec fn may_be(grammar: Grammar, variant: StyledVariant, case: StyledCase, value: Tree) -> Bool {
   if variant.tagging is :untagged { return grammar.fits(variant.untagged_rule(case), value) }
-  variant.tagging.is_bare(case.tag, value)
-    or variant.tagging.contents_of(case.tag, value) is not none
+  tag = case.tag_for(variant.tagging, value)
+  variant.tagging.is_bare(tag, value) or variant.tagging.contents_of(tag, value) is not none
 }
 
 // The value can only be the case at `position`, with these contents.
@@ -122,9 +122,15 @@ spec fn is_reading(
   contents: Tree?,
 ) -> Bool {
   variant.cases.get(position) is some(case)
-    and are_alike(variant.tagging.contents_of(case.tag, value), contents)
-    and variant.tagging.spells_bare(case.tag, value, variant.is_sharing())
-      == variant.tagging.is_blank(contents, variant.is_sharing())
+    and are_alike(
+      variant.tagging.contents_of(case.tag_for(variant.tagging, value), value),
+      contents,
+    )
+    and variant.tagging.spells_bare(
+      case.tag_for(variant.tagging, value),
+      value,
+      variant.is_sharing(),
+    ) == variant.tagging.is_blank(contents, variant.is_sharing())
     and every index, other in variant.cases {
       index == position or not may_be(grammar, variant, other, value)
     }
@@ -197,7 +203,7 @@ proof fn reading_spells(
   if meaning is :holding(_, held)
       and case.contents is some(held_rule)
       and contents is some(x)
-      and styled.tagging.contents_of(case.tag, value) is some(y) {
+      and styled.tagging.contents_of(case.tag_for(styled.tagging, value), value) is some(y) {
     if notation.spells(held_rule, held, x) { alike_spell_alike(notation, held_rule, held, x, y) }
     if notation.spells(held_rule, held, y) { alike_spell_alike(notation, held_rule, held, y, x) }
   }
@@ -247,6 +253,18 @@ spec fn Rewriter.keeps_contents(
     }
 }
 
+proof fn written_is_valid(rewriter: Rewriter, rule: Rule, before: Tree, after: Tree) {
+  require rewriter.keeps_meaning(rule, before, after)
+  claim rewriter.target.notation.is_valid(rule, after)
+
+  notation = rewriter.target.notation
+  prove every meaning: Meaning {
+    if notation.current().spells(rule, meaning, after) { notation.spells(rule, meaning, after) }
+  } by {
+    current_is_read(notation, rule, meaning, after)
+  }
+}
+
 // Converted contents are valid in the target style, which has left room for their tag.
 proof fn tag_has_room(rewriter: Rewriter, rule: Rule, position: Size, before: Tree?, after: Tree?) {
   require rewriter.keeps_contents(rule, position, before, after)
@@ -256,9 +274,10 @@ proof fn tag_has_room(rewriter: Rewriter, rule: Rule, position: Size, before: Tr
   :variant(variant) = rewriter.schema.nodes[rule] else return
   cases_match(rewriter.source.notation, variant, rewriter.source.variants[rule])
   prove notation.has_room_in(variant)
-  prove if rewriter.source.variants[rule].cases[position].contents is some(held_rule)
+  if rewriter.source.variants[rule].cases[position].contents is some(held_rule)
+      and before is some(found)
       and after is some(held) {
-    notation.is_valid(held_rule, held)
+    written_is_valid(rewriter, held_rule, found, held)
   }
 }
 
@@ -289,11 +308,11 @@ proof fn case_keeps_meaning(
 
   claim rewriter.keeps_case(rule, value, written)
 
-  notation = rewriter.target.notation
+  notation = rewriter.target.notation.current()
   styled = rewriter.target.variants[rule]
   target_case = styled.cases[position]
   :variant(variant) = rewriter.schema.nodes[rule] else return
-  cases_match(notation, variant, styled)
+  cases_match(rewriter.target.notation, variant, styled)
   cases_match(rewriter.source.notation, variant, rewriter.source.variants[rule])
   case_is_read(rewriter.source, rule, position, value, before)
   prove every meaning: Meaning {
@@ -400,7 +419,16 @@ proof fn shared_have_room(
 
   notation = rewriter.target.notation
   :variant(variant) = rewriter.schema.nodes[rule] else return
+  written_is_valid(rewriter, shared.rule, before.0, after.0)
   shared_has_only_its_names(notation, shared, after.0)
+  prove every chosen: Meaning {
+    if spells_own(notation.current(), rule, chosen, after.1) {
+      spells_own(notation, rule, chosen, after.1)
+    }
+  } by {
+    current_case_is_read(notation, variant, chosen, after.1)
+  }
+
   prove notation.has_room_beside(variant) and has_case(notation, rule, after.1)
   prove any case, _ in variant.cases { notation.is_own_case(variant, case, after.1) }
 }
@@ -459,10 +487,10 @@ proof fn whole_keeps_meaning(
 
   prove every meaning: Meaning {
     if source.spells(rule, meaning, value) {
-      rewriter.target.notation.spells(rule, meaning, written)
+      rewriter.target.notation.current().spells(rule, meaning, written)
     }
   } by {
     split_spells(source, rule, shared, meaning, value, before)
-    split_spells(rewriter.target.notation, rule, shared, meaning, written, after)
+    split_spells(rewriter.target.notation.current(), rule, shared, meaning, written, after)
   }
 }

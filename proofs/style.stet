@@ -25,6 +25,11 @@ spec fn StyledCase.is_styled(self, style: Style, variant: Variant, position: Int
     and @name == entry.key
     and @contents == entry.value
     and @tag == (style.tags.get((variant.name, @name)) else @name)
+    and every tag: Text {
+      @reads(tag)
+        == (tag == @tag
+          or (style.old_tags.get((variant.name, @name)) is some(tags) and tags.has(tag)))
+    }
 }
 
 // The layout has each of a variant's cases, and no others.
@@ -34,6 +39,12 @@ internal proof fn cases_match(notation: Notation, variant: Variant, styled: Styl
   claim every case in styled.cases {
     variant.cases.get(case.name) == some(case.contents)
       and case.tag == notation.tag(variant, case.name)
+  }
+
+  claim every case in styled.cases {
+    every own: Tree {
+      case.tag_for(styled.tagging, own) == notation.tag_for(variant, case.name, own)
+    }
   }
 
   claim every name, _ in variant.cases {
@@ -174,7 +185,13 @@ proof fn checks_tell_cases_apart(
         }
       } by {
         if styled.tagging is not :untagged {
-          tag_is_unique(styled.tagging, styled.cases[i].tag, second.tag, unshared(variant, value))
+          own = unshared(variant, value)
+          tag_is_unique(
+            styled.tagging,
+            styled.cases[i].tag_for(styled.tagging, own),
+            second.tag_for(styled.tagging, own),
+            own,
+          )
         }
       }
     }

@@ -30,6 +30,14 @@ internal spec fn without(value: Tree, name: Str) -> Tree {
   rest
 }
 
+// A value is written with no tag but the one that it has.
+internal proof fn tag_is_its_own(tagging: Tagging, tag: Text, value: Tree) {
+  claim if tagging is not :untagged
+      and (tagging.is_bare(tag, value) or tagging.contents_of(tag, value) is not none) {
+    tagging.tag_of(value) == tag
+  }
+}
+
 // They're equal. `==` also compares the index that an object keeps of its names, which proofs can't
 // follow, so this leaves that out.
 internal spec fn are_alike(a: Tree?, b: Tree?) -> Bool {
