@@ -8,9 +8,7 @@ import ./meaning {
 }
 import ./schema { Schema, Shared, Variant, is_plain }
 import ./style { Refusal, StyledCase, StyledVariant, are_styled, cases_match }
-import ./tagging {
-  Tagging, has_none_of, has_only, has_tag, own_part, shared_part, tag_is_its_own, without,
-}
+import ./tagging { Tagging, has_none_of, has_only, has_tag, own_part, shared_part, without }
 
 // A node can take its forms from others, even in a cycle, so this repeats until none gains a form.
 // A cycle can't keep adding inner tags or shared fields, since the second time would be refused.
@@ -204,10 +202,12 @@ fn Builder.sharing_forms(
 
   var forms = List<Form>()
   for index, case in variant.cases {
+    // The cases so far have room for their tags and the shared fields.
     invariant every done in variant.cases[..index] {
       @has_room_in(rules, variant.tagging, done) and @leaves_room(rules, variant, done)
     }
 
+    // The forms so far are just those of these cases.
     invariant every value: Tree {
       @covers(forms, value)
         == any done in variant.cases[..index] { @follows_whole(rules, variant, done, value) }
@@ -319,8 +319,6 @@ fn Builder.wrapper_forms(self, case: StyledCase, is_sharing: Bool) -> List<Form>
   claim every value: Tree {
     @covers(result, value)
       == (@is_written(:wrapper, case, value) and (not is_sharing or value is :object(_)))
-  } by {
-    wrapped_with_any_tag(self, case, is_sharing, value)
   }
 
   var forms = @wrapped_in(case.tag, case, is_sharing)

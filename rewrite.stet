@@ -5,7 +5,7 @@ import json { Tree }
 import ./choose { Findings, choose }
 import ./grammar { Array, Form, Grammar, Object, Rule, anything, nothing }
 import ./meaning {
-  Meaning, Notation, alike_spell_alike, alike_spell_case, current_case_is_read, current_is_read,
+  Meaning, Notation, alike_spell_alike, alike_spell_case, current_is_read,
   shared_has_only_its_names, unshared, variant_spells, first_rules_mean, null_is_only_null,
   valid_by_parts,
 }

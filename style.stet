@@ -328,8 +328,6 @@ fn StyledVariant.place_old_tags(edit self) {
   claim if fails refusal { refusal is :same_tag(_, _, _, _) }
 
   for position, case in @cases {
-    invariant @is_placed_up_to(position)
-
     for index, tag in case.old_tags {
       invariant @is_placed_up_to(position)
       invariant every done in case.old_tags[..index] { @positions.get(done) == position }

@@ -154,7 +154,6 @@ pub proof fn round_trip_keeps_meaning(converter: Converter, document: Tree) {
   no_document_has_two_meanings(converter)
   no_document_has_two_meanings(converter.reversed())
   written_documents_are_read(converter.source.notation, root)
-  written_documents_are_read(converter.target.notation, root)
 }
 
 proof fn written_documents_are_read(notation: Notation, root: Size) {

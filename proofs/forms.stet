@@ -68,18 +68,6 @@ spec fn Builder.is_wrapped(
   @is_written_with(:wrapper, case, tag, value) and (not is_sharing or value is :object(_))
 }
 
-proof fn wrapped_with_any_tag(builder: Builder, case: StyledCase, is_sharing: Bool, value: Tree) {
-  claim builder.is_wrapped(case.tag_for(:wrapper, value), case, is_sharing, value)
-    == (builder.is_wrapped(case.tag, case, is_sharing, value)
-      or any tag in case.old_tags { builder.is_wrapped(tag, case, is_sharing, value) })
-
-  prove every tag: Text {
-    if builder.is_wrapped(tag, case, is_sharing, value) { Tagging.wrapper.tag_of(value) == tag }
-  } by {
-    tag_is_its_own(:wrapper, tag, value)
-  }
-}
-
 // Whether the next round gives the rule a form that the value has.
 spec fn Builder.follows_from(self, rules: [List<Form>], rule: Rule, value: Tree) -> Bool {
   rule < @schema.nodes.size and match @schema.nodes[rule] {
@@ -273,7 +261,6 @@ proof fn shared_join_object(
   :object(merged) = form else return
   (fields, own) = (shared_part(value, shared.names), own_part(value, shared.names))
   prove every name in object.required { not shared.names.has(name) }
-  prove every name in record.required { shared.names.has(name) }
 
   prove has_required(merged, value) == (has_required(object, own) and has_required(record, fields))
   prove every name: Text {

@@ -335,7 +335,6 @@ internal proof fn current_is_read(notation: Notation, rule: Rule, meaning: Meani
       and chosen is :bare(case) | :holding(case, _) {
     own = unshared(variant, value)
     variant_spells(notation.current(), rule, meaning, value)
-    variant_spells(notation, rule, meaning, value)
     if variant.shared is some(shared) {
       current_is_read(notation, shared.rule, fields, shared_part(value, shared.names))
     }
@@ -346,24 +345,6 @@ internal proof fn current_is_read(notation: Notation, rule: Rule, meaning: Meani
         and notation.current().contents_of(variant, case, own) is some(contents) {
       current_is_read(notation, held_rule, held, contents)
     }
-  }
-}
-
-internal proof fn current_case_is_read(
-  notation: Notation,
-  variant: Variant,
-  chosen: Meaning,
-  own: Tree,
-) {
-  require notation.current().spells_case(variant, chosen, own)
-  claim notation.spells_case(variant, chosen, own)
-
-  (:bare(case) | :holding(case, _)) = chosen else return
-  tag_is_its_own(notation.tagging(variant), notation.tag(variant, case), own)
-  if chosen is :holding(_, held)
-      and variant.cases.get(case) is some(some(held_rule))
-      and notation.current().contents_of(variant, case, own) is some(contents) {
-    current_is_read(notation, held_rule, held, contents)
   }
 }
 

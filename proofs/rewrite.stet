@@ -425,8 +425,6 @@ proof fn shared_have_room(
     if spells_own(notation.current(), rule, chosen, after.1) {
       spells_own(notation, rule, chosen, after.1)
     }
-  } by {
-    current_case_is_read(notation, variant, chosen, after.1)
   }
 
   prove notation.has_room_beside(variant) and has_case(notation, rule, after.1)
