@@ -57,6 +57,17 @@ fn main() {
     round_trip("shared fields, {tagging.name}", events, Style { tagging }, log)
   }
 
+  var respelled = wrapper
+  respelled.old_tags[("Event", "paid")] = ["payed"]
+  respelled.old_tags[("Event", "ping")] = ["hello"]
+  archive = log.replace("paid", "payed").replace("ping", "hello")
+  start = Clock.monotonic()
+  if Converter.new(events, respelled, respelled).convert(archive) != log {
+    panic("old tags weren't brought up to date")
+  }
+
+  Console.print("old tags: {archive.size} bytes brought up to date in {Clock.monotonic() - start}")
+
   members = List.filled_by(500_000, index => "\"{index}\":{index}").join(",")
   counts = Schema.new(:named("V"), [
     :variant("V", [:holding("a", :record([:others(:integer), :absent("type")]))]),

@@ -33,4 +33,13 @@ fn main() {
 
   if not is_too_large(wrap, letters(room + 1)) { panic("a result was too large") }
   if not is_too_large(unwrap, wrapped(letters(room + 1))) { panic("a source was too large") }
+
+  // The current tag is a byte longer than the old one, so the way back has that much less room.
+  var respelled = Style { tagging: :wrapper }
+  respelled.tags[("V", "a")] = "ab"
+  respelled.old_tags[("V", "a")] = ["a"]
+  unwrap_old = Converter.new(schema, respelled, Style { tagging: :untagged })
+  if not is_too_large(unwrap_old.reversed(), unwrap_old.convert_tree(wrapped(letters(room)))) {
+    panic("a respelled result was too large")
+  }
 }
