@@ -2,6 +2,7 @@
 
 ## Open questions about the spec
 - Should an empty list of old tags be refused if it's for a variant or a case that the schema doesn't have? For now it's accepted, since an empty list is the same as none.
+- Should a document be rejected if it's under 1 GiB only because its old tags are shorter than the current ones? For now it's converted if its result fits, and it's the way back that's rejected.
 
 ## Rules that must always hold
 1. A document that's converted to an accepted style and back has the same cases and the same values. A shared field stays shared, and a case's field stays the case's.
