@@ -14,6 +14,7 @@
 7. For a given schema, converting or rejecting a document takes time in proportion to its size, however it nests, and with shared fields or old tags too.
 8. A document with old tags converts to just what it would with the current ones. A case is always written with its current tag.
 9. Only tags are respelled. A text value or a record's field that's spelled like an old tag stays as it is.
+10. Within the limits that README.md gives for a build, a valid document converts. Past them it's rejected, and never crashes the caller. So nothing may recurse through a document further than the converter's `max_depth`.
 
 ## Other rules
 - "Preserves" means cases and contents, not bytes. Whitespace and string escapes aren't kept, a tag field comes back first in its object, and shared fields come back before their case's part.

@@ -13,8 +13,8 @@ import ./schema { Schema, Shared, Variant }
 import ./style { Layout, StyledCase, StyledVariant, cases_fit, cases_match }
 import ./tagging { are_alike, has_all_in, has_none_of, own_part, shared_part, split }
 
-// How deeply shapes may nest in a document, which keeps the walk within the stack. It counts shapes
-// and not levels of JSON, so that it comes to the same in every style.
+// How deeply shapes may nest in a document, which keeps the walk within a program's stack. It
+// counts shapes and not levels of JSON, so that it comes to the same in every style.
 pub const max_nesting = 4096
 
 // Where and why a document doesn't fit its schema. `path` is a JSON Pointer, such as /shapes/0.
@@ -57,33 +57,47 @@ internal spec fn Rewriter.keeps_meaning(self, rule: Rule, before: Tree, after: T
   }
 }
 
-// Leaves the value partly rewritten if it fails. `findings` are from the choices made above it.
+// Leaves the value partly rewritten if it fails. `findings` are from the choices made above it, and
+// `room` is how many more shapes the caller lets nest, counting this one.
 // allow(deep-input): this many levels fit on a program's stack, and the tests go that deep
-internal fn Rewriter.rewrite(self, rule: Rule, edit value: Tree, take findings: Findings)
-    fails Fault | TooDeep {
+internal fn Rewriter.rewrite(
+  self,
+  rule: Rule,
+  edit value: Tree,
+  take findings: Findings,
+  room: Size,
+) fails Fault | TooDeep {
   max_depth max_nesting
   proved require findings.are_true_of(@source.grammar, value)
   claim if succeeds { @keeps_meaning(rule, old value, value) }
   claim if fails Fault(_) { not @source.notation.is_valid(rule, old value) }
 
   spec before = value
+  if room == 0 { fail TooDeep {} }
   if rule == anything { return }
+  left = room - 1
   match @schema.nodes[rule] {
     :plain(forms) => if not forms.any(form => form.admits(value)) { fail none_of(forms) }
-    :array(array) => @rewrite_items(array, edit value, findings)
-    :object(object) => @rewrite_members(object, edit value, edit findings)
-    :nullable(inner) => if value is not :null { @rewrite(inner, edit value, findings) }
+    :array(array) => @rewrite_items(array, edit value, findings, left)
+    :object(object) => @rewrite_members(object, edit value, edit findings, left)
+    :nullable(inner) => if value is not :null { @rewrite(inner, edit value, findings, left) }
     :variant(variant) => if variant.shared is some(shared) {
-      value = @rewrite_sharing(rule, shared, replace(edit value, :null), findings)
+      value = @rewrite_sharing(rule, shared, replace(edit value, :null), findings, left)
     } else {
-      value = @rewrite_case(rule, replace(edit value, :null), findings)
+      value = @rewrite_case(rule, replace(edit value, :null), findings, left)
     }
   }
 
   proof parts_keep_meaning(self, rule, before, value)
 }
 
-fn Rewriter.rewrite_items(self, array: Array, edit value: Tree, take findings: Findings) {
+fn Rewriter.rewrite_items(
+  self,
+  array: Array,
+  edit value: Tree,
+  take findings: Findings,
+  room: Size,
+) {
   proved require findings.are_true_of(@source.grammar, value)
   claim if succeeds { @keeps_items(array, old value, value) }
   claim if fails Fault(_) { not @source.notation.has_valid_items(array, old value) }
@@ -97,14 +111,20 @@ fn Rewriter.rewrite_items(self, array: Array, edit value: Tree, take findings: F
     invariant findings.are_true_of(@source.grammar, old value)
 
     inside = findings.take_inside(:item(index))
-    @rewrite(array.item(index), edit items[index], inside) catch Fault(e) {
+    @rewrite(array.item(index), edit items[index], inside, room) catch Fault(e) {
       fail e.inside("{index}")
     }
   }
 }
 
 // allow(deep-input): `rewrite` limits the depth
-fn Rewriter.rewrite_members(self, object: Object, edit value: Tree, edit findings: Findings) {
+fn Rewriter.rewrite_members(
+  self,
+  object: Object,
+  edit value: Tree,
+  edit findings: Findings,
+  room: Size,
+) {
   proved require findings.are_true_of(@source.grammar, value)
   claim every other: Tree {
     if (old findings).are_true_of(@source.grammar, other) {
@@ -123,7 +143,7 @@ fn Rewriter.rewrite_members(self, object: Object, edit value: Tree, edit finding
   :object(members) = edit value else fail Fault { reason: "must be an object" }
   members.edit_each((name, edit member) => {
     inside = findings.take_inside(:member(name))
-    @rewrite(object.member(name), edit member, inside) catch Fault(e) { fail e.inside(name) }
+    @rewrite(object.member(name), edit member, inside, room) catch Fault(e) { fail e.inside(name) }
   })
 }
 
@@ -133,6 +153,7 @@ fn Rewriter.rewrite_sharing(
   shared: Shared,
   take value: Tree,
   take findings: Findings,
+  room: Size,
 ) -> Tree {
   proved require @schema.nodes.get(rule) is some(:variant(variant))
     and identical(variant.shared, some(shared))
@@ -148,10 +169,10 @@ fn Rewriter.rewrite_sharing(
   spec found = (fields, own)
   proof findings_hold_in_parts(findings, @source.grammar, before, shared.names, fields, own)
   proof valid_has_parts(@source.notation, rule, shared, before, fields, own)
-  @rewrite_members(@schema.record_of(shared), edit fields, edit findings)
+  @rewrite_members(@schema.record_of(shared), edit fields, edit findings, room)
   proof parts_keep_meaning(self, shared.rule, found.0, fields)
   proof valid_shared_leave_a_case(@source, rule, shared, found.0)
-  written = @rewrite_case(rule, own, findings)
+  written = @rewrite_case(rule, own, findings, room)
   spec converted = (fields, written)
   proof shared_have_room(self, rule, shared, found, converted)
   whole = @target.variants[rule].tagging.join(fields, written)
@@ -160,7 +181,13 @@ fn Rewriter.rewrite_sharing(
 }
 
 // Rewrites a variant's value, once any shared fields have been taken out of it.
-fn Rewriter.rewrite_case(self, rule: Rule, take value: Tree, take findings: Findings) -> Tree {
+fn Rewriter.rewrite_case(
+  self,
+  rule: Rule,
+  take value: Tree,
+  take findings: Findings,
+  room: Size,
+) -> Tree {
   proved require is_ready(@source, rule, value)
   proved require findings.are_true_of(@source.grammar, value)
   claim if succeeds { @keeps_case(rule, old value, result) }
@@ -182,7 +209,7 @@ fn Rewriter.rewrite_case(self, rule: Rule, take value: Tree, take findings: Find
       else fail Fault { reason: "must have contents for {source.name}.{case.name}" }
     field = source.tagging.contents_field(tag)
     if field is some(name) { findings = findings.take_inside(:member(name)) }
-    @rewrite(contents_rule, edit held, findings) catch Fault(e) {
+    @rewrite(contents_rule, edit held, findings, room) catch Fault(e) {
       fail if field is some(name) { e.inside(name) } else { e }
     }
   } else {

@@ -18,6 +18,12 @@ import ./tagging
 // The most levels that the json package reads.
 const max_levels = 10_000
 
+// A limit on how deep a document goes, both in levels of JSON and in shapes.
+pub type Depth = Int where 0 <= it <= max_levels
+
+// The limit that suits JavaScript, Wasm and a host's thread of 2 MiB.
+pub const small_stack_depth: Depth = 256
+
 pub type Schema = schemas.Schema
 pub type Shape = schemas.Shape
 pub type Field = schemas.Field
@@ -54,14 +60,21 @@ pub fn check_style(schema: Schema, style: Style) fails Refusal {
   _ = Layout.new(schema, style)
 }
 
-pub type Converter { schema: Schema, source: Layout, target: Layout }
+pub type Converter { schema: Schema, source: Layout, target: Layout, max_depth: Depth }
   claim @source.is_for(@schema) and @target.is_for(@schema)
 
-// Checks both styles, once for all the documents that will be converted.
-pub fn Converter.new(schema: Schema, source: Style, target: Style) -> Converter fails Refused {
+// Checks both styles, once for all the documents that will be converted. The default depth needs a
+// native program's stack, so anywhere else, pass `max_depth: small_stack_depth`.
+pub fn Converter.new(
+  schema: Schema,
+  source: Style,
+  target: Style,
+  max_depth: Depth = max_levels,
+) -> Converter fails Refused {
   claim if succeeds {
     identical(result.source.notation, Notation { schema, style: source })
       and identical(result.target.notation, Notation { schema, style: target })
+      and result.max_depth == max_depth
   }
 
   claim if fails :source(refusal) { refusal.is_borne_out(Notation { schema, style: source }) }
@@ -69,19 +82,20 @@ pub fn Converter.new(schema: Schema, source: Style, target: Style) -> Converter 
 
   source_layout = Layout.new(schema, source) catch refusal { fail Refused.source(refusal) }
   target_layout = Layout.new(schema, target) catch refusal { fail Refused.target(refusal) }
-  Converter { schema, source: source_layout, target: target_layout }
+  Converter { schema, source: source_layout, target: target_layout, max_depth }
 }
 
 // Returns the converter that goes the other way.
 pub fn Converter.reversed(self) -> Converter {
   claim identical(result.source, @target) and identical(result.target, @source)
+  claim result.max_depth == @max_depth
 
-  Converter { schema: @schema, source: @target, target: @source }
+  Converter { schema: @schema, source: @target, target: @source, max_depth: @max_depth }
 }
 
 // Converts JSON text, and returns it with no whitespace.
 pub fn Converter.convert(self, document: [u8]) -> Text fails json.Error | Mismatch {
-  tree = json.parse_with(document, json.Options { max_depth: max_levels }).tree()
+  tree = json.parse_with(document, json.Options { max_depth: @max_depth }).tree()
 
   // The parser would replace it with U+FFFD, and so change the document's contents.
   if json.has_lone_surrogate(document) { fail Mismatch { reason: "has half a surrogate pair" } }
@@ -91,44 +105,76 @@ pub fn Converter.convert(self, document: [u8]) -> Text fails json.Error | Mismat
 // Converts JSON that's already parsed.
 pub fn Converter.convert_tree(self, take document: Tree) -> Tree fails Mismatch {
   claim if succeeds { @translates(old document, result) }
-  claim if succeeds { is_within_limits(old document) and is_within_limits(result) }
+  claim if succeeds {
+    @is_within_limits(old document) and @is_within_limits(result)
+  }
 
   // Only a limit can stop a document that fits the schema.
   claim if fails mismatch {
     not @source.notation.is_valid(@schema.root, old document)
-      or not is_within_limits(old document)
+      or not @is_within_limits(old document)
       or (any converted: Tree {
-        @translates(old document, converted) and not is_within_limits(converted)
+        @translates(old document, converted) and not @is_within_limits(converted)
       })
-      or mismatch == too_nested()
+      or mismatch == too_nested(@max_depth)
   }
 
-  if not is_readable(document) { fail too_large() }
+  if not @is_readable(document) { fail too_large(@max_depth) }
   rewriter = Rewriter.new(@schema, @source, @target)
-  rewriter.rewrite(@schema.root, edit document, Findings.new()) catch e {
+  rewriter.rewrite(@schema.root, edit document, Findings.new(), @max_depth) catch e {
     match e {
       Fault(fault) => fail fault.mismatch()
-      TooDeep(_) => fail too_nested()
+      TooDeep(_) => fail too_nested(@max_depth)
     }
   }
 
   // Tags add bytes and levels, and what can't be read couldn't be converted back.
-  if not is_readable(document) { fail too_large() }
+  if not @is_readable(document) { fail too_large(@max_depth) }
   document
 }
 
-fn is_readable(document: Tree) -> Bool { document.is_within(json.max_size, max_levels) }
-
-fn too_large() -> Mismatch {
-  Mismatch { reason: "must be under 1 GiB and at most {max_levels} levels deep, in both styles" }
+fn Converter.is_readable(self, document: Tree) -> Bool {
+  // `is_within` may recurse through 10,000 levels, however few it's asked about.
+  (@max_depth == max_levels or is_shallow(document, @max_depth))
+    and document.is_within(json.max_size, @max_depth)
 }
 
-fn too_nested() -> Mismatch {
-  Mismatch { reason: "has shapes nested over {max_nesting} deep" }
+// Whether a value has at most this many levels. It looks no deeper than that.
+// allow(deep-input): the caller chooses as many levels as its stack can hold
+fn is_shallow(value: Tree, levels: Size) -> Bool {
+  claim result == not is_deeper_than(value, levels)
+
+  match value {
+    :list(items) => levels > 0 and items.all(item => is_shallow(item, levels - 1))
+    :object(fields) => levels > 0 and fields.values.all(member => is_shallow(member, levels - 1))
+    else => true
+  }
 }
 
-// It's under 1 GiB, and at most 10,000 levels deep.
-spec fn is_within_limits(document: Tree) -> Bool { document.is_within((1 << 30) - 1, 10_000) }
+fn too_large(max_depth: Depth) -> Mismatch {
+  Mismatch { reason: "must be under 1 GiB and at most {max_depth} levels deep, in both styles" }
+}
+
+fn too_nested(max_depth: Depth) -> Mismatch {
+  Mismatch { reason: "has shapes nested over {min(max_depth, max_nesting)} deep" }
+}
+
+// It's under 1 GiB, and no deeper than the caller allows, which is at most 10,000 levels.
+spec fn Converter.is_within_limits(self, document: Tree) -> Bool {
+  (@max_depth == 10_000 or not is_deeper_than(document, @max_depth))
+    and document.is_within((1 << 30) - 1, @max_depth)
+}
+
+spec fn is_deeper_than(value: Tree, levels: Int) -> Bool {
+  decreases value.weight()
+
+  match value {
+    :list(items) => levels <= 0 or any item in items { is_deeper_than(item, levels - 1) }
+    :object(fields) => levels <= 0
+      or any member in fields.values { is_deeper_than(member, levels - 1) }
+    else => false
+  }
+}
 
 // One meaning is written as `before` in the source style, and as `after` in the target, with no
 // old tags.

@@ -196,7 +196,7 @@ test "the limit on nesting is the same in every style, so what's converted can c
   converter = Converter.new(schema, style, each(wrapper, inner, side_by_side, untagged))
   longest = start.repeat(2047) + end + close.repeat(2047)
   expect converter.reversed().convert(converter.convert(longest)) == longest
-  expect converter.convert(start + longest + close) fails Mismatch(e) and e == too_nested()
+  expect converter.convert(start + longest + close) fails Mismatch(e) and e == too_nested(10_000)
 }
 
 test "untagged cases that differ only at the bottom of the deepest JSON don't overflow the stack" {
@@ -228,7 +228,26 @@ test "a tree that's too deep is rejected, even if its result wouldn't be" {
   var deep = Tree.null
   for _ in 0..10_000 { deep = :list([deep]) }
   boxed = json.from_members([("box", deep)])
-  expect Converter.new(schema, wrapper, untagged).convert_tree(boxed) fails e and e == too_large()
+  expect Converter.new(schema, wrapper, untagged).convert_tree(boxed) fails e
+    and e == too_large(10_000)
+}
+
+test "a caller's limit on depth holds for levels in both styles and for shapes, both ways" {
+  schema = Schema.new(:named("Box"), [
+    :variant("Box", [
+      :holding("box", :record([:others(:anything)])),
+      :holding("row", :list(:named("Box"))),
+    ]),
+  ])
+
+  wrap = Converter.new(schema, untagged, wrapper, max_depth: 4)
+  expect wrap.convert(`{"a":[[]]}`) == `{"box":{"a":[[]]}}`
+  expect wrap.reversed().convert(`{"box":{"a":[[]]}}`) == `{"a":[[]]}`
+  expect wrap.convert(`{"a":[[[]]]}`) fails Mismatch(e)
+    and e.reason == "must be under 1 GiB and at most 4 levels deep, in both styles"
+  expect wrap.reversed().convert(`{"box":{"a":[[[]]]}}`) fails json.Error { cause: :too_deep, .. }
+  expect wrap.convert("[[]]") == `{"row":[{"row":[]}]}`
+  expect wrap.convert("[[[]]]") fails Mismatch(e) and e.reason == "has shapes nested over 4 deep"
 }
 
 test "a variant with no finite value is accepted, but fits no document" {
@@ -350,7 +369,7 @@ test "variants nest through a shared field as deep as the limit, in every style"
   converter = Converter.new(schema, untagged, each(wrapper, inner, side_by_side, untagged))
   longest = `{"to":`.repeat(4095) + `{}` + "}".repeat(4095)
   expect converter.reversed().convert(converter.convert(longest)) == longest
-  expect converter.convert(`{"to":` + longest + "}") fails Mismatch(e) and e == too_nested()
+  expect converter.convert(`{"to":` + longest + "}") fails Mismatch(e) and e == too_nested(10_000)
 }
 
 test "variants with shared fields nest through their cases as deep as the limit" {
@@ -365,7 +384,7 @@ test "variants with shared fields nest through their cases as deep as the limit"
   converter = Converter.new(schema, wrapper, side_by_side)
   longest = `{"to":`.repeat(4095) + `{"end":null}` + "}".repeat(4095)
   expect converter.reversed().convert(converter.convert(longest)) == longest
-  expect converter.convert(`{"to":` + longest + "}") fails Mismatch(e) and e == too_nested()
+  expect converter.convert(`{"to":` + longest + "}") fails Mismatch(e) and e == too_nested(10_000)
 }
 
 fn status(shared: List<Field> = []) -> Definition {

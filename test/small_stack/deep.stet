@@ -1,7 +1,9 @@
 // Converts deep documents, as a library that test/small_stack.sh calls from hosts with little
 // stack. Any wrong answer is a panic.
 import json { Tree }
-import variants { Converter, Definition, Field, Mismatch, Schema, Shape, Style, Tagging }
+import variants {
+  Converter, Definition, Field, Mismatch, Schema, Shape, Style, Tagging, small_stack_depth,
+}
 
 // README.md's limit for a small stack, on both levels and shapes.
 const limit = 256
@@ -11,7 +13,9 @@ const untagged = Style { tagging: :untagged }
 
 // Sets up a converter as README.md says to for a small stack.
 fn converter_for(schema: Schema, source: Style, target: Style) -> Converter {
-  Converter.new(schema, source, target) catch refused { panic("{refused}") }
+  Converter.new(schema, source, target, max_depth: small_stack_depth) catch refused {
+    panic("{refused}")
+  }
 }
 
 export fn convert_deep_documents() {
@@ -138,6 +142,7 @@ fn differing_at_the_bottom(links: Size) -> Nesting {
     ]))
   }
 
+  definitions.reverse()  // A long row is quicker to check with the innermost first.
   most = (limit - links - 4) / 2
   Nesting {
     root: :named("Link0"),

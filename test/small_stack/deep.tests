@@ -1,3 +1,3 @@
 test "a document converts up to the limit on depth, and is rejected past it, however it nests" {
-  convert_deep_documents()
+  expect convert_deep_documents() succeeds
 }
