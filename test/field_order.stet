@@ -1,6 +1,6 @@
 // Checks that where a fixed string tells untagged cases apart, a document takes at most twice as
 // long with that field last as with it first.
-import variants { Case, Converter, Definition, Schema, Style }
+import variants { Case, Converter, Definition, Field, Schema, Shape, Style }
 
 const wrapper = Style { tagging: :wrapper }
 const untagged = Style { tagging: :untagged }
@@ -60,9 +60,14 @@ fn node(k: Int, levels: Int, is_mark_last: Bool) -> Text {
 }
 
 fn reads_rich_text() -> Bool {
-  ignores_order("rich text", Schema.new(:list(:named("G0")), rich_text()), untagged, is_last => {
-    list(400, i => node(i % 50, 8, is_last))
-  })
+  schema = Schema.new(:list(:named("G0")), rich_text())
+  if Converter.new(schema, untagged, wrapper)
+        .convert(`[{"children":[{"children":[],"type":"K8"}],"type":"K0"}]`)
+      != `[{"K0":{"children":[{"K8":{"children":[],"type":"K8"}}],"type":"K0"}}]` {
+    panic("rich text with sorted keys was misread")
+  }
+
+  ignores_order("rich text", schema, untagged, is_last => list(400, i => node(i % 50, 8, is_last)))
 }
 
 fn reads_tables() -> Bool {
@@ -82,7 +87,104 @@ fn reads_tables() -> Bool {
   )
 }
 
+const case_count = 100
+
+// The ways for a fixed string to say which case a value is.
+type Mark =
+  | one_string
+  | one_of_several
+  | nullable
+  | optional
+  | not_in_first_case
+  | two_fields
+  | bare_case
+  | inner_tag
+  | side_by_side
+  | in_held_record
+
+// What else a case has, none of which tells it from the others.
+type Bulk = rows | texts | listed_texts | dictionary | more_in_later_cases
+
+fn Bulk.fields(self, case: Size) -> List<Field> {
+  match self {
+    :rows => [
+      :required("rows", :list(:record([:required("a", :integer), :optional("o{case}", :integer)]))),
+    ]
+    :texts => List.filled_by(case_count, i => Field.optional("f{i}", :text))
+    :listed_texts => List.filled_by(case_count, i => Field.optional("f{i}", :text_in(["x", "y"])))
+    :dictionary => [:others(:text)]
+    :more_in_later_cases => List.filled_by(case + 1, i => Field.optional("f{i}", :text))
+  }
+}
+
+fn Bulk.members(self, case: Size) -> Text {
+  if self is :rows { return "\"rows\":{list(case_count, _ => `{"a":1}`)}" }
+  count = if self is :more_in_later_cases { case + 1 } else { case_count }
+  List.filled_by(count, i => "\"f{i}\":\"x\"").join(",")
+}
+
+// What a case holds. `T{case}` is a tagged variant with one case of the same name.
+// allow(may-not-terminate): a held record is marked by one string
+fn Mark.shape(self, case: Size, bulk: Bulk) -> Shape {
+  name = Shape.text_in(["c{case}"])
+  marks: List<Field> = match self {
+    :inner_tag | :side_by_side => return :named("T{case}")
+    :in_held_record => return :record([:required("body", Mark.one_string.shape(case, bulk))])
+    :one_string => [:required("type", name)]
+    :one_of_several => [:required("type", :text_in(["c{case}", "also c{case}"]))]
+    :nullable => [:required("type", if case == 0 { :nullable(name) } else { name })]
+    :optional => [if case == 0 { :optional("type", name) } else { :required("type", name) }]
+    :not_in_first_case => [if case == 0 { :absent("type") } else { :required("type", name) }]
+    :two_fields => [
+      :required("group", :text_in(["g{case / 10}"])),
+      :required("type", :text_in(["c{case % 10}"])),
+    ]
+    :bare_case => [:required("type", :named("T{case}"))]
+  }
+
+  :record(marks + bulk.fields(case))
+}
+
+fn Mark.write(self, case: Size, rest: Str, is_last: Bool) -> Text {
+  type_ = "\"type\":\"c{case}\""
+  match self {
+    :not_in_first_case if case == 0 => "\{{rest}}"
+    :two_fields => object("\"group\":\"g{case / 10}\",\"type\":\"c{case % 10}\"", rest, is_last)
+    :side_by_side => object(type_, "\"data\":\{{rest}}", is_last)
+    :in_held_record => "\{\"body\":{object(type_, rest, is_last)}}"
+    else => object(type_, rest, is_last)
+  }
+}
+
+fn reads_marked(mark: Mark, bulk: Bulk) -> Bool {
+  var definitions = List.filled_by(case_count, i => Definition.variant("T{i}", [
+    if mark is :bare_case {
+      :bare("c{i}")
+    } else {
+      :holding("c{i}", :record(bulk.fields(i) + [Field.absent("type")]))
+    },
+  ]))
+
+  cases = List.filled_by(case_count, i => Case.holding("c{i}", mark.shape(i, bulk)))
+  definitions.push(:variant("V", cases))
+  var style = match mark {
+    :inner_tag => Style { tagging: :inner("type") }
+    :side_by_side => Style { tagging: :side_by_side("type", "data") }
+    else => wrapper
+  }
+
+  style.overrides["V"] = :untagged
+  schema = Schema.new(:list(:named("V")), definitions)
+  ignores_order("{mark} beside {bulk}", schema, style, is_last => {
+    list(10 * case_count, i => mark.write(i % case_count, bulk.members(i % case_count), is_last))
+  })
+}
+
 fn main() -> u8 {
-  results: List<Bool> = [reads_rich_text(), reads_tables()]
+  var results: List<Bool> = [reads_rich_text(), reads_tables()]
+  for mark in Mark.all {
+    for bulk in Bulk.all { results.push(reads_marked(mark, bulk)) }
+  }
+
   if results.has(false) { 1 } else { 0 }
 }
