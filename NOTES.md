@@ -11,7 +11,7 @@
 4. No two cases of a variant share a tag, whether it's current or old.
 5. A style in which nothing can be confused is accepted. The one exception is a clash of names, which goes by what a record or a variant's shared fields list or allow, even if no document could have it. So unlisted fields clash with an inner tag or a shared field, unless its name is ruled `:absent`.
 6. A document that doesn't fit the schema is rejected. No case is guessed, and no field is dropped.
-7. For a given schema, converting or rejecting a document takes time in proportion to its size, however it nests, and with shared fields or old tags too.
+7. For a given schema, converting or rejecting a document takes time in proportion to its size, however it nests, and with shared fields or old tags too. Where a fixed string in a field tells untagged cases apart, the order of the fields at most doubles the time.
 8. A document with old tags converts to just what it would with the current ones. A case is always written with its current tag.
 9. Only tags are respelled. A text value or a record's field that's spelled like an old tag stays as it is.
 10. Within the limits that README.md gives for a build, a valid document converts. Past them it's rejected, and never crashes the caller. So nothing may recurse through a document further than the converter's `max_depth`.

@@ -3,9 +3,12 @@
 // Trying each rule in turn would take exponential time on nested values. So all the rules go
 // through the value together, and they stop as soon as only one is left. What they find is kept for
 // the choices further down, which would otherwise go through it all again.
+//
+// In an object they start with the fixed strings, wherever those are, since one of them usually
+// settles it. Any other member may be large, and would be gone through for every rule.
 part proofs/choose
 
-import json { Tree }
+import json { Fields, Tree }
 import ./grammar { Form, Grammar, Rule, nothing }
 
 // A search of fewer levels is repeated only a few times, and keeping it could double the memory.
@@ -83,6 +86,10 @@ fn contenders(grammar: Grammar, rules: [Rule], value: Tree, edit findings: Findi
       narrow(grammar, edit candidates, :item(index), item, edit findings)
     }
   } else if value is :object(fields) {
+    if not is_settled(candidates) {
+      narrow_by_marks(grammar, edit candidates, value, edit findings)
+    }
+
     for index, name in fields.names {
       invariant findings.are_true_of(grammar, value)
       invariant every i in 0..index {
@@ -116,6 +123,50 @@ fn admitted(grammar: Grammar, rules: [Rule], value: Tree) -> List<Candidate> {
   }
 
   candidates
+}
+
+// Drops the candidates that an object's fixed strings rule out.
+fn narrow_by_marks(
+  grammar: Grammar,
+  edit candidates: List<Candidate>,
+  value: Tree,
+  edit findings: Findings,
+) {
+  proved require findings.are_true_of(grammar, value)
+  claim findings.are_true_of(grammar, value)
+  claim every rules: List<Rule> {
+    if are_candidates(grammar, old candidates, rules, value) {
+      are_candidates(grammar, candidates, rules, value)
+    }
+  }
+
+  :object(fields) = value else return
+  for turn, index in marks_in(grammar, fields) {
+    invariant findings.are_true_of(grammar, value)
+
+    if is_settled(candidates) { return }
+
+    // There may be many marks that all the candidates have in common. So after the likeliest one,
+    // a mark is passed over unless the first and the last candidate differ in it.
+    step = Step.member(fields.names[index])
+    (first, last) = (candidates[0], candidates[candidates.size - 1])
+    if turn == 0 or first.rule_at(step) != last.rule_at(step) {
+      narrow(grammar, edit candidates, step, fields.values[index], edit findings)
+    }
+  }
+}
+
+// Returns the positions of an object's marks, with those that tell the most forms apart first.
+fn marks_in(grammar: Grammar, fields: Fields) -> List<Size> {
+  var found = List<(Size, Size)>()
+  for index, name in fields.names {
+    if fields.values[index] is :text(_) and grammar.marks.get(name) is some(count) {
+      found.push((index, count))
+    }
+  }
+
+  found.sort_by(((_, count)) => -count)
+  found.map(((index, _)) => index)
 }
 
 fn is_settled(candidates: [Candidate]) -> Bool {

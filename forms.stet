@@ -2,7 +2,9 @@
 part proofs/forms
 
 import json { Tree }
-import ./grammar { Form, Grammar, Object, Rule, anything, empty_object, nothing, only_null }
+import ./grammar {
+  Form, Grammar, Object, Rule, anything, empty_object, marks_of, nothing, only_null,
+}
 import ./meaning {
   Meaning, Notation, empty_object_means, first_rules_mean, variant_spells, unshared, valid_by_parts,
 }
@@ -108,7 +110,8 @@ fn Builder.finish(self, take rules: List<List<Form>>) -> Grammar {
 
   spec settled = rules
   rules.append(@tags.map(tags => [tag_form(tags)]))
-  grammar = Grammar { rules }
+  marks = marks_of(rules)
+  grammar = Grammar { rules, marks }
   proof settled_rules_are_exact(self, settled, grammar)
   grammar
 }

@@ -32,7 +32,33 @@ pub data Object {
   others: Rule = nothing,
 }
 
-pub data Grammar { rules: List<List<Form>> }
+// `marks` says which fields to look at first, and has no bearing on what fits a rule.
+pub data Grammar { rules: List<List<Form>>, marks: Marks = Map() }
+
+// A mark is a field that some form limits to fixed strings. For each one's name, this has how many
+// different rules do that, which is about how many forms it can tell apart.
+pub type Marks = Map<Text, Size>
+
+// A value is tried against each of a rule's forms, so one with more isn't quick to look at.
+const max_forms_in_mark = 64
+
+pub fn marks_of(rules: [List<Form>]) -> Marks {
+  is_fixed = rules.map(forms => {
+    forms.size <= max_forms_in_mark and forms.any(form => form is :exact_text(_) | :text_in(_))
+  })
+
+  var marks = Marks(), seen = Set<(Text, Rule)>()
+  for forms in rules {
+    for form in forms {
+      :object(object) = form else continue
+      for name, rule in object.fields {
+        if is_fixed[rule] and seen.add((name, rule)) { marks.get_or_insert(name, 0) += 1 }
+      }
+    }
+  }
+
+  marks
+}
 
 pub fn Array.item(self, index: Size) -> Rule { @leading.get(index) else @rest }
 
