@@ -65,6 +65,10 @@ fn records(name: Str, count: Size) -> Definition {
   ]))))
 }
 
+fn events(count: Size) -> Definition {
+  :variant("Event", List.filled_by(count, i => Case.holding("a{i}", :named("Resource"))))
+}
+
 fn reply(name: Str, is_last: Bool) -> Definition {
   event: List<Field> = [:required("event", :named("Event"))]
   :variant(name, [
@@ -79,13 +83,11 @@ const with_tagged_events = Style {
 }
 
 fn checks_stacked_reply(is_last: Bool) -> Bool {
-  events =
-    Definition.variant("Event", List.filled_by(100, i => Case.holding("a{i}", :named("Resource"))))
   var style = with_tagged_events
   style.overrides["Resource"] = :inner("kind")
   checks_quickly(
     "stacked events",
-    [records("Resource", 100), events, reply("Reply", is_last)],
+    [records("Resource", 100), events(100), reply("Reply", is_last)],
     style,
   )
 }
@@ -93,6 +95,88 @@ fn checks_stacked_reply(is_last: Bool) -> Bool {
 fn checks_many_replies(is_last: Bool) -> Bool {
   replies = List.filled_by(400, i => reply("Reply{i}", is_last))
   checks_quickly("many replies", replies + [records("Event", 300)], with_tagged_events)
+}
+
+// Pairs of shapes that one field or item tells apart. Both hold `costly` too.
+fn rivals(costly: Shape, is_last: Bool) -> List<(Shape, Shape)> {
+  (a, b) = (Shape.text_in(["a"]), Shape.text_in(["b"]))
+  fields: List<(List<Field>, List<Field>)> = [
+    ([:required("x", a)], [:required("x", b)]),
+    ([:required("x", a)], [:optional("x", b)]),
+    ([:required("x", a)], [:required("x", :nullable(b))]),
+    ([:required("x", a)], [:required("x", :text_in(List.filled_by(1000, i => "{i}")))]),
+    ([:required("x", :text_in(["a", "c"]))], [:required("x", :text_in(["b", "d"]))]),
+    ([:required("x", :exact_bool(true))], [:required("x", :exact_bool(false))]),
+    ([:required("x", :text)], [:required("x", :list(:text))]),
+    ([:required("x", :text)], [:others(:integer)]),
+    ([:required("x", costly)], []),
+    ([], [:required("x", :anything)]),
+    ([:required("x", :text)], [:absent("x"), :others(:anything)]),
+  ]
+
+  rest: List<Field> = [:required("costly", costly)]
+  in_records = fields.map(
+    ((first, second)) => (
+      Shape.record(in_order(first, rest, is_last)),
+      Shape.record(in_order(second, rest, is_last)),
+    )
+  )
+
+  others: List<(Shape, Shape)> = [
+    if is_last {
+      (:tuple([costly, a]), :tuple([costly, b]))
+    } else {
+      (:tuple([a, costly]), :tuple([b, costly]))
+    },
+    (:tuple([costly]), :tuple([costly, costly])),
+    (:named("InnerA"), :named("InnerB")),
+    (:named("BesideA"), :named("BesideB")),
+  ]
+
+  in_records + others
+}
+
+// Returns the best of several runs, since the machine may be busy.
+fn time_to_accept(rival: Size, costly: Shape, is_last: Bool) -> Duration {
+  (first, second) = rivals(costly, is_last)[rival]
+  var definitions: List<Definition> = [
+    records("Resource", 40),
+    events(40),
+    :variant("V", [:holding("first", first), :holding("second", second)]),
+  ]
+
+  var style = with_tagged_events
+  style.overrides["Resource"] = :inner("kind")
+  for case in ["A", "B"] {
+    definitions.push(:variant("Inner{case}", [
+      :holding(case, :record([:required("costly", costly)])),
+    ]))
+    definitions.push(:variant("Beside{case}", [:holding(case, costly)]))
+    style.overrides["Inner{case}"] = :inner("t")
+    style.overrides["Beside{case}"] = :side_by_side("t", "c")
+  }
+
+  schema = Schema.new(:null, definitions)
+  var best = 1h
+  for _ in 0..5 {
+    start = Clock.monotonic()
+    check_style(schema, style)
+    best = min(best, Clock.monotonic() - start)
+    if best > 1s { break }
+  }
+
+  best
+}
+
+// Times two cases that hold an Event of 1,600 forms, against the same two with a number instead.
+fn skips_the_rest(rival: Size, is_last: Bool) -> Bool {
+  time = time_to_accept(rival, :named("Event"), is_last)
+  plain_time = time_to_accept(rival, :integer, is_last)
+  is_in_time = time <= plain_time * 10
+  Console.print(
+    "{if is_in_time { "ok" } else { "TOO SLOW" }}: rivals {rival}: {time} against {plain_time}"
+  )
+  is_in_time
 }
 
 fn main() -> u8 {
@@ -104,6 +188,8 @@ fn main() -> u8 {
       checks_stacked_reply(is_last),
       checks_many_replies(is_last),
     ])
+
+    for rival in 0..rivals(:null, is_last).size { results.push(skips_the_rest(rival, is_last)) }
   }
 
   if results.has(false) { 1 } else { 0 }
