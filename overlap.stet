@@ -4,10 +4,17 @@
 // requires has a value that fits both of its rules. Those pairs of rules are the forms' "needs".
 // Rules can be recursive, so we collect every pair that could matter, and then work upward from
 // the pairs that need nothing. A pair that's never reached has no finite value in common.
+//
+// Most forms have one need that plainly can't be met, such as two different tags. Their other needs
+// don't matter then, and we leave those out, since they may lead to every pair in the grammar.
 part proofs/overlap
 
 import json { Tree }
 import ./grammar { Array, Form, Grammar, Object, Rule }
+
+// How many comparisons a quick look at a pair may make, of forms or of strings. Nothing remembers
+// its answer, so a longer one could cost more than it saves.
+const max_quick_comparisons = 64
 
 pub type Pair = (Rule, Rule)
 
@@ -39,7 +46,7 @@ pub fn find_overlap(grammar: Grammar, pairs: [Pair]) -> Overlap? {
   Overlap { index, value: common_value(grammar, meetings, pairs[index]) }
 }
 
-// Returns these pairs, along with all that they need at any depth.
+// Returns these pairs, along with all the needs that could matter to them at any depth.
 fn with_needs(grammar: Grammar, pairs: [Pair]) -> Set<Pair> {
   claim every pair in pairs { result.has(pair) }
   claim every pair in result { has_needs_of(grammar, result, pair) }
@@ -62,10 +69,40 @@ fn direct_needs(grammar: Grammar, pair: Pair) -> Set<Pair> {
 
   var all = Set<Pair>()
   for a in grammar.rules[pair.0] {
-    for b in grammar.rules[pair.1] { all.extend(needs(a, b)) }
+    for b in grammar.rules[pair.1] {
+      needed = needs(a, b)
+      if not needed.any(need => is_plainly_empty(grammar, need)) { all.extend(needed) }
+    }
   }
 
   all
+}
+
+// Whether a quick look shows that no value fits both rules.
+fn is_plainly_empty(grammar: Grammar, pair: Pair) -> Bool {
+  claim if result {
+    every value: Tree { not fits_both(grammar, pair, value) }
+  }
+
+  (left, right) = (grammar.rules[pair.0], grammar.rules[pair.1])
+  if left.size * right.size > max_quick_comparisons { return false }
+  for i, a in left {
+    invariant every done in left[..i] {
+      every b in right { not can_meet(done, b) }
+    }
+
+    for j, b in right {
+      invariant every done in right[..j] { not can_meet(a, done) }
+
+      if not is_quick_to_compare(a, b) or can_meet(a, b) { return false }
+    }
+  }
+
+  true
+}
+
+fn is_quick_to_compare(a: Form, b: Form) -> Bool {
+  (a, b) is not (:text_in(x), :text_in(y)) or min(x.size, y.size) <= max_quick_comparisons
 }
 
 // Each round builds only on earlier ones, so the values that we show are as shallow as can be.

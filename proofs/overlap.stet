@@ -17,10 +17,17 @@ spec fn forms_of(grammar: Grammar, rule: Rule) -> [Form] {
   if rule < grammar.rules.size { grammar.rules[rule] } else { [] }
 }
 
+// One of the two forms' needs can't be met, so the others don't matter.
+spec fn is_hopeless(grammar: Grammar, a: Form, b: Form) -> Bool {
+  any need: Pair {
+    is_need(a, b, need) and every value: Tree { not fits_both(grammar, need, value) }
+  }
+}
+
 spec fn has_needs_of(grammar: Grammar, all: Set<Pair>, pair: Pair) -> Bool {
   every a in forms_of(grammar, pair.0) {
     every b in forms_of(grammar, pair.1) {
-      every need: Pair {
+      is_hopeless(grammar, a, b) or every need: Pair {
         if is_need(a, b, need) { all.has(need) }
       }
     }
@@ -74,6 +81,15 @@ proof fn no_meeting_is_missed(
 
   a = forms_of(grammar, pair.0).first_where(form => grammar.has_form(form, value)) else return
   b = forms_of(grammar, pair.1).first_where(form => grammar.has_form(form, value)) else return
+  prove every need: Pair {
+    if is_need(a, b, need) {
+      any part: Tree { fits_both(grammar, need, part) }
+    }
+  } by {
+    part_for(grammar, a, b, need, value)
+  }
+
+  prove not is_hopeless(grammar, a, b)
   prove every need: Pair {
     if is_need(a, b, need) { meetings.has(need) }
   } by {
