@@ -133,6 +133,47 @@ test "an untagged value is rejected at the place in its case, if only one case i
   expect complaint(`[{"side":1}]`, untagged) == `"/0" fits no case of Figure`
 }
 
+fn measures() -> Definition {
+  :variant("M", [
+    :holding("count", :record([
+      :required("type", :text_in(["count"])),
+      :required("value", :integer),
+    ])),
+    :holding("label", :record([:required("type", :text_in(["label"])), :required("value", :text)])),
+  ])
+}
+
+test "a rejection says which case it took an untagged value for" {
+  converter = Converter.new(Schema.new(:named("M"), [measures()]), untagged, wrapper)
+  expect converter.convert(`{"value":5,"type":"count"}`) == `{"count":{"value":5,"type":"count"}}`
+  expect converter.convert(
+    each(`{"value":"5","type":"count"}`, `{"type":"count","value":"5"}`)
+  ) fails Mismatch(e)
+    and "{e}" == `"/value" must be an integer, assuming that the untagged value is M.count`
+}
+
+test "where untagged variants nest, a rejection names the nearest case that it assumed" {
+  schema = Schema.new(:named("Outer"), [
+    :variant("Outer", [:holding("many", :list(:named("M"))), :bare("none")]),
+    measures(),
+  ])
+
+  (document, message) = each(
+    (
+      `[{"type":"label","value":5}]`,
+      `"/0/value" must be a string, assuming that the untagged value is M.label`,
+    ),
+    (
+      `[{"type":"size","value":5}]`,
+      `"/0" fits no case of M, assuming that the untagged value is Outer.many`,
+    ),
+    ("5", "the document fits no case of Outer"),
+  )
+
+  expect Converter.new(schema, untagged, wrapper).convert(document) fails Mismatch(e)
+    and "{e}" == message
+}
+
 test "variants in one document can be tagged in different ways" {
   schema = Schema.new(:named("Event"), [
     :variant("Event", [:holding("input", :named("Input"))]),
