@@ -1,7 +1,7 @@
 // A slow, plain reader and writer for each style. It works on the definitions as a user gives
 // them, tries every case, and calls none of the package's code.
 import json { Tree }
-import variants { Case, Definition, Field, Shape, Style, Tagging }
+import variants { Case, Definition, Field, Mismatch, Shape, Style, Tagging }
 
 // What a document means, in no particular style.
 pub type Meaning =
@@ -240,9 +240,18 @@ fn contents_of(tagging: Tagging, tag: Str, value: Tree) -> Tree? {
   }
 }
 
-// Returns the path to the first mismatch in a value that doesn't fit. There's more than one only
+// What a rejection has to say. Its reason has `words` in it, and names the nearest untagged case
+// that was `assumed` on the way to `path`.
+pub data Fault { path: Text = "", words: Text = "", assumed: Text? = none }
+
+pub fn Fault.is_told_by(self, mismatch: Mismatch) -> Bool {
+  (reason, assumed) = mismatch.reason.cut_text(", assuming that the untagged value is ")
+  mismatch.path == @path and reason.contains(@words) and assumed == @assumed
+}
+
+// Returns the first mismatch in a value that doesn't fit. There's more than one only
 // for an untagged variant, where the fault may be put on the whole value or on any of its cases.
-pub fn Model.faults(self, shape: Shape, value: Tree, entered: [Text] = []) -> List<Text> {
+pub fn Model.faults(self, shape: Shape, value: Tree, entered: [Text] = []) -> List<Fault> {
   match (shape, value) {
     (:list(item), :list(items)) => @faults(:tuple(items.map(_ => item)), value)
     (:tuple(shapes), :list(items)) if shapes.size <= items.size => @first_fault(
@@ -258,7 +267,7 @@ pub fn Model.faults(self, shape: Shape, value: Tree, entered: [Text] = []) -> Li
       :variant(_, cases) | :variant_sharing(_, _, cases) => {
         var rest = value
         if not @shared(name).is_empty() {
-          if value is not :object(_) { return [""] }
+          if value is not :object(_) { return [Fault {}] }
           record = Shape.record(@shared(name))
           shared = @part(name, value, is_shared: true)
           if @read(record, shared).is_empty() { return @faults(record, shared) }
@@ -266,17 +275,18 @@ pub fn Model.faults(self, shape: Shape, value: Tree, entered: [Text] = []) -> Li
         }
 
         inside = cases.flat_map(case => @faults_in_case(name, case, rest, entered + [name]))
-        if inside.is_empty() or @tagging(name) is :untagged { inside + [""] } else { inside }
+        if @tagging(name) is :untagged { return inside + [Fault { words: "fits no case of {name}" }] }
+        if inside.is_empty() { [Fault {}] } else { inside }
       }
     }
-    else => [""]
+    else => [Fault {}]
   }
 }
 
 // A part that has no shape isn't allowed at all.
-fn Model.first_fault(self, parts: [(Text, Tree)], shapes: [Shape?]) -> List<Text> {
+fn Model.first_fault(self, parts: [(Text, Tree)], shapes: [Shape?]) -> List<Fault> {
   for index, (step, part) in parts {
-    shape = shapes[index] else return under(step, [""])
+    shape = shapes[index] else return under(step, [Fault {}])
     if @read(shape, part).is_empty() { return under(step, @faults(shape, part)) }
   }
 
@@ -289,21 +299,26 @@ fn Model.faults_in_case(
   case: Case,
   value: Tree,
   entered: [Text],
-) -> List<Text> {
+) -> List<Fault> {
+  if @tagging(variant) is :untagged {
+    faults: List<Fault> = if case is :holding(_, held) { @faults(held, value, entered) } else { [Fault {}] }
+    return faults.map(fault => Fault { ..fault, assumed: fault.assumed else "{variant}.{case_name(case)}" })
+  }
+
   :holding(name, shape) = case else return []
   @read_tags(variant, name).flat_map(tag => {
     contents = contents_of(@tagging(variant), tag, value) else return []
     match @tagging(variant) {
       :wrapper => under(tag, @faults(shape, contents))
       :side_by_side(_, content) => under(content, @faults(shape, contents))
-      :inner(_) | :untagged => @faults(shape, contents, entered)
+      else => @faults(shape, contents, entered)
     }
   })
 }
 
-fn under(step: Str, paths: [Text]) -> List<Text> {
+fn under(step: Str, faults: [Fault]) -> List<Fault> {
   escaped = step.char_list().map(c => if c == '~' { "~0" } else if c == '/' { "~1" } else { "{c}" })
-  paths.map(path => "/{escaped.join("")}{path}")
+  faults.map(fault => Fault { ..fault, path: "/{escaped.join("")}{fault.path}" })
 }
 
 fn same(a: Tree, b: Tree) -> Bool { a.root().equals(b.root()) }

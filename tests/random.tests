@@ -381,7 +381,7 @@ fn try_schema(
       meanings = source.read(root, document)
       if meanings.is_empty() {
         expect converter.convert_tree(document) fails mismatch
-          and source.faults(root, document).has(mismatch.path)
+          and source.faults(root, document).any(fault => fault.is_told_by(mismatch))
         seen.increment("damaged and rejected")
       } else {
         expect meanings is [only] and converter.convert_tree(document) == target.write(only)
