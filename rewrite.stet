@@ -27,7 +27,7 @@ Mismatch is Shown {
 }
 
 // A mismatch on its way out of the walk. Each level adds a step, so the innermost is first.
-internal data Fault { reason: Text, steps: List<Text> = [] }
+internal data Fault { reason: Text, steps: List<Text> = [], has_assumption: Bool = false }
 
 internal fn Fault.mismatch(self) -> Mismatch {
   steps = @steps.reversed().map(step => "/{step.replace("~", "~0").replace("/", "~1")}")
@@ -210,11 +210,13 @@ fn Rewriter.rewrite_case(
     field = source.tagging.contents_field(tag)
     if field is some(name) { findings = findings.take_inside(:member(name)) }
     @rewrite(contents_rule, edit held, findings, room) catch Fault(e) {
-      fail if field is some(name) { e.inside(name) } else { e }
+      fail if field is some(name) { e.inside(name) } else { e.in_case(source, case) }
     }
   } else {
     if not source.tagging.is_blank(contents, source.is_sharing()) {
-      fail Fault { reason: "must have no contents for {source.name}.{case.name}" }
+      fail Fault { reason: "must have no contents for {source.name}.{case.name}" }.in_case(
+        source, case,
+      )
     }
 
     contents = none
@@ -273,6 +275,17 @@ fn read_case(
 
 fn Fault.inside(take self, step: Str) -> Fault {
   @steps.push(step)
+  self
+}
+
+// An invalid value with no tag may have been meant as another case, and then the field that we
+// blame may be right. So the reason says which case we took it for, unless it has a nearer one.
+fn Fault.in_case(take self, variant: StyledVariant, case: StyledCase) -> Fault {
+  if variant.tagging is :untagged and not @has_assumption {
+    @reason += ", assuming that the untagged value is {variant.name}.{case.name}"
+    @has_assumption = true
+  }
+
   self
 }
 

@@ -129,7 +129,8 @@ test "text that a JSON parser would read with a loss is rejected" {
 }
 
 test "an untagged value is rejected at the place in its case, if only one case is possible" {
-  expect complaint(`[{"radius":"1"}]`, untagged) == `"/0/radius" must be a number`
+  expect complaint(`[{"radius":"1"}]`, untagged)
+    == `"/0/radius" must be a number, assuming that the untagged value is Figure.circle`
   expect complaint(`[{"side":1}]`, untagged) == `"/0" fits no case of Figure`
 }
 
@@ -366,8 +367,19 @@ test "an event that doesn't fit is rejected, with the place in it" {
     (inner, `{"type":"ping","id":"e1","x":1}`, "", "must have no contents for Event.ping"),
     (type_and_data, `{"type":"paid","id":"e1"}`, "", "must have contents for Event.paid"),
     (untagged, "null", "", "must be an object, for Event"),
-    (untagged, `{"id":"e1","amount":1,"x":1}`, "/x", "isn't allowed"),
-    (untagged, `{"id":"e1","x":1}`, "", "must have no contents for Event.ping"),
+    (
+      untagged,
+      `{"id":"e1","amount":1,"x":1}`,
+      "/x",
+      "isn't allowed, assuming that the untagged value is Event.paid",
+    ),
+    (
+      untagged,
+      `{"id":"e1","x":1}`,
+      "",
+      "must have no contents for Event.ping, assuming that the untagged value is Event.ping",
+    ),
+    (untagged, `{"id":5,"amount":1}`, "/id", "must be a string"),
   )
 
   expect events(source, inner).convert(document) fails Mismatch(e)

@@ -275,7 +275,10 @@ pub fn Model.faults(self, shape: Shape, value: Tree, entered: [Text] = []) -> Li
         }
 
         inside = cases.flat_map(case => @faults_in_case(name, case, rest, entered + [name]))
-        if @tagging(name) is :untagged { return inside + [Fault { words: "fits no case of {name}" }] }
+        if @tagging(name) is :untagged {
+          return inside + [Fault { words: "fits no case of {name}" }]
+        }
+
         if inside.is_empty() { [Fault {}] } else { inside }
       }
     }
@@ -301,8 +304,16 @@ fn Model.faults_in_case(
   entered: [Text],
 ) -> List<Fault> {
   if @tagging(variant) is :untagged {
-    faults: List<Fault> = if case is :holding(_, held) { @faults(held, value, entered) } else { [Fault {}] }
-    return faults.map(fault => Fault { ..fault, assumed: fault.assumed else "{variant}.{case_name(case)}" })
+    faults: List<Fault> = if case is :holding(_, held) {
+      @faults(held, value, entered)
+    } else {
+      [Fault {}]
+    }
+
+    return faults.map(fault => Fault {
+      ..fault,
+      assumed: fault.assumed else "{variant}.{case_name(case)}",
+    })
   }
 
   :holding(name, shape) = case else return []
