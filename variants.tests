@@ -386,6 +386,20 @@ test "an event that doesn't fit is rejected, with the place in it" {
     and e == Mismatch { path, reason }
 }
 
+fn complaint_about_events(source: Style, document: Str) -> Text {
+  schema = Schema.new(:list(:named("Event")), [event(paid: [:optional("note", :text)])])
+  _ = Converter.new(schema, source, wrapper).convert(document) catch e { return "{e}" }
+  "none"
+}
+
+test "a repeated key is named, and it and half a surrogate pair are placed by their bytes" {
+  start = `[{"id":"e1","type":"ping"},{"id":"e2","type":"paid","data":{"amount":5,`
+  expect complaint_about_events(type_and_data, start + `"amount":6}}]`)
+    == "has a duplicate key in an object: amount, at byte 71"
+  expect complaint_about_events(type_and_data, start + `"note":"\ud83d"}}]`)
+    == "the document has half a surrogate pair, at byte 79"
+}
+
 test "a case's field stays the case's, even if it has a shared field's name" {
   schema = Schema.new(:named("Event"), [event(paid: [:required("id", :text)])])
   converter = Converter.new(schema, type_and_data, wrapper)
