@@ -128,6 +128,43 @@ test "text that a JSON parser would read with a loss is rejected" {
     == "the document has half a surrogate pair"
 }
 
+fn pass_on(document: [u8]) -> Text {
+  Converter.new(Schema.new(:anything, []), wrapper, inner).convert(document)
+}
+
+// Strings that look like keys, braces or half a pair, for a careless reader to trip on.
+const decoys =
+  `["\"","\\","}","{","a\":","\\ud83d","\ud83d\ude00","\ufffd",{"a":{"a":1},"b":"b"},{"a":1}]`
+
+test "a repeated key is found wherever it is, and however it's spelled" (
+  sample: json.Sample,
+  name: Text,
+) {
+  (first, again, shown) = each(
+    (json.quote(name), json.quote(name), name),
+    (`"a"`, `"\u0061"`, "a"),
+    (`"\ud83d"`, `"\ud83e"`, "\u{fffd}"),
+  )
+
+  other = "[{decoys},{sample.tree().json()}]"
+  start = each("", "\u{feff} ") + "[{other},\{{first}:{other},\n"
+  reason: LogLine = "has a duplicate key in an object: {shown}, at byte {start.size}"
+  expect pass_on("{start}{again}{each("", " \t\r\n")}:{other},{again}:1}]") fails json.Error(e)
+    and e.cause is :duplicate_name
+    and e.offset == start.size
+    and "{e.reason}" == "{reason}"
+}
+
+test "half a surrogate pair is found wherever it is" (sample: json.Sample, text: Text) {
+  half =
+    each(`\ud83d`, `\uDE00`, `\ud83d\u0061`, `\ud83d\ud83d\ude00`, `\ude00\ud83d`, `\ud83d\\ude00`)
+  (opening, closing) = each(("", ""), (`{"a":`, "}"), ("\{", ":1}"))
+  unclosed = json.quote(text).trim_suffix("\"") + each("", `\\`, `\ud83d\ude00`)
+  start = each("", "\u{feff} ") + "[{decoys},{sample.tree().json()},{opening}{unclosed}"
+  expect pass_on("{start}{half}\"{closing}]") fails Mismatch(e)
+    and e == Mismatch { reason: "has half a surrogate pair, at byte {start.size}" }
+}
+
 test "an untagged value is rejected at the place in its case, if only one case is possible" {
   expect complaint(`[{"radius":"1"}]`, untagged)
     == `"/0/radius" must be a number, assuming that the untagged value is Figure.circle`
