@@ -26,6 +26,6 @@
 - Untagged cases don't overlap if one of their required shared fields has no finite value, since no whole object fits them.
 - A case that holds something needs its contents field, even if the contents are nullable.
 - A missing optional field and a null one are different, and each stays as it is.
-- An object that repeats a name, or a string with half a surrogate pair, is rejected, since reading it would lose something.
+- An object that repeats a name, or a string with half a surrogate pair, is rejected, since reading it would lose something. The offset is that of the second key's opening quote, or of the half's backslash. A key is shown as a log would show it, so one of over 1,000 bytes is cut short.
 - Renamed tags and old tags have no effect on an untagged variant.
 - A definition that has no finite value is allowed. A document that needs one is rejected.

@@ -9,6 +9,7 @@ pub module
 
 import json { Tree }
 import ./choose { Findings }
+import ./locate { find_lone_surrogate, find_repeated_key }
 import ./meaning { Meaning, Notation, current_is_read, meaning_is_unique }
 import ./rewrite { Fault, Rewriter, max_nesting }
 import ./schema as schemas
@@ -95,11 +96,25 @@ pub fn Converter.reversed(self) -> Converter {
 
 // Converts JSON text, and returns it with no whitespace.
 pub fn Converter.convert(self, document: [u8]) -> Text fails json.Error | Mismatch {
-  tree = json.parse_with(document, json.Options { max_depth: @max_depth }).tree()
+  tree = json.parse_with(document, json.Options { max_depth: @max_depth }).tree() catch error {
+    fail if error.cause is :duplicate_name { with_repeated_key(error, document) } else { error }
+  }
 
   // The parser would replace it with U+FFFD, and so change the document's contents.
-  if json.has_lone_surrogate(document) { fail Mismatch { reason: "has half a surrogate pair" } }
+  if json.has_lone_surrogate(document) {
+    offset = find_lone_surrogate(document) else panic("the json package found one")
+    fail Mismatch { reason: "has half a surrogate pair, at byte {offset}" }
+  }
+
   @convert_tree(tree).json()
+}
+
+// The parser says only that some key is repeated, so this adds which, and where.
+fn with_repeated_key(take error: json.Error, document: [u8]) -> json.Error {
+  key = find_repeated_key(document) else panic("the json package found one")
+  error.reason = "has a duplicate key in an object: {key.name}, at byte {key.offset}"
+  error.offset = key.offset
+  error
 }
 
 // Converts JSON that's already parsed.

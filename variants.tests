@@ -125,7 +125,7 @@ test "text that a JSON parser would read with a loss is rejected" {
   }
 
   expect complaint(`[{"circle":{"radius":1,"note":"\ud83d"}}]`, wrapper)
-    == "the document has half a surrogate pair"
+    == "the document has half a surrogate pair, at byte 31"
 }
 
 fn pass_on(document: [u8]) -> Text {
@@ -163,6 +163,20 @@ test "half a surrogate pair is found wherever it is" (sample: json.Sample, text:
   start = each("", "\u{feff} ") + "[{decoys},{sample.tree().json()},{opening}{unclosed}"
   expect pass_on("{start}{half}\"{closing}]") fails Mismatch(e)
     and e == Mismatch { reason: "has half a surrogate pair, at byte {start.size}" }
+}
+
+// Finding a place relies on the parser to have refused any text that isn't JSON.
+test "text with a repeated key or half a pair never panics, whichever byte is damaged" {
+  var document =
+    copy each(`[{"b\u00e9":"\"é","a":[1],"a":2},"\\"]`, `{"\u00e9":"\ud83d\ude00\ud83d"}`).bytes
+  at = each(0..document.size)
+  match each(0..3) {
+    0 => document[at] = each(u8('"'), '\\', '{', '}', ':', 'u', 0xff)
+    1 => _ = document.remove(at)
+    else => document.truncate(at)
+  }
+
+  expect (pass_on(document) catch _ { "rejected" }).size > 0
 }
 
 test "an untagged value is rejected at the place in its case, if only one case is possible" {

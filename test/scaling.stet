@@ -255,6 +255,18 @@ fn rejects_under_long_names() -> Bool {
   rejects_like_valid("long names", converter, start + "1" + end, start + `{}` + end)
 }
 
+// The rejection has to find its place at the end of a wide object, under a deep one.
+fn rejects_text(bad_member: Str) -> Bool {
+  members = codes("a", 10 * choices).map(name => "\"{name}\":\"\\u00e9\"").join(",")
+  valid = nested(`{"a":`, "\{{members},LAST}", "}", depth).replace("LAST", `"b":1`)
+  invalid = valid.trim_suffix(`"b":1` + "}".repeat(depth + 1) + "]")
+    + bad_member
+    + "}".repeat(depth + 1)
+    + "]"
+  converter = Converter.new(Schema.new(:anything, []), wrapper, untagged)
+  rejects_like_valid(bad_member, converter, invalid, valid)
+}
+
 // A long name or tag, which the rejection has to quote, is at the bottom of a deep chain.
 fn rejects_deep_down(tagging: Tagging, bad_end: Str) -> Bool {
   schema = Schema.new(:named("Chain"), [
@@ -325,6 +337,8 @@ fn main() -> u8 {
     reads_listed_codes(),
     reads_sums_that_differ_at_the_bottom(),
     rejects_under_long_names(),
+    rejects_text(`"a00000":1`),
+    rejects_text(`"b":"\ud83d"`),
   ]
   for link in links() {
     for rival in [link.shape, :nullable(link.shape), :named("Either"), :anything] {
