@@ -451,6 +451,29 @@ test "a repeated key is named, and it and half a surrogate pair are placed by th
     == "the document has half a surrogate pair, at byte 79"
 }
 
+test "a stray field is named" {
+  (source, document, problem) = each(
+    (
+      type_and_data,
+      `[{"id":"e2","type":"paid","data":{"amount":5},"traceparent":"x"}]`,
+      `must be an object with a tag in "type" and no other field but "data", apart from shared fields, for Event`,
+    ),
+    (
+      wrapper,
+      `[{"id":"e2","traceparent":"x","paid":{"amount":5}}]`,
+      "must be an object with a tag as its only field, apart from shared fields, for Event",
+    ),
+    (
+      inner,
+      `[{"id":"e2","type":"ping","traceparent":"x"}]`,
+      "must have no contents for Event.ping",
+    ),
+  )
+
+  expect complaint_about_events(source, document)
+    == `"/0" ` + problem + `, but has the field "traceparent"`
+}
+
 test "a case's field stays the case's, even if it has a shared field's name" {
   schema = Schema.new(:named("Event"), [event(paid: [:required("id", :text)])])
   converter = Converter.new(schema, type_and_data, wrapper)
