@@ -279,11 +279,34 @@ pub fn Model.faults(self, shape: Shape, value: Tree, entered: [Text] = []) -> Li
           return inside + [Fault { words: "fits no case of {name}" }]
         }
 
-        if inside.is_empty() { [Fault {}] } else { inside }
+        if inside.is_empty() { naming_one_of(@strays(name, rest)) } else { inside }
       }
     }
     else => [Fault {}]
   }
+}
+
+// The fields of a tagged value that are neither its tag nor its contents. Any of a wrapper's tags
+// may be the stray one, if it has several and nothing else.
+fn Model.strays(self, variant: Str, value: Tree) -> List<Text> {
+  names = members_of(value).map(member => member.0)
+  match @tagging(variant) {
+    :wrapper if names.size > 1 => {
+      tags = @cases(variant).flat_map(case => @read_tags(variant, case_name(case)))
+      if names.all(name => tags.has(name)) { names } else { names.filter(name => not tags.has(name)) }
+    }
+    :side_by_side(field, content) => names.filter(name => name != field and name != content)
+    :inner(field) if value.at(field).as_text() is some(tag)
+        and @cases(variant).any(case => case is :bare(name) and @read_tags(variant, name).has(tag)) =>
+      names.filter(name => name != field)
+    else => []
+  }
+}
+
+// A fault in a whole value, which has to name one of its stray fields if it has any.
+fn naming_one_of(strays: [Text]) -> List<Fault> {
+  if strays.is_empty() { return [Fault {}] }
+  strays.map(name => Fault { words: "but has the field {json.quote(name)}" })
 }
 
 // A part that has no shape isn't allowed at all.
@@ -304,10 +327,10 @@ fn Model.faults_in_case(
   entered: [Text],
 ) -> List<Fault> {
   if @tagging(variant) is :untagged {
-    faults: List<Fault> = if case is :holding(_, held) {
-      @faults(held, value, entered)
-    } else {
-      [Fault {}]
+    faults = match case {
+      :holding(_, held) => @faults(held, value, entered)
+      :bare(_) if @shared(variant).is_empty() => naming_one_of([])
+      :bare(_) => naming_one_of(members_of(value).map(member => member.0))
     }
 
     return faults.map(fault => Fault {
