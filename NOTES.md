@@ -22,6 +22,7 @@
 - Both of a converter's styles are checked, against every definition in the schema, even one that the root doesn't use. The target's old tags are checked too, since any converter can be reversed.
 - A refusal gives only the first problem that's found. A rejection gives only the first mismatch, and its path is a JSON Pointer into the source document, with each tag as it's spelled there. A variant's shared fields are checked before its tag and its case, wherever they are in the object.
 - A rejection that comes from reading an untagged value as one of its cases names the nearest such case as an assumption, even if it's the variant's only one. One for a limit names none, since it blames no field.
+- A stray field beside a wrapper's tag, side-by-side contents or a bare case is named in the reason, and the path is its object's. It's the first such field, or the second tag of a wrapper that has only tags.
 - A wrapped bare case is also read from `{"tag":null}`, and a side-by-side one with null contents. Both spellings count in the search for overlaps. Neither is written, except that the first is the only spelling beside shared fields.
 - Untagged cases don't overlap if one of their required shared fields has no finite value, since no whole object fits them.
 - A case that holds something needs its contents field, even if the contents are nullable.

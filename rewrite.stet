@@ -214,9 +214,7 @@ fn Rewriter.rewrite_case(
     }
   } else {
     if not source.tagging.is_blank(contents, source.is_sharing()) {
-      fail Fault { reason: "must have no contents for {source.name}.{case.name}" }.in_case(
-        source, case,
-      )
+      fail not_bare(source, case, contents)
     }
 
     contents = none
@@ -262,8 +260,10 @@ fn read_case(
     fail Fault { reason: "fits no case of {variant.name}" }
   }
 
-  detached = variant.tagging.detach(value) else fail Fault {
-    reason: "must be {variant.tagging.description(variant.is_sharing())}, for {variant.name}",
+  stray = stray_field(variant, value)
+  detached = variant.tagging.detach(value) else {
+    expected = variant.tagging.description(variant.is_sharing())
+    fail Fault { reason: "must be {expected}, for {variant.name}" }.naming(stray)
   }
 
   position = variant.positions.get(detached.tag) else fail Fault {
@@ -271,6 +271,32 @@ fn read_case(
   }
 
   (position, take detached.tag, take detached.contents)
+}
+
+// Returns a field that a wrapper or side-by-side contents leave no room for. If all of a wrapper's
+// fields are tags, that's the second.
+fn stray_field(variant: StyledVariant, value: Tree) -> Text? {
+  :object(fields) = value else return none
+  match variant.tagging {
+    :wrapper if fields.names.size > 1 =>
+      fields.names.first_where(name => not variant.positions.has(name)) else fields.names[1]
+    :side_by_side(tag, content) => fields.names.first_where(name => name != tag and name != content)
+    else => none
+  }
+}
+
+fn not_bare(variant: StyledVariant, case: StyledCase, contents: Tree?) -> Fault {
+  var fault = Fault { reason: "must have no contents for {variant.name}.{case.name}" }
+  if variant.tagging.is_in_object(variant.is_sharing()) and contents is some(:object(fields)) {
+    fault = fault.naming(fields.names.first())
+  }
+
+  fault.in_case(variant, case)
+}
+
+fn Fault.naming(take self, stray: Text?) -> Fault {
+  if stray is some(name) { @reason += ", but has the field {json.quote(name)}" }
+  self
 }
 
 fn Fault.inside(take self, step: Str) -> Fault {

@@ -230,8 +230,12 @@ internal fn Tagging.detach(self, take value: Tree) -> Detached? {
 // Whether what came with a tag says nothing, as it must for a bare case.
 internal fn Tagging.is_blank(self, contents: Tree?, is_sharing: Bool = false) -> Bool {
   value = contents else return true
-  is_in_object = self is :inner(_) or (is_sharing and self is :untagged)
-  if is_in_object { is_empty_object(value) } else { value is :null }
+  if @is_in_object(is_sharing) { is_empty_object(value) } else { value is :null }
+}
+
+// Whether a case's fields are written in the same object as its tag or its shared fields.
+internal fn Tagging.is_in_object(self, is_sharing: Bool) -> Bool {
+  self is :inner(_) or (is_sharing and self is :untagged)
 }
 
 // The field whose value is the tag, if there is one.

@@ -107,7 +107,7 @@ test "a document that doesn't fit is rejected, with the place in it" {
     == `"/0/c/to/1" must be an integer`
   expect complaint(`[{"type":"circle","radius":1,"a/~":2}]`, inner) == `"/0/a~1~0" isn't allowed`
   expect complaint(`[{"type":"blank","x":1}]`, inner)
-    == `"/0" must have no contents for Figure.blank`
+    == `"/0" must have no contents for Figure.blank, but has the field "x"`
   expect complaint(`["blank"]`, inner) == `"/0" must be an object with a tag in "type", for Figure`
 }
 
@@ -406,16 +406,26 @@ test "an event that doesn't fit is rejected, with the place in it" {
   one_tag = "must be an object with a tag as its only field, apart from shared fields, for Event"
   (source, document, path, reason): (Style, Text, Text, Text) = each(
     (wrapper, `{"id":"e1"}`, "", one_tag),
-    (wrapper, `{"id":"e1","paid":{"amount":1},"ping":null}`, "", one_tag),
+    (
+      wrapper,
+      `{"id":"e1","paid":{"amount":1},"ping":null}`,
+      "",
+      one_tag + `, but has the field "ping"`,
+    ),
     (wrapper, `"ping"`, "", "must be an object, for Event"),
     (wrapper, `{"ping":null}`, "", `must have the field "id"`),
-    (wrapper, `{"id":"e1","ping":null,"x":1}`, "", one_tag),
+    (wrapper, `{"id":"e1","ping":null,"x":1}`, "", one_tag + `, but has the field "x"`),
     (wrapper, `{"id":5,"ping":null}`, "/id", "must be a string"),
     (wrapper, `{"id":"e1","at":null,"ping":null}`, "/at", "must be an integer"),
     (wrapper, `{"id":"e1","paid":{"amount":1,"at":7}}`, "/paid/at", "isn't allowed"),
     (wrapper, `{"paid":{"amount":"x"},"id":5}`, "/id", "must be a string"),
     (inner, `{"type":"paid","id":"e1","amount":"x"}`, "/amount", "must be a number"),
-    (inner, `{"type":"ping","id":"e1","x":1}`, "", "must have no contents for Event.ping"),
+    (
+      inner,
+      `{"type":"ping","id":"e1","x":1}`,
+      "",
+      `must have no contents for Event.ping, but has the field "x"`,
+    ),
     (type_and_data, `{"type":"paid","id":"e1"}`, "", "must have contents for Event.paid"),
     (untagged, "null", "", "must be an object, for Event"),
     (
@@ -428,7 +438,7 @@ test "an event that doesn't fit is rejected, with the place in it" {
       untagged,
       `{"id":"e1","x":1}`,
       "",
-      "must have no contents for Event.ping, assuming that the untagged value is Event.ping",
+      `must have no contents for Event.ping, but has the field "x", assuming that the untagged value is Event.ping`,
     ),
     (untagged, `{"id":5,"amount":1}`, "/id", "must be a string"),
   )
@@ -578,7 +588,7 @@ test "a rejection's path has an old tag as the document spells it" {
     (
       `{"void":{"reason":"x"},"cancelled":{"reason":"x"}}`,
       "",
-      "must be a tag, or an object with a tag as its only field, for Status",
+      `must be a tag, or an object with a tag as its only field, for Status, but has the field "cancelled"`,
     ),
   )
 

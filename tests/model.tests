@@ -293,12 +293,18 @@ fn Model.strays(self, variant: Str, value: Tree) -> List<Text> {
   match @tagging(variant) {
     :wrapper if names.size > 1 => {
       tags = @cases(variant).flat_map(case => @read_tags(variant, case_name(case)))
-      if names.all(name => tags.has(name)) { names } else { names.filter(name => not tags.has(name)) }
+      if names.all(name => tags.has(name)) {
+        names
+      } else {
+        names.filter(name => not tags.has(name))
+      }
     }
     :side_by_side(field, content) => names.filter(name => name != field and name != content)
-    :inner(field) if value.at(field).as_text() is some(tag)
-        and @cases(variant).any(case => case is :bare(name) and @read_tags(variant, name).has(tag)) =>
-      names.filter(name => name != field)
+    :inner(field)
+      if value.at(field).as_text() is some(tag)
+        and @cases(variant)
+          .any(case => case is :bare(name) and @read_tags(variant, name).has(tag)) =>
+            names.filter(name => name != field)
     else => []
   }
 }
