@@ -1,11 +1,10 @@
 # Notes
 
 ## Open questions about the spec
-- Should an empty list of old tags be refused if it's for a variant or a case that the schema doesn't have? For now it's accepted, since an empty list is the same as none.
-- Should a document be rejected if it's under 1 GiB only because its old tags are shorter than the current ones? For now it's converted if its result fits, and it's the way back that's rejected.
+There are none.
 
 ## Rules that must always hold
-1. A document that's converted to an accepted style and back has the same cases and the same values. A shared field stays shared, and a case's field stays the case's.
+1. A document that's converted to an accepted style and back has the same cases and the same values. A shared field stays shared, and a case's field stays the case's. The way back is rejected only if the document was under 1 GiB thanks to its short old tags.
 2. An untagged style is refused if two cases overlap, and the refusal shows a value that really fits both. Where there are shared fields, that's a whole object, with the required ones in it. A value that's written with old tags counts too.
 3. In an accepted style, no tag, shared field or case's field can overwrite another or be taken for one. An old tag counts as a tag, though it's never written.
 4. No two cases of a variant share a tag, whether it's current or old.
@@ -18,7 +17,7 @@
 
 ## Other rules
 - "Preserves" means cases and contents, not bytes. Whitespace and string escapes aren't kept, a tag field comes back first in its object, and shared fields come back before their case's part.
-- A schema isn't refused for being costly to check. README.md warns of the kinds that are. Cases that one required field plainly tells apart are checked quickly, whatever else they hold, and wherever that field is listed.
+- Checking has no cap, so a schema isn't refused for being costly. README.md lists the kinds that are costly to check or to read. Cases that one required field plainly tells apart are checked quickly, whatever else they hold, and wherever that field is listed.
 - Both of a converter's styles are checked, against every definition in the schema, even one that the root doesn't use. The target's old tags are checked too, since any converter can be reversed.
 - A refusal gives only the first problem that's found. A rejection gives only the first mismatch, and its path is a JSON Pointer into the source document, with each tag as it's spelled there. A variant's shared fields are checked before its tag and its case, wherever they are in the object.
 - A rejection that comes from reading an untagged value as one of its cases names the nearest such case as an assumption, even if it's the variant's only one. One for a limit names none, since it blames no field.
