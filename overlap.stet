@@ -91,9 +91,7 @@ fn is_plainly_empty(grammar: Grammar, pair: Pair) -> Bool {
       every b in right { not can_meet(done, b) }
     }
 
-    for j, b in right {
-      invariant every done in right[..j] { not can_meet(a, done) }
-
+    for b in right {
       if not is_quick_to_compare(a, b) or can_meet(a, b) { return false }
     }
   }
