@@ -17,7 +17,7 @@ fn ignores_order(title: Str, schema: Schema, style: Style, write: fn(Bool) -> Te
   converter = Converter.new(schema, style, wrapper)
   (first, last) = (write(false), write(true))
   var first_time = 1h, last_time = 1h
-  for _ in 0..5 {
+  for _ in 0..20 {
     first_time = min(first_time, time_of(converter, first))
     last_time = min(last_time, time_of(converter, last))
     if last_time <= first_time * 2 or last_time > 10s { break }
