@@ -50,3 +50,26 @@ test "shared fields can't repeat a name, allow unlisted ones or rule one absent"
   expect sharing([id, :absent("at")]) fails :shared_absent("V", "at")
   expect sharing([:optional("at", :named("Time"))]) fails :undefined("Time")
 }
+
+test "an error in a schema says what's wrong" {
+  (definitions, message): (List<Definition>, Text) = each(
+    ([:record("R", [:required("x", :named("A"))])], `"A" isn't defined`),
+    ([:record("A", []), :variant("A", [])], `"A" is defined twice`),
+    ([:variant("V", [:holding("a", :text), :bare("a")])], `V has two cases named "a"`),
+    (
+      [:record("R", [:required("x", :text), :optional("x", :text)])],
+      `a record has two fields named "x"`,
+    ),
+    (
+      [:record("R", [:others(:text), :others(:null)])],
+      "a record gives the shape of its other fields twice",
+    ),
+    ([:variant_sharing("V", [:others(:text)], [])], "V can't share fields that it doesn't list"),
+    (
+      [:variant_sharing("V", [:absent("x")], [])],
+      `V can't rule "x" absent among its shared fields`,
+    ),
+  )
+
+  expect Schema.new(:null, definitions) fails error and "{error}" == message
+}

@@ -297,6 +297,29 @@ test "a refusal over a shared field names the variant, the case and the field" {
     == "V.a doesn't always hold an object, so it can't take shared fields untagged"
 }
 
+test "a refusal over a name, a tag or null says what's wrong" {
+  schema = Schema.new(:nullable(:named("V")), [:variant("V", [:holding("a", :text), :bare("b")])])
+  (style, message): (Style, Text) = each(
+    (
+      Style { ..wrapper, overrides: Map.of_pairs([("X", Tagging.wrapper)]) },
+      "the schema has no variant X",
+    ),
+    (Style { ..wrapper, tags: Map.of_pairs([(("V", "x"), "y")]) }, "the schema has no case V.x"),
+    (
+      Style { ..wrapper, tags: Map.of_pairs([(("V", "b"), "a")]) },
+      `V.a and V.b are both tagged "a"`,
+    ),
+    (
+      Style { tagging: :side_by_side("t", "t") },
+      `V would have both its tag and its contents in the field "t"`,
+    ),
+    (inner, "V.a doesn't always hold an object, so it can't take an inner tag"),
+    (untagged, "null fits V.b, and is also a nullable V that has no value"),
+  )
+
+  expect Layout.new(schema, style) fails refusal and "{refusal}" == message
+}
+
 fn Style.with_old(take self, variant: Str, case: Str, tags: List<Text>) -> Style {
   @old_tags[(variant, case)] = tags
   self

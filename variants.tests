@@ -97,6 +97,23 @@ test "a refusal says which style it's about" {
   )
 }
 
+fn text_or_bare() -> Schema {
+  Schema.new(:named("V"), [:variant("V", [:holding("a", :text), :bare("b")])])
+}
+
+test "of several problems with the styles, the source's first one is given" {
+  one_field = Style { tagging: :side_by_side("t", "t") }
+  renaming = Style { ..one_field, tags: Map.of_pairs([(("V", "b"), "a")]) }
+  overriding = Style { ..one_field, overrides: Map.of_pairs([("X", Tagging.wrapper)]) }
+  (source, target, problem) = each(
+    (renaming, overriding, `V would have both its tag and its contents in the field "t"`),
+    (overriding, renaming, "the schema has no variant X"),
+  )
+
+  expect Converter.new(text_or_bare(), source, target) fails refused
+    and "{refused}" == "the source style is refused: {problem}"
+}
+
 test "a document that doesn't fit is rejected, with the place in it" {
   expect complaint("1", wrapper) == "the document must be an array"
   expect complaint(`["circle"]`, wrapper) == `"/0" must have contents for Figure.circle`
@@ -126,6 +143,17 @@ test "text that a JSON parser would read with a loss is rejected" {
 
   expect complaint(`[{"circle":{"radius":1,"note":"\ud83d"}}]`, wrapper)
     == "the document has half a surrogate pair, at byte 31"
+}
+
+test "a syntax error comes before a repeated key, then half a pair, and then a mismatch" {
+  (document, message) = each(
+    (`[{"a":1,"a":2},]`, "must be JSON, but has a syntax error at byte 15"),
+    (`["\ud83d",{"a":1,"a":2}]`, "has a duplicate key in an object: a, at byte 17"),
+    (`[true,"\ud83d"]`, "the document has half a surrogate pair, at byte 7"),
+  )
+
+  converter = Converter.new(Schema.new(:list(:integer), []), wrapper, inner)
+  expect converter.convert(document) fails e and "{e}" == message
 }
 
 fn pass_on(document: [u8]) -> Text {
@@ -343,6 +371,37 @@ test "a caller's limit on depth holds for levels in both styles and for shapes, 
   expect wrap.convert("[[[]]]") fails Mismatch(e) and e.reason == "has shapes nested over 4 deep"
 }
 
+test "the lowest limits count a list as one level, and each of its items as a shape" {
+  schema = Schema.new(:list(:integer), [])
+  expect Converter.new(schema, wrapper, inner, max_depth: 2).convert("[1]") == "[1]"
+
+  flat = Converter.new(schema, wrapper, inner, max_depth: 1)
+  expect flat.convert("[]") == "[]"
+  expect flat.convert("[1]") fails Mismatch(e)
+    and "{e}" == "the document has shapes nested over 1 deep"
+  expect Converter.new(schema, wrapper, inner, max_depth: 0).convert("[]") fails json.Error {
+    cause: :too_deep,
+    ..,
+  }
+}
+
+fn thread(replies: Size) -> Text { `{"to":`.repeat(replies) + "null" + "}".repeat(replies) }
+
+test "a caller's limit of over 4,096 lowers only the limit on levels" {
+  schema = Schema.new(:named("Message"), [
+    :variant("Message", [
+      :bare("post"),
+      :holding("reply", :record([:required("to", :named("Message"))])),
+    ]),
+  ])
+
+  converter = Converter.new(schema, untagged, wrapper, max_depth: 5000)
+  expect converter.reversed().convert(converter.convert(thread(2047))) == thread(2047)
+  expect converter.convert(thread(2048)) fails Mismatch(e)
+    and "{e}" == "the document has shapes nested over 4096 deep"
+  expect converter.convert(thread(5001)) fails json.Error { cause: :too_deep, .. }
+}
+
 test "a variant with no finite value is accepted, but fits no document" {
   cases: List<Case> = each([], [Case.holding("again", :named("Never"))])
   schema = Schema.new(:list(:named("Never")), [:variant("Never", cases)])
@@ -482,6 +541,32 @@ test "a stray field is named" {
 
   expect complaint_about_events(source, document)
     == `"/0" ` + problem + `, but has the field "traceparent"`
+}
+
+test "the first of several stray fields is named, but not one inside a bare case's contents" {
+  beside = `must be an object with a tag in "t" and no other field but "c", for V`
+  wrapped = "must be a tag, or an object with a tag as its only field, for V"
+  (source, document, reason): (Style, Text, Text) = each(
+    (side_by_side, `{"t":"a","c":"x","p":1,"q":2}`, beside + `, but has the field "p"`),
+    (side_by_side, `{"kind":"a","c":"x"}`, beside + `, but has the field "kind"`),
+    (wrapper, `{"p":1,"a":"x","q":2}`, wrapped + `, but has the field "p"`),
+    (wrapper, `{"b":{"p":1}}`, "must have no contents for V.b"),
+  )
+
+  expect Converter.new(text_or_bare(), source, wrapper).convert(document) fails e
+    and "{e}" == "the document {reason}"
+}
+
+test "an empty tag is a tag, and is a step in a rejection's path" {
+  schema =
+    Schema.new(:named("V"), [:variant("V", [:holding("", :record([:required("", :integer)]))])])
+  unwrap = Converter.new(schema, wrapper, Style { tagging: :inner("t") })
+  expect unwrap.convert(`{"":{"":1}}`) == `{"t":"","":1}`
+  expect unwrap.convert(`{"":{"":"x"}}`) fails e and "{e}" == `"//" must be an integer`
+
+  wrap = Converter.new(schema, untagged, wrapper)
+  expect wrap.convert(`{"":1}`) == `{"":{"":1}}`
+  expect wrap.convert(`{"":"x"}`) fails Mismatch { path: "/", .. }
 }
 
 test "a case's field stays the case's, even if it has a shared field's name" {
