@@ -4,11 +4,19 @@ import json
 import scan
 
 // A key that its object already has, and the offset of its opening quote.
-internal data RepeatedKey { name: Text, offset: Size }
+data RepeatedKey { name: Text, offset: Size }
 
 const whitespace = ascii_set(" \t\r\n")
 
-internal fn find_repeated_key(text: [u8]) -> RepeatedKey? {
+// The parser says only that some key is repeated, so this adds which, and where.
+internal fn with_repeated_key(take error: json.Error, document: [u8]) -> json.Error {
+  key = find_repeated_key(document) else panic("the json package found one")
+  error.reason = "has a duplicate key in an object: {key.name}, at byte {key.offset}"
+  error.offset = key.offset
+  error
+}
+
+fn find_repeated_key(text: [u8]) -> RepeatedKey? {
   var open_objects = List<Set<Text>>(), at = 0
   while at < text.size {
     start = at

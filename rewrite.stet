@@ -13,10 +13,6 @@ import ./schema { Schema, Shared, Variant }
 import ./style { Layout, StyledCase, StyledVariant, cases_fit, cases_match }
 import ./tagging { are_alike, has_all_in, has_none_of, own_part, shared_part, split }
 
-// How deeply shapes may nest in a document, which keeps the walk within a program's stack. It
-// counts shapes and not levels of JSON, so that it comes to the same in every style.
-pub const max_nesting = 4096
-
 // Where and why a document doesn't fit its schema. `path` is a JSON Pointer, such as /shapes/0.
 pub data Mismatch { path: Text = "", reason: Text }
 
@@ -58,8 +54,9 @@ internal spec fn Rewriter.keeps_meaning(self, rule: Rule, before: Tree, after: T
 }
 
 // Leaves the value partly rewritten if it fails. `findings` are from the choices made above it, and
-// `room` is how many more shapes the caller lets nest, counting this one.
-// allow(deep-input): this many levels fit on a program's stack, and the tests go that deep
+// `room` is how many more shapes may nest, counting this one. A `max_depth` clause can't do that
+// counting, since it only takes a constant.
+// allow(deep-input): `room` starts at the limit on shapes, which limits.stet explains
 internal fn Rewriter.rewrite(
   self,
   rule: Rule,
@@ -67,7 +64,7 @@ internal fn Rewriter.rewrite(
   take findings: Findings,
   room: Size,
 ) fails Fault | TooDeep {
-  max_depth max_nesting
+  decreases (room, 0)
   proved require findings.are_true_of(@source.grammar, value)
   claim if succeeds { @keeps_meaning(rule, old value, value) }
   claim if fails Fault(_) { not @source.notation.is_valid(rule, old value) }
@@ -98,6 +95,7 @@ fn Rewriter.rewrite_items(
   take findings: Findings,
   room: Size,
 ) {
+  decreases (room, 1)
   proved require findings.are_true_of(@source.grammar, value)
   claim if succeeds { @keeps_items(array, old value, value) }
   claim if fails Fault(_) { not @source.notation.has_valid_items(array, old value) }
@@ -125,6 +123,7 @@ fn Rewriter.rewrite_members(
   edit findings: Findings,
   room: Size,
 ) {
+  decreases (room, 1)
   proved require findings.are_true_of(@source.grammar, value)
   claim every other: Tree {
     if (old findings).are_true_of(@source.grammar, other) {
@@ -155,6 +154,7 @@ fn Rewriter.rewrite_sharing(
   take findings: Findings,
   room: Size,
 ) -> Tree {
+  decreases (room, 2)
   proved require @schema.nodes.get(rule) is some(:variant(variant))
     and identical(variant.shared, some(shared))
   proved require findings.are_true_of(@source.grammar, value)
@@ -188,6 +188,7 @@ fn Rewriter.rewrite_case(
   take findings: Findings,
   room: Size,
 ) -> Tree {
+  decreases (room, 1)
   proved require is_ready(@source, rule, value)
   proved require findings.are_true_of(@source.grammar, value)
   claim if succeeds { @keeps_case(rule, old value, result) }

@@ -9,21 +9,13 @@ pub module
 
 import json { Tree }
 import ./choose { Findings }
-import ./locate { find_lone_surrogate, find_repeated_key }
+import ./limits { Limits, max_levels }
+import ./locate { find_lone_surrogate, with_repeated_key }
 import ./meaning { Meaning, Notation, current_is_read, meaning_is_unique }
-import ./rewrite { Fault, Rewriter, max_nesting }
+import ./rewrite { Fault, Rewriter }
 import ./schema as schemas
 import ./style as styles { Layout }
 import ./tagging
-
-// The most levels that the json package reads.
-const max_levels = 10_000
-
-// A limit on how deep a document goes, both in levels of JSON and in shapes.
-pub type Depth = Int where 0 <= it <= max_levels
-
-// The limit that suits JavaScript, Wasm and a host's thread of 2 MiB.
-pub const small_stack_depth: Depth = 256
 
 pub type Schema = schemas.Schema
 pub type Shape = schemas.Shape
@@ -35,6 +27,10 @@ pub type Style = styles.Style
 pub type Tagging = tagging.Tagging
 pub type Refusal = styles.Refusal
 pub type Mismatch = rewrite.Mismatch
+pub type Depth = limits.Depth
+
+// The `max_depth` that suits JavaScript, Wasm and a host's thread of 2 MiB.
+pub const small_stack_depth: Depth = limits.small_stack_depth
 
 // Says which of a converter's two styles was refused, and why.
 pub type Refused = source(Refusal) | target(Refusal)
@@ -61,7 +57,7 @@ pub fn check_style(schema: Schema, style: Style) fails Refusal {
   _ = Layout.new(schema, style)
 }
 
-pub type Converter { schema: Schema, source: Layout, target: Layout, max_depth: Depth }
+pub type Converter { schema: Schema, source: Layout, target: Layout, limits: Limits }
   claim @source.is_for(@schema) and @target.is_for(@schema)
 
 // Checks both styles, once for all the documents that will be converted. The default depth needs a
@@ -75,7 +71,7 @@ pub fn Converter.new(
   claim if succeeds {
     identical(result.source.notation, Notation { schema, style: source })
       and identical(result.target.notation, Notation { schema, style: target })
-      and result.max_depth == max_depth
+      and result.limits == Limits { levels: max_depth, shapes: min(max_depth, 4096) }
   }
 
   claim if fails :source(refusal) { refusal.is_borne_out(Notation { schema, style: source }) }
@@ -83,20 +79,20 @@ pub fn Converter.new(
 
   source_layout = Layout.new(schema, source) catch refusal { fail Refused.source(refusal) }
   target_layout = Layout.new(schema, target) catch refusal { fail Refused.target(refusal) }
-  Converter { schema, source: source_layout, target: target_layout, max_depth }
+  Converter { schema, source: source_layout, target: target_layout, limits: Limits.new(max_depth) }
 }
 
 // Returns the converter that goes the other way.
 pub fn Converter.reversed(self) -> Converter {
   claim identical(result.source, @target) and identical(result.target, @source)
-  claim result.max_depth == @max_depth
+  claim result.limits == @limits
 
-  Converter { schema: @schema, source: @target, target: @source, max_depth: @max_depth }
+  Converter { schema: @schema, source: @target, target: @source, limits: @limits }
 }
 
 // Converts JSON text, and returns it with no whitespace.
 pub fn Converter.convert(self, document: [u8]) -> Text fails json.Error | Mismatch {
-  tree = json.parse_with(document, json.Options { max_depth: @max_depth }).tree() catch error {
+  tree = json.parse_with(document, json.Options { max_depth: @limits.levels }).tree() catch error {
     fail if error.cause is :duplicate_name { with_repeated_key(error, document) } else { error }
   }
 
@@ -109,86 +105,35 @@ pub fn Converter.convert(self, document: [u8]) -> Text fails json.Error | Mismat
   @convert_tree(tree).json()
 }
 
-// The parser says only that some key is repeated, so this adds which, and where.
-fn with_repeated_key(take error: json.Error, document: [u8]) -> json.Error {
-  key = find_repeated_key(document) else panic("the json package found one")
-  error.reason = "has a duplicate key in an object: {key.name}, at byte {key.offset}"
-  error.offset = key.offset
-  error
-}
-
 // Converts JSON that's already parsed.
 pub fn Converter.convert_tree(self, take document: Tree) -> Tree fails Mismatch {
   claim if succeeds { @translates(old document, result) }
   claim if succeeds {
-    @is_within_limits(old document) and @is_within_limits(result)
+    @limits.are_met_by(old document) and @limits.are_met_by(result)
   }
 
   // Only a limit can stop a document that fits the schema.
   claim if fails mismatch {
     not @source.notation.is_valid(@schema.root, old document)
-      or not @is_within_limits(old document)
+      or not @limits.are_met_by(old document)
       or (any converted: Tree {
-        @translates(old document, converted) and not @is_within_limits(converted)
+        @translates(old document, converted) and not @limits.are_met_by(converted)
       })
-      or mismatch == too_nested(@max_depth)
+      or mismatch == @limits.too_nested()
   }
 
-  if not @is_readable(document) { fail too_large(@max_depth) }
+  @limits.check(document)
   rewriter = Rewriter.new(@schema, @source, @target)
-  rewriter.rewrite(@schema.root, edit document, Findings.new(), @max_depth) catch e {
+  rewriter.rewrite(@schema.root, edit document, Findings.new(), @limits.shapes) catch e {
     match e {
       Fault(fault) => fail fault.mismatch()
-      TooDeep(_) => fail too_nested(@max_depth)
+      TooDeep(_) => fail @limits.too_nested()
     }
   }
 
   // Tags add bytes and levels, and what can't be read couldn't be converted back.
-  if not @is_readable(document) { fail too_large(@max_depth) }
+  @limits.check(document)
   document
-}
-
-fn Converter.is_readable(self, document: Tree) -> Bool {
-  // `is_within` may recurse through 10,000 levels, however few it's asked about.
-  (@max_depth == max_levels or is_shallow(document, @max_depth))
-    and document.is_within(json.max_size, @max_depth)
-}
-
-// Whether a value has at most this many levels. It looks no deeper than that.
-// allow(deep-input): the caller chooses as many levels as its stack can hold
-fn is_shallow(value: Tree, levels: Size) -> Bool {
-  claim result == not is_deeper_than(value, levels)
-
-  match value {
-    :list(items) => levels > 0 and items.all(item => is_shallow(item, levels - 1))
-    :object(fields) => levels > 0 and fields.values.all(member => is_shallow(member, levels - 1))
-    else => true
-  }
-}
-
-fn too_large(max_depth: Depth) -> Mismatch {
-  Mismatch { reason: "must be under 1 GiB and at most {max_depth} levels deep, in both styles" }
-}
-
-fn too_nested(max_depth: Depth) -> Mismatch {
-  Mismatch { reason: "has shapes nested over {min(max_depth, max_nesting)} deep" }
-}
-
-// It's under 1 GiB, and no deeper than the caller allows, which is at most 10,000 levels.
-spec fn Converter.is_within_limits(self, document: Tree) -> Bool {
-  (@max_depth == 10_000 or not is_deeper_than(document, @max_depth))
-    and document.is_within((1 << 30) - 1, @max_depth)
-}
-
-spec fn is_deeper_than(value: Tree, levels: Int) -> Bool {
-  decreases value.weight()
-
-  match value {
-    :list(items) => levels <= 0 or any item in items { is_deeper_than(item, levels - 1) }
-    :object(fields) => levels <= 0
-      or any member in fields.values { is_deeper_than(member, levels - 1) }
-    else => false
-  }
 }
 
 // One meaning is written as `before` in the source style, and as `after` in the target, with no

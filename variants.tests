@@ -286,6 +286,8 @@ fn chains() -> Schema {
   ])
 }
 
+const too_nested = Mismatch { reason: "has shapes nested over 4096 deep" }
+
 fn chain(links: Size) -> Text { "[".repeat(links) + "null" + `,""]`.repeat(links) }
 
 test "nested untagged values are read without backtracking, as deep as the limit" {
@@ -317,7 +319,7 @@ test "the limit on nesting is the same in every style, so what's converted can c
   converter = Converter.new(schema, style, each(wrapper, inner, side_by_side, untagged))
   longest = start.repeat(2047) + end + close.repeat(2047)
   expect converter.reversed().convert(converter.convert(longest)) == longest
-  expect converter.convert(start + longest + close) fails Mismatch(e) and e == too_nested(10_000)
+  expect converter.convert(start + longest + close) fails Mismatch(e) and e == too_nested
 }
 
 test "untagged cases that differ only at the bottom of the deepest JSON don't overflow the stack" {
@@ -350,7 +352,8 @@ test "a tree that's too deep is rejected, even if its result wouldn't be" {
   for _ in 0..10_000 { deep = :list([deep]) }
   boxed = json.from_members([("box", deep)])
   expect Converter.new(schema, wrapper, untagged).convert_tree(boxed) fails e
-    and e == too_large(10_000)
+    and e
+      == Mismatch { reason: "must be under 1 GiB and at most 10000 levels deep, in both styles" }
 }
 
 test "a caller's limit on depth holds for levels in both styles and for shapes, both ways" {
@@ -605,7 +608,7 @@ test "variants nest through a shared field as deep as the limit, in every style"
   converter = Converter.new(schema, untagged, each(wrapper, inner, side_by_side, untagged))
   longest = `{"to":`.repeat(4095) + `{}` + "}".repeat(4095)
   expect converter.reversed().convert(converter.convert(longest)) == longest
-  expect converter.convert(`{"to":` + longest + "}") fails Mismatch(e) and e == too_nested(10_000)
+  expect converter.convert(`{"to":` + longest + "}") fails Mismatch(e) and e == too_nested
 }
 
 test "variants with shared fields nest through their cases as deep as the limit" {
@@ -620,7 +623,7 @@ test "variants with shared fields nest through their cases as deep as the limit"
   converter = Converter.new(schema, wrapper, side_by_side)
   longest = `{"to":`.repeat(4095) + `{"end":null}` + "}".repeat(4095)
   expect converter.reversed().convert(converter.convert(longest)) == longest
-  expect converter.convert(`{"to":` + longest + "}") fails Mismatch(e) and e == too_nested(10_000)
+  expect converter.convert(`{"to":` + longest + "}") fails Mismatch(e) and e == too_nested
 }
 
 fn status(shared: List<Field> = []) -> Definition {
