@@ -84,20 +84,6 @@ pub fn Form.admits(self, value: Tree) -> Bool {
   }
 }
 
-pub fn Form.description(self) -> Text {
-  match self {
-    :null => "null"
-    :bool(value) => "{value}"
-    :integer => "an integer"
-    :number => "a number"
-    :text => "a string"
-    :exact_text(text) => json.quote(text)
-    :text_in(texts) => texts.map(text => json.quote(text)).join(" or ")
-    :array(_) => "an array"
-    :object(_) => "an object"
-  }
-}
-
 fn is_integer(number: Str) -> Bool { number.bytes.all(byte => byte is '0'..='9' | '-') }
 
 // What it means for a value to fit a rule. The claims about overlaps are in these terms.

@@ -10,7 +10,7 @@
 // What's converted has to be able to come back. So bytes and levels, which tags add to, are limited
 // in both styles. Shapes come to the same in every style.
 import json { Tree }
-import ./rewrite { Mismatch }
+import ./rejection { Mismatch }
 
 // The most levels that the json package reads.
 pub const max_levels = 10_000

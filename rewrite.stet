@@ -9,26 +9,10 @@ import ./meaning {
   shared_has_only_its_names, unshared, variant_spells, first_rules_mean, null_is_only_null,
   valid_by_parts,
 }
+import ./rejection { Fault }
 import ./schema { Schema, Shared, Variant }
 import ./style { Layout, StyledCase, StyledVariant, cases_fit, cases_match }
-import ./tagging { are_alike, has_all_in, has_none_of, own_part, shared_part, split }
-
-// Where and why a document doesn't fit its schema. `path` is a JSON Pointer, such as /shapes/0.
-pub data Mismatch { path: Text = "", reason: Text }
-
-Mismatch is Shown {
-  fn text(self) -> Text {
-    "{if @path.is_empty() { "the document" } else { json.quote(@path) }} {@reason}"
-  }
-}
-
-// A mismatch on its way out of the walk. Each level adds a step, so the innermost is first.
-internal data Fault { reason: Text, steps: List<Text> = [], has_assumption: Bool = false }
-
-internal fn Fault.mismatch(self) -> Mismatch {
-  steps = @steps.reversed().map(step => "/{step.replace("~", "~0").replace("/", "~1")}")
-  Mismatch { path: steps.join(""), reason: @reason }
-}
+import ./tagging { Detached, are_alike, has_all_in, has_none_of, own_part, shared_part, split }
 
 internal type Rewriter {
   pub readonly schema: read Schema,
@@ -74,7 +58,7 @@ internal fn Rewriter.rewrite(
   if rule == anything { return }
   left = room - 1
   match @schema.nodes[rule] {
-    :plain(forms) => if not forms.any(form => form.admits(value)) { fail none_of(forms) }
+    :plain(forms) => if not forms.any(form => form.admits(value)) { fail rejection.none_of(forms) }
     :array(array) => @rewrite_items(array, edit value, findings, left)
     :object(object) => @rewrite_members(object, edit value, edit findings, left)
     :nullable(inner) => if value is not :null { @rewrite(inner, edit value, findings, left) }
@@ -100,10 +84,8 @@ fn Rewriter.rewrite_items(
   claim if succeeds { @keeps_items(array, old value, value) }
   claim if fails Fault(_) { not @source.notation.has_valid_items(array, old value) }
 
-  :list(items) = edit value else fail Fault { reason: "must be an array" }
-  if items.size < array.leading.size {
-    fail Fault { reason: "must have {array.leading.size.with_noun("item", "items")}" }
-  }
+  :list(items) = edit value else fail rejection.not_an_array()
+  if items.size < array.leading.size { fail rejection.too_few_items(array.leading.size) }
 
   for index in 0..items.size {
     invariant findings.are_true_of(@source.grammar, old value)
@@ -136,10 +118,10 @@ fn Rewriter.rewrite_members(
 
   if value is :object(_)
       and object.required.first_where(name => value.get(name) is none) is some(name) {
-    fail Fault { reason: "must have the field {json.quote(name)}" }
+    fail rejection.missing_field(name)
   }
 
-  :object(members) = edit value else fail Fault { reason: "must be an object" }
+  :object(members) = edit value else fail rejection.not_an_object()
   members.edit_each((name, edit member) => {
     inside = findings.take_inside(:member(name))
     @rewrite(object.member(name), edit member, inside, room) catch Fault(e) { fail e.inside(name) }
@@ -163,8 +145,8 @@ fn Rewriter.rewrite_sharing(
 
   spec before = value
   proof valid_has_case(@source.notation, rule, before)
-  var (fields, own) = split(value, shared.names)
-    else fail Fault { reason: "must be an object, for {@source.variants[rule].name}" }
+  var (fields, own) =
+    split(value, shared.names) else fail rejection.no_object_to_share(@source.variants[rule])
 
   spec found = (fields, own)
   proof findings_hold_in_parts(findings, @source.grammar, before, shared.names, fields, own)
@@ -201,13 +183,12 @@ fn Rewriter.rewrite_case(
   spec before = value
   source = @source.variants[rule]
   proof valid_by_case(@source, rule, value)
-  var (position, tag, contents) = read_case(@source.grammar, source, value, edit findings)
+  var Reading { position, tag, contents } = read_case(@source.grammar, source, value, edit findings)
   spec found = contents
   proof case_is_read(@source, rule, position, before, found)
   case = source.cases[position]
   if case.contents is some(contents_rule) {
-    edit held = contents
-      else fail Fault { reason: "must have contents for {source.name}.{case.name}" }
+    edit held = contents else fail rejection.missing_contents(source, case)
     field = source.tagging.contents_field(tag)
     if field is some(name) { findings = findings.take_inside(:member(name)) }
     @rewrite(contents_rule, edit held, findings, room) catch Fault(e) {
@@ -215,7 +196,7 @@ fn Rewriter.rewrite_case(
     }
   } else {
     if not source.tagging.is_blank(contents, source.is_sharing()) {
-      fail not_bare(source, case, contents)
+      fail rejection.not_bare(source, case, contents)
     }
 
     contents = none
@@ -229,22 +210,28 @@ fn Rewriter.rewrite_case(
   written
 }
 
-// Returns the position of the value's case, its tag as the value spells it, and the value without
-// that tag. An untagged value's tag is empty.
+// A variant's value, taken apart.
+data Reading {
+  position: Size,   // Of its case, among the variant's.
+  tag: Text?,       // As the value spells it, or none if it's untagged.
+  contents: Tree?,  // The value without its tag, or none if it's only a tag.
+}
+
+// Finds which case a value is. The caller still has to check the contents.
 fn read_case(
   grammar: Grammar,
   variant: StyledVariant,
   take value: Tree,
   edit findings: Findings,
-) -> (Size, Text, Tree?) {
+) -> Reading {
   proved require variant.has_distinct_parts(grammar) and findings.are_true_of(grammar, value)
   proved require not variant.is_sharing() or value is :object(_)
   claim findings.are_true_of(grammar, old value)
-  claim if succeeds { is_reading(grammar, variant, old value, result.0, result.2) }
   claim if succeeds {
-    variant.tagging is :untagged or variant.tagging.tag_of(old value) == result.1
+    is_reading(grammar, variant, old value, result.position, result.contents)
   }
 
+  claim if succeeds { result.tag == variant.tagging.tag_of(old value) }
   claim if fails {
     every case in variant.cases { not may_be(grammar, variant, case, old value) }
   }
@@ -255,68 +242,16 @@ fn read_case(
     // A case with no forms may lead straight back to its variant, and the walk would go in circles.
     if choose(grammar, rules, value, edit findings) is some(chosen)
         and not grammar.rules[rules[chosen]].is_empty() {
-      return (chosen, "", value)
+      return Reading { position: chosen, tag: none, contents: value }
     }
 
-    fail Fault { reason: "fits no case of {variant.name}" }
+    fail rejection.no_case_fits(variant)
   }
 
-  stray = stray_field(variant, value)
-  detached = variant.tagging.detach(value) else {
-    expected = variant.tagging.description(variant.is_sharing())
-    fail Fault { reason: "must be {expected}, for {variant.name}" }.naming(stray)
+  Detached { tag, contents } = variant.tagging.detach(value) catch e {
+    fail rejection.not_tagged(variant, e.rest)
   }
 
-  position = variant.positions.get(detached.tag) else fail Fault {
-    reason: "has the tag {json.quote(detached.tag)}, which isn't a case of {variant.name}",
-  }
-
-  (position, take detached.tag, take detached.contents)
-}
-
-// Returns a field that a wrapper or side-by-side contents leave no room for. If all of a wrapper's
-// fields are tags, that's the second.
-fn stray_field(variant: StyledVariant, value: Tree) -> Text? {
-  :object(fields) = value else return none
-  match variant.tagging {
-    :wrapper if fields.names.size > 1 =>
-      fields.names.first_where(name => not variant.positions.has(name)) else fields.names[1]
-    :side_by_side(tag, content) => fields.names.first_where(name => name != tag and name != content)
-    else => none
-  }
-}
-
-fn not_bare(variant: StyledVariant, case: StyledCase, contents: Tree?) -> Fault {
-  var fault = Fault { reason: "must have no contents for {variant.name}.{case.name}" }
-  if variant.tagging.is_in_object(variant.is_sharing()) and contents is some(:object(fields)) {
-    fault = fault.naming(fields.names.first())
-  }
-
-  fault.in_case(variant, case)
-}
-
-fn Fault.naming(take self, stray: Text?) -> Fault {
-  if stray is some(name) { @reason += ", but has the field {json.quote(name)}" }
-  self
-}
-
-fn Fault.inside(take self, step: Str) -> Fault {
-  @steps.push(step)
-  self
-}
-
-// An invalid value with no tag may have been meant as another case, and then the field that we
-// blame may be right. So the reason says which case we took it for, unless it has a nearer one.
-fn Fault.in_case(take self, variant: StyledVariant, case: StyledCase) -> Fault {
-  if variant.tagging is :untagged and not @has_assumption {
-    @reason += ", assuming that the untagged value is {variant.name}.{case.name}"
-    @has_assumption = true
-  }
-
-  self
-}
-
-fn none_of(forms: [Form]) -> Fault {
-  if forms.is_empty() { return Fault { reason: "isn't allowed" } }
-  Fault { reason: "must be {forms.map(form => form.description()).join(" or ")}" }
+  position = variant.positions.get(tag) else fail rejection.unknown_tag(variant, tag)
+  Reading { position, tag, contents }
 }

@@ -11,6 +11,10 @@ pub type Tagging =
 
 internal data Detached { tag: Text, contents: Tree? }
 
+// A value that isn't tagged in the way that was expected. Its tag field and its contents field may
+// have been taken out, and `rest` has all its others, in their order.
+internal data NotTagged { rest: Tree }
+
 // The text that a value has in the place of a tag, if it has any.
 internal spec fn Tagging.tag_of(self, value: Tree) -> Text? {
   match self {
@@ -191,40 +195,40 @@ fn add_member(edit object: Tree, name: Str, take value: Tree) {
   _ = object.put(name, value)
 }
 
-// Splits a value into its tag and its contents, or returns none if it isn't tagged in this way.
-internal fn Tagging.detach(self, take value: Tree) -> Detached? {
+// Splits a value into its tag and its contents, or fails if it isn't tagged in this way.
+internal fn Tagging.detach(self, take value: Tree) -> Detached fails NotTagged {
   // The value is written with the tag and the contents that are returned, and with no others.
   claim self is :untagged or every tag: Text {
-    if result is some(detached) and detached.tag == tag {
-      are_alike(@contents_of(tag, old value), detached.contents)
-        and @is_bare(tag, old value) == @is_blank(detached.contents)
+    if succeeds and result.tag == tag {
+      are_alike(@contents_of(tag, old value), result.contents)
+        and @is_bare(tag, old value) == @is_blank(result.contents)
     } else {
       @contents_of(tag, old value) is none and not @is_bare(tag, old value)
     }
   }
 
-  claim if result is some(detached) { @tag_of(old value) == detached.tag }
+  claim if succeeds { @tag_of(old value) == result.tag }
 
   match self {
     :wrapper => {
       if value is :text(tag) { return Detached { tag, contents: none } }
-      :object(fields) = value else return none
-      if fields.names.size != 1 { return none }
-      tag = copy fields.names[0]
-      contents = value.remove(tag)
-      Detached { tag, contents }
+      if value is :object(fields) and fields.names.size == 1 {
+        tag = copy fields.names[0]
+        contents = value.remove(tag)
+        return Detached { tag, contents }
+      }
     }
-    :inner(name) => {
-      :text(tag) = try value.remove(name) else return none
-      Detached { tag, contents: value }
+    :inner(name) => if value.remove(name) is some(:text(tag)) {
+      return Detached { tag, contents: value }
     }
-    :side_by_side(name, content) => {
-      :text(tag) = try value.remove(name) else return none
+    :side_by_side(name, content) => if value.remove(name) is some(:text(tag)) {
       contents = value.remove(content)
-      if is_empty_object(value) { Detached { tag, contents } } else { none }
+      if is_empty_object(value) { return Detached { tag, contents } }
     }
-    :untagged => none
+    :untagged => {}
   }
+
+  fail NotTagged { rest: value }
 }
 
 // Whether what came with a tag says nothing, as it must for a bare case.
@@ -256,23 +260,11 @@ internal fn Tagging.reserved_fields(self) -> List<Text> {
 }
 
 // The field that holds a case's contents, if they have one of their own.
-internal fn Tagging.contents_field(self, tag: Str) -> Str? {
+internal fn Tagging.contents_field(self, tag: Str?) -> Str? {
   match self {
     :wrapper => tag
     :side_by_side(_, content) => content
     :inner(_) | :untagged => none
-  }
-}
-
-// What `detach` expects, for a message.
-internal fn Tagging.description(self, is_sharing: Bool) -> Text {
-  aside = if is_sharing { ", apart from shared fields" } else { "" }
-  match self {
-    :wrapper if is_sharing => "an object with a tag as its only field{aside}"
-    :wrapper => "a tag, or an object with a tag as its only field"
-    :inner(name) => "an object with a tag in {json.quote(name)}"
-    :side_by_side(name, content) => "an object with a tag in {json.quote(name)} and no other field but {json.quote(content)}{aside}"
-    :untagged => "a value with no tag"
   }
 }
 
@@ -306,7 +298,7 @@ fn is_empty_object(value: Tree) -> Bool { value is :object(fields) and fields.na
 pub proof fn detach_undoes_attach(tagging: Tagging, tag: Text, contents: Tree?) {
   require tagging is not :untagged and tagging.has_room(contents)
 
-  claim tagging.detach(tagging.attach(tag, contents)) is some(detached)
+  claim tagging.detach(tagging.attach(tag, contents)) returns detached
     and detached.tag == tag
     and if tagging is :inner(_) {
       detached.contents is some(:object(_)) and every name: Text {

@@ -26,15 +26,23 @@ test "there's no room for a tag that would overwrite something" {
 }
 
 test "a value that isn't tagged in this way can't be split" {
-  expect Tagging.wrapper.detach(tree(each("1", "\{}", `{"a":1,"b":2}`))) is none
-  expect inner.detach(tree(each(`"dot"`, "\{}", `{"type":1}`))) is none
-  expect side_by_side.detach(tree(each(`{"c":1}`, `{"t":1}`, `{"t":"a","c":1,"d":2}`))) is none
+  expect Tagging.wrapper.detach(tree(each("1", "\{}", `{"a":1,"b":2}`))) fails NotTagged { .. }
+  expect inner.detach(tree(each(`"dot"`, "\{}", `{"type":1}`))) fails NotTagged { .. }
+  expect side_by_side.detach(
+    tree(each(`{"c":1}`, `{"t":1}`, `{"t":"a","c":1,"d":2}`))
+  ) fails NotTagged { .. }
+}
+
+test "a value that can't be split still has its stray fields, in their order" {
+  expect Tagging.wrapper.detach(tree(`{"q":1,"p":2}`)) fails e and e.rest.json() == `{"q":1,"p":2}`
+  expect side_by_side.detach(tree(`{"t":"a","q":1,"c":0,"p":2}`)) fails e
+    and e.rest.json() == `{"q":1,"p":2}`
 }
 
 test "detaching undoes attaching" (tagging: Tagging, tag: Text, sample: json.Sample?) {
   contents = sample.map(value => value.tree())
   if tagging is :untagged or not tagging.has_room(contents) { return }
-  detached = try tagging.detach(tagging.attach(tag, contents))
+  detached = tagging.detach(tagging.attach(tag, contents))
   expect detached.tag == tag
   expect if contents is none {
     tagging.is_blank(detached.contents)

@@ -12,7 +12,8 @@ import ./choose { Findings }
 import ./limits { Limits, max_levels }
 import ./locate { find_lone_surrogate, with_repeated_key }
 import ./meaning { Meaning, Notation, current_is_read, meaning_is_unique }
-import ./rewrite { Fault, Rewriter }
+import ./rejection { Fault }
+import ./rewrite { Rewriter }
 import ./schema as schemas
 import ./style as styles { Layout }
 import ./tagging
@@ -26,7 +27,7 @@ pub type SchemaError = schemas.SchemaError
 pub type Style = styles.Style
 pub type Tagging = tagging.Tagging
 pub type Refusal = styles.Refusal
-pub type Mismatch = rewrite.Mismatch
+pub type Mismatch = rejection.Mismatch
 pub type Depth = limits.Depth
 
 // The `max_depth` that suits JavaScript, Wasm and a host's thread of 2 MiB.
