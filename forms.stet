@@ -2,6 +2,7 @@
 part proofs/forms
 
 import json { Tree }
+import ./clashes { objects_with_room }
 import ./grammar {
   Form, Grammar, Object, Rule, anything, empty_object, marks_of, nothing, only_null,
 }
@@ -9,7 +10,7 @@ import ./meaning {
   Meaning, Notation, empty_object_means, first_rules_mean, variant_spells, unshared, valid_by_parts,
 }
 import ./schema { Schema, Shared, Variant, is_plain }
-import ./style { Refusal, StyledCase, StyledVariant, are_styled, cases_match }
+import ./style { StyledCase, StyledVariant, are_styled, cases_match }
 import ./tagging { Tagging, has_none_of, has_only, has_tag, own_part, shared_part, without }
 
 // A node can take its forms from others, even in a cycle, so this repeats until none gains a form.
@@ -255,7 +256,7 @@ fn Builder.whole_forms(
 
   record = @schema.record_of(shared)
   own_forms = @case_forms(rules, variant, case)
-  objects = objects_to_share(own_forms, variant.name, case.name, shared)
+  objects = objects_with_room(own_forms, :shared(shared.names), variant.name, case.name)
   forms = objects.map(object => Form.object(with_fields(object, record)))
   prove every index, object in objects {
     every value: Tree {
@@ -269,29 +270,6 @@ fn Builder.whole_forms(
   }
 
   forms
-}
-
-// Returns a case's forms, if each has room for the shared fields.
-fn objects_to_share(forms: [Form], variant: Str, case: Str, shared: Shared) -> List<Object> {
-  claim if succeeds {
-    result.size == forms.size and every index, object in result {
-      identical(forms[index], Form.object(object))
-        and every name in shared.names { object.rules_out(name) }
-    }
-  }
-
-  claim if fails refusal {
-    refusal is :shared_needs_object(_, _) | :shared_is_field(_, _, _)
-  }
-
-  forms.map(form => {
-    :object(object) = form else fail Refusal.shared_needs_object(variant, case)
-    for name in shared.names {
-      if not object.rules_out(name) { fail Refusal.shared_is_field(variant, case, name) }
-    }
-
-    object
-  })
 }
 
 fn Builder.case_forms(
@@ -386,7 +364,11 @@ fn Builder.inner_forms(
   }
 
   tag_rule = @tag_rules[(case.tag, case.old_tags)]
-  objects = objects_to_tag(rules, variant, case, field)
+  objects: List<Object> = match case.contents {
+    some(rule) => objects_with_room(rules[rule], :inner_tag(field), variant, case.name)
+    none => [Object {}]
+  }
+
   forms = objects.map(object => Form.object(with_required(object, field, tag_rule)))
   prove every index, object in objects {
     every value: Tree {
@@ -404,30 +386,6 @@ fn Builder.inner_forms(
   }
 
   forms
-}
-
-// Returns the forms of a case's contents, if each has room for an inner tag in `field`.
-fn objects_to_tag(rules: [List<Form>], variant: Str, case: StyledCase, field: Str) -> List<Object> {
-  proved require case.field_rule() < rules.size
-  claim if succeeds {
-    every object in result { object.rules_out(field) }
-  }
-
-  claim if succeeds {
-    if case.contents is some(rule) {
-      result.size == rules[rule].size
-        and every index, object in result { identical(rules[rule][index], Form.object(object)) }
-    } else {
-      result.size == 1 and identical(result[0], Object {})
-    }
-  }
-
-  contents = case.contents else return [Object {}]
-  rules[contents].map(form => {
-    :object(object) = form else fail Refusal.not_an_object(variant, case.name)
-    if not object.rules_out(field) { fail Refusal.tag_is_field(variant, case.name, field) }
-    object
-  })
 }
 
 fn with_required(take object: Object, name: Str, rule: Rule) -> Object {

@@ -97,7 +97,7 @@ internal fn missing_contents(variant: StyledVariant, case: StyledCase) -> Fault 
 
 internal fn not_bare(variant: StyledVariant, case: StyledCase, contents: Tree?) -> Fault {
   var fault = Fault { reason: "must have no contents for {variant.name}.{case.name}" }
-  if variant.tagging.is_in_object(variant.is_sharing()) and contents is some(:object(fields)) {
+  if variant.tagging.adds_to_contents(variant.is_sharing()) and contents is some(:object(fields)) {
     fault = fault.naming(fields.names.first())
   }
 

@@ -2,6 +2,7 @@
 part proofs/style
 
 import json { Tree }
+import ./clashes { check_held_names, check_reserved_fields, check_shared_names }
 import ./forms { grammar_of }
 import ./grammar { Grammar, Rule, empty_object, only_null }
 import ./meaning {
@@ -112,9 +113,7 @@ internal fn Layout.new(schema: Schema, style: Style) -> Layout fails Refusal {
   }
 
   grammar = grammar_of(schema, variants, notation)
-  if variants.any((_, variant) => variant.is_sharing()) {
-    for _, variant in variants { check_held_names(variants, variant) }
-  }
+  check_held_names(variants)
 
   for rule, variant in variants {
     // Stating this keeps the proof quick.
@@ -137,41 +136,9 @@ internal fn Layout.new(schema: Schema, style: Style) -> Layout fails Refusal {
   Layout { grammar, variants, notation }
 }
 
-// Shared fields clash by what's listed, but a variant with no finite value may have no form to show
-// its names. So this looks through the variants that are written in the same object as `outer`.
-fn check_held_names(variants: Map<Rule, StyledVariant>, outer: StyledVariant) {
-  claim if fails refusal { refusal.is_about_room() }
-
-  if outer.tagging.tag_field() is none and not outer.is_sharing() { return }
-
-  var seen = Set<Rule>()
-  for case in outer.cases {
-    var waiting = outer.held_in_place([case])
-    while waiting.pop() is some(rule) {
-      held = variants.get(rule) else continue
-      if not seen.add(rule) { continue }
-      if outer.tagging is :inner(tag) and held.shares(tag) {
-        fail Refusal.tag_is_field(outer.name, case.name, tag)
-      }
-
-      names = held.tagging.reserved_fields() + (held.shared?.names.keys() else [])
-      if names.first_where(name => outer.shares(name)) is some(name) {
-        fail Refusal.shared_is_field(outer.name, case.name, name)
-      }
-
-      waiting.append(held.held_in_place(held.cases))
-    }
-  }
-}
-
-// The rules of these cases' contents, unless contents have a field of their own.
-fn StyledVariant.held_in_place(self, cases: [StyledCase]) -> List<Rule> {
-  if @tagging is :inner(_) | :untagged { cases.filter_map(case => case.contents) } else { [] }
-}
-
 internal fn StyledVariant.is_sharing(self) -> Bool { @shared is not none }
 
-fn StyledVariant.shares(self, name: Str) -> Bool {
+internal fn StyledVariant.shares(self, name: Str) -> Bool {
   @shared is some(shared) and shared.names.has(name)
 }
 
@@ -280,9 +247,7 @@ fn Style.apply(self, variant: Variant) -> StyledVariant {
   }
 
   tagging = @overrides.get(variant.name) else @tagging
-  if tagging is :side_by_side(tag, content) and tag == content {
-    fail Refusal.tag_is_content(variant.name, tag)
-  }
+  check_reserved_fields(variant.name, tagging)
 
   var cases = List<StyledCase>(), positions = Map<Text, Size>()
   for name, contents in variant.cases {
@@ -306,7 +271,7 @@ fn Style.apply(self, variant: Variant) -> StyledVariant {
   }
 
   if tagging is not :untagged { styled.place_old_tags() }
-  styled.check_shared_names()
+  check_shared_names(styled)
   styled
 }
 
@@ -338,21 +303,6 @@ fn StyledVariant.place_old_tags(edit self) {
       }
 
       @positions[tag] = position
-    }
-  }
-}
-
-// Refuses a shared field whose name the tagging needs for itself.
-fn StyledVariant.check_shared_names(self) {
-  if @tagging.reserved_fields().first_where(name => @shares(name)) is some(name) {
-    fail Refusal.shared_is_reserved(@name, name)
-  }
-
-  if @tagging is not :wrapper { return }
-  for case in @cases {
-    if @shares(case.tag) { fail Refusal.shared_is_tag(@name, case.name, case.tag) }
-    if case.old_tags.first_where(tag => @shares(tag)) is some(tag) {
-      fail Refusal.shared_is_tag(@name, case.name, tag)
     }
   }
 }

@@ -234,11 +234,15 @@ internal fn Tagging.detach(self, take value: Tree) -> Detached fails NotTagged {
 // Whether what came with a tag says nothing, as it must for a bare case.
 internal fn Tagging.is_blank(self, contents: Tree?, is_sharing: Bool = false) -> Bool {
   value = contents else return true
-  if @is_in_object(is_sharing) { is_empty_object(value) } else { value is :null }
+  if @adds_to_contents(is_sharing) { is_empty_object(value) } else { value is :null }
 }
 
-// Whether a case's fields are written in the same object as its tag or its shared fields.
-internal fn Tagging.is_in_object(self, is_sharing: Bool) -> Bool {
+// Whether a case's contents are a level down, in a field of their own.
+internal fn Tagging.has_contents_field(self) -> Bool { self is :wrapper | :side_by_side(_, _) }
+
+// Whether a tag or shared fields are added to a case's contents, which must then be an object. An
+// untagged variant with no shared fields has no contents field either, but it adds nothing.
+internal fn Tagging.adds_to_contents(self, is_sharing: Bool) -> Bool {
   self is :inner(_) or (is_sharing and self is :untagged)
 }
 
