@@ -1,6 +1,8 @@
 // Checks that a style is accepted or refused within seconds, where one field is enough to tell any
 // two untagged cases apart.
 import variants { Case, Definition, Field, Refusal, Schema, Shape, Style, Tagging, check_style }
+import ./support/jobs { node_kinds }
+import ./support/timing { best_time, exit_code, keeps_limit, keeps_pace, time_once }
 
 const untagged = Style { tagging: :untagged }
 
@@ -14,13 +16,12 @@ fn checks_quickly(
   expected: Str = "accepted",
 ) -> Bool {
   schema = Schema.new(:null, definitions)
-  start = Clock.monotonic()
-  verdict = verdict_on(schema, style)
-  time = Clock.monotonic() - start
-  if verdict != expected { panic("{title}: {verdict}") }
+  time = time_once(() => {
+    verdict = verdict_on(schema, style)
+    if verdict != expected { panic("{title}: {verdict}") }
+  })
 
-  Console.print("{if time <= time_limit { "ok" } else { "TOO SLOW" }}: {title}: {time}")
-  time <= time_limit
+  keeps_limit(title, time, time_limit)
 }
 
 fn verdict_on(schema: Schema, style: Style) -> Text {
@@ -32,22 +33,15 @@ fn in_order(telling: List<Field>, rest: List<Field>, is_telling_last: Bool) -> L
   if is_telling_last { rest + telling } else { telling + rest }
 }
 
-// There are 300 kinds of node, and 60 variants that each allow 50 of them.
-fn syntax_tree(fields_of: fn(Size) -> List<Field>) -> List<Definition> {
-  kinds = List.filled_by(300, k => Definition.record("K{k}", fields_of(k)))
-  kinds + List.filled_by(60, g => Definition.variant("G{g}", List.filled_by(50, i => {
-    name = "K{(5 * g + i) % 300}"
-    Case.holding(name, :named(name))
-  })))
-}
-
 fn checks_syntax_tree(is_last: Bool, has_overlap: Bool) -> Bool {
-  definitions = syntax_tree(
-    k => in_order(
+  definitions = node_kinds(
+    kinds: 300,
+    groups: 60,
+    fields_of: k => in_order(
       [:required("kind", :text_in(if has_overlap and k == 1 { ["K1", "K0"] } else { ["K{k}"] }))],
       [:required("child", :nullable(:named("G{k % 60}")))],
       is_last,
-    )
+    ),
   )
 
   if not has_overlap {
@@ -136,7 +130,6 @@ fn rivals(costly: Shape, is_last: Bool) -> List<(Shape, Shape)> {
   in_records + others
 }
 
-// Returns the best of several runs, since the machine may be busy.
 fn time_to_accept(rival: Size, costly: Shape, is_last: Bool) -> Duration {
   (first, second) = rivals(costly, is_last)[rival]
   var definitions: List<Definition> = [
@@ -157,26 +150,14 @@ fn time_to_accept(rival: Size, costly: Shape, is_last: Bool) -> Duration {
   }
 
   schema = Schema.new(:null, definitions)
-  var best = 1h
-  for _ in 0..5 {
-    start = Clock.monotonic()
-    check_style(schema, style)
-    best = min(best, Clock.monotonic() - start)
-    if best > 1s { break }
-  }
-
-  best
+  best_time(() => check_style(schema, style))
 }
 
 // Times two cases that hold an Event of 1,600 forms, against the same two with a number instead.
 fn skips_the_rest(rival: Size, is_last: Bool) -> Bool {
   time = time_to_accept(rival, :named("Event"), is_last)
   plain_time = time_to_accept(rival, :integer, is_last)
-  is_in_time = time <= plain_time * 10
-  Console.print(
-    "{if is_in_time { "ok" } else { "TOO SLOW" }}: rivals {rival}: {time} against {plain_time}"
-  )
-  is_in_time
+  keeps_pace("rivals {rival}", time, plain_time, max_ratio: 10)
 }
 
 fn main() -> u8 {
@@ -192,5 +173,5 @@ fn main() -> u8 {
     for rival in 0..rivals(:null, is_last).size { results.push(skips_the_rest(rival, is_last)) }
   }
 
-  if results.has(false) { 1 } else { 0 }
+  exit_code(results)
 }

@@ -1,15 +1,13 @@
 // Checks that where a fixed string tells untagged cases apart, a document takes at most twice as
 // long with that field last as with it first.
 import variants { Case, Converter, Definition, Field, Schema, Shape, Style }
+import ./support/jobs { node_kinds }
+import ./support/timing { exit_code, keeps_pace, time_once }
 
 const wrapper = Style { tagging: :wrapper }
 const untagged = Style { tagging: :untagged }
 
-fn time_of(converter: Converter, document: Str) -> Duration {
-  start = Clock.monotonic()
-  _ = converter.convert(document)
-  Clock.monotonic() - start
-}
+const max_ratio = 2
 
 // `write` is told whether to put the fixed strings last. The machine may be busy, so a result
 // that's too slow gets more tries.
@@ -18,16 +16,12 @@ fn ignores_order(title: Str, schema: Schema, style: Style, write: fn(Bool) -> Te
   (first, last) = (write(false), write(true))
   var first_time = 1h, last_time = 1h
   for _ in 0..20 {
-    first_time = min(first_time, time_of(converter, first))
-    last_time = min(last_time, time_of(converter, last))
-    if last_time <= first_time * 2 or last_time > 10s { break }
+    first_time = min(first_time, time_once(() => _ = converter.convert(first)))
+    last_time = min(last_time, time_once(() => _ = converter.convert(last)))
+    if last_time <= first_time * max_ratio or last_time > 10s { break }
   }
 
-  is_in_time = last_time <= first_time * 2
-  Console.print(
-    "{if is_in_time { "ok" } else { "TOO SLOW" }}: {title}: {last_time} against {first_time}"
-  )
-  is_in_time
+  keeps_pace(title, last_time, first_time, max_ratio)
 }
 
 fn object(mark: Str, rest: Str, is_mark_last: Bool) -> Text {
@@ -36,17 +30,11 @@ fn object(mark: Str, rest: Str, is_mark_last: Bool) -> Text {
 
 fn list(count: Size, item: fn(Size) -> Text) -> Text { "[{List.filled_by(count, item).join(",")}]" }
 
-// There are 100 kinds of node, and 20 variants that each allow 50 of them.
 fn rich_text() -> List<Definition> {
-  kinds = List.filled_by(100, k => Definition.record("K{k}", [
+  node_kinds(kinds: 100, groups: 20, fields_of: k => [
     :required("type", :text_in(["K{k}"])),
     :required("children", :list(:named("G{k % 20}"))),
-  ]))
-
-  kinds + List.filled_by(20, g => Definition.variant("G{g}", List.filled_by(50, i => {
-    name = "K{(5 * g + i) % 100}"
-    Case.holding(name, :named(name))
-  })))
+  ])
 }
 
 // A node of kind k, with two children each for `levels` more levels.
@@ -186,5 +174,5 @@ fn main() -> u8 {
     for bulk in Bulk.all { results.push(reads_marked(mark, bulk)) }
   }
 
-  if results.has(false) { 1 } else { 0 }
+  exit_code(results)
 }

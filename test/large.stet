@@ -1,20 +1,19 @@
 // Runs large documents and schemas through a built program, and prints how long each takes.
 import variants { Case, Converter, Definition, Field, Mismatch, Schema, Shape, Style, Tagging }
+import ./support/jobs { round_trip }
+import ./support/timing { time_once }
 
 const wrapper = Style { tagging: :wrapper }
 const untagged = Style { tagging: :untagged }
 
 // Converts a wrapped document to a style and back.
-fn round_trip(title: Str, schema: Schema, style: Style, document: Str) {
+fn time_round_trip(title: Str, schema: Schema, style: Style, document: Str) {
   start = Clock.monotonic()
   converter = Converter.new(schema, wrapper, style)
-  checked = Clock.monotonic()
-  if converter.reversed().convert(converter.convert(document)) != document {
-    panic("{title} changed")
-  }
-
+  checking = Clock.monotonic() - start
+  converting = time_once(() => round_trip(title, converter, document))
   Console.print(
-    "{title}: checked in {checked - start}, and {document.size} bytes there and back in {Clock.monotonic() - checked}"
+    "{title}: checked in {checking}, and {document.size} bytes there and back in {converting}"
   )
 }
 
@@ -37,11 +36,11 @@ fn expression_list(count: Size, depth: Size) -> Text {
 fn main() {
   long = expression_list(100_000, 5)
   for tagging in [Tagging.inner("type"), Tagging.side_by_side("t", "c"), Tagging.untagged] {
-    round_trip("long, {tagging.name}", expressions(4), Style { tagging }, long)
+    time_round_trip("long, {tagging.name}", expressions(4), Style { tagging }, long)
   }
 
-  round_trip("deep", expressions(4), untagged, expression_list(100, 2046))
-  round_trip("many cases", expressions(1000), untagged, expression_list(100, 5))
+  time_round_trip("deep", expressions(4), untagged, expression_list(100, 2046))
+  time_round_trip("many cases", expressions(1000), untagged, expression_list(100, 5))
 
   events = Schema.new(:list(:named("Event")), [
     :variant_sharing(
@@ -54,23 +53,22 @@ fn main() {
   event = `{"id":"e2","cause":{"id":"e1","ping":null},"paid":{"amount":1.50}}`
   log = "[{List.filled(200_000, event).join(",")}]"
   for tagging in [Tagging.inner("type"), Tagging.side_by_side("t", "c"), Tagging.untagged] {
-    round_trip("shared fields, {tagging.name}", events, Style { tagging }, log)
+    time_round_trip("shared fields, {tagging.name}", events, Style { tagging }, log)
   }
 
   var respelled = wrapper
   respelled.old_tags[("Event", "paid")] = ["payed"]
   respelled.old_tags[("Event", "ping")] = ["hello"]
   archive = log.replace("paid", "payed").replace("ping", "hello")
-  start = Clock.monotonic()
-  if Converter.new(events, respelled, respelled).convert(archive) != log {
+  time = time_once(() => if Converter.new(events, respelled, respelled).convert(archive) != log {
     panic("old tags weren't brought up to date")
-  }
+  })
 
-  Console.print("old tags: {archive.size} bytes brought up to date in {Clock.monotonic() - start}")
+  Console.print("old tags: {archive.size} bytes brought up to date in {time}")
 
   members = List.filled_by(500_000, index => "\"{index}\":{index}").join(",")
   counts = Schema.new(:named("V"), [
     :variant("V", [:holding("a", :record([:others(:integer), :absent("type")]))]),
   ])
-  round_trip("wide", counts, Style { tagging: :inner("type") }, "\{\"a\":\{{members}}}")
+  time_round_trip("wide", counts, Style { tagging: :inner("type") }, "\{\"a\":\{{members}}}")
 }

@@ -2,6 +2,8 @@
 // the same size, so the machine's speed doesn't matter.
 import json
 import variants { Case, Converter, Field, Schema, Shape, Style, Tagging }
+import ./support/jobs { round_trip }
+import ./support/timing { best_time, exit_code, keeps_pace }
 
 const wrapper = Style { tagging: :wrapper }
 const untagged = Style { tagging: :untagged }
@@ -12,27 +14,6 @@ const depth = 1000
 const choices = 10_000
 const max_ratio = 20
 
-// Returns the best of several runs, since the machine may be busy.
-fn time_of<E>(job: fn() fails E) -> Duration fails E {
-  var best = 1h
-  for _ in 0..5 {
-    start = Clock.monotonic()
-    job()
-    best = min(best, Clock.monotonic() - start)
-    if best > 1s { break }
-  }
-
-  best
-}
-
-fn keeps_pace(title: Str, time: Duration, plain_time: Duration) -> Bool {
-  is_in_time = time <= plain_time * max_ratio
-  Console.print(
-    "{if is_in_time { "ok" } else { "TOO SLOW" }}: {title}: {time} against {plain_time}"
-  )
-  is_in_time
-}
-
 // Times reading a document in a style against reading it wrapped, where every case is named. If
 // the style has old tags, the document uses them.
 fn reads_like_wrapped(title: Str, schema: Schema, style: Style, wrapped: Str) -> Bool {
@@ -41,8 +22,8 @@ fn reads_like_wrapped(title: Str, schema: Schema, style: Style, wrapped: Str) ->
   there = Converter.new(schema, wrapper, older)
   back = Converter.new(schema, style, wrapper)
   styled = there.convert(wrapped)
-  time = time_of(() => if back.convert(styled) != wrapped { panic("{title} changed") })
-  keeps_pace(title, time, time_of(() => _ = there.convert(wrapped)))
+  time = best_time(() => if back.convert(styled) != wrapped { panic("{title} changed") })
+  keeps_pace(title, time, best_time(() => _ = there.convert(wrapped)), max_ratio)
 }
 
 // A list of a few values, each of which has `levels` of `start` and `end` around `middle`.
@@ -156,8 +137,8 @@ fn reads_listed_codes() -> Bool {
   document = json.encode(airports)
   listed = Converter.new(Schema.new(:list(:text_in(airports)), []), wrapper, untagged)
   plain = Converter.new(Schema.new(:list(:text), []), wrapper, untagged)
-  time = time_of(() => _ = listed.convert(document))
-  keeps_pace("listed codes", time, time_of(() => _ = plain.convert(document)))
+  time = best_time(() => _ = listed.convert(document))
+  keeps_pace("listed codes", time, best_time(() => _ = plain.convert(document)), max_ratio)
 }
 
 // A place in a schema for a choice of codes, and what's written around a code when it's wrapped.
@@ -196,10 +177,7 @@ fn convert_codes(place: Place, tagging: Tagging?, count: Size) {
   schema = place.schema(if tagging is none { :text_in(names) } else { :named("Code") }, count)
   style = Style { ..untagged, overrides: Map.of_pairs([("Code", tagging else Tagging.wrapper)]) }
   document = "[{names.map(name => "{place.start}{json.quote(name)}{place.end}").join(",")}]"
-  converter = Converter.new(schema, wrapper, style)
-  if converter.reversed().convert(converter.convert(document)) != document {
-    panic("codes changed")
-  }
+  round_trip("codes", Converter.new(schema, wrapper, style), document)
 }
 
 // Times one long choice of codes against many short ones.
@@ -207,8 +185,9 @@ fn takes_many_codes(place: Place, tagging: Tagging?) -> Bool {
   few = 20
   keeps_pace(
     "{tagging.map(each => "{each} cases") else "strings"}, {place.name}",
-    time_of(() => convert_codes(place, tagging, choices)),
-    time_of(() => for _ in 0..choices / few { convert_codes(place, tagging, few) }),
+    best_time(() => convert_codes(place, tagging, choices)),
+    best_time(() => for _ in 0..choices / few { convert_codes(place, tagging, few) }),
+    max_ratio,
   )
 }
 
@@ -232,19 +211,20 @@ fn takes_many_old_tags(place: Place, tagging: Tagging) -> Bool {
   few = 20
   keeps_pace(
     "{tagging} old tags, {place.name}",
-    time_of(() => convert_old_tags(place, tagging, choices)),
-    time_of(() => for _ in 0..choices / few { convert_old_tags(place, tagging, few) }),
+    best_time(() => convert_old_tags(place, tagging, choices)),
+    best_time(() => for _ in 0..choices / few { convert_old_tags(place, tagging, few) }),
+    max_ratio,
   )
 }
 
 // Times rejecting a document against converting a valid one of about the same size.
 fn rejects_like_valid(title: Str, converter: Converter, invalid: Str, valid: Str) -> Bool {
-  time = time_of(() => {
+  time = best_time(() => {
     _ = converter.convert(invalid) catch _ { return }
     panic("{title} wasn't rejected")
   })
 
-  keeps_pace(title, time, time_of(() => _ = converter.convert(valid)))
+  keeps_pace(title, time, best_time(() => _ = converter.convert(valid)), max_ratio)
 }
 
 fn rejects_under_long_names() -> Bool {
@@ -305,15 +285,10 @@ fn shares_like_records(title: Str, tagging: Tagging, fields: List<Field>, record
   )
   keeps_pace(
     "{title}, {tagging}",
-    time_of(() => round_trip(sharing, records)),
-    time_of(() => round_trip(plain, records)),
+    best_time(() => round_trip(title, sharing, records)),
+    best_time(() => round_trip(title, plain, records)),
+    max_ratio,
   )
-}
-
-fn round_trip(converter: Converter, document: Str) {
-  if converter.reversed().convert(converter.convert(document)) != document {
-    panic("a document changed")
-  }
 }
 
 fn shares_deep_and_wide(tagging: Tagging) -> List<Bool> {
@@ -373,5 +348,5 @@ fn main() -> u8 {
     }
   }
 
-  if results.has(false) { 1 } else { 0 }
+  exit_code(results)
 }
