@@ -1,3 +1,35 @@
+// The styles, schemas and helpers that several files of tests use.
 import json { Tree }
+import ./variants { Case, Converter, Definition, Field, Schema, Style }
+
+pub const wrapper = Style { tagging: :wrapper }
+pub const inner = Style { tagging: :inner("type") }
+pub const side_by_side = Style { tagging: :side_by_side("t", "c") }
+pub const type_and_data = Style { tagging: :side_by_side("type", "data") }
+pub const untagged = Style { tagging: :untagged }
+
+pub const id_and_at: List<Field> = [:required("id", :text), :optional("at", :integer)]
+
+// A variant whose cases share an `id` and an optional `at`. It's a `paid` with an `amount`, or a
+// bare `ping`. A test can give it more shared fields, more fields for `paid` and more cases.
+pub fn event(
+  shared: List<Field> = [],
+  paid: List<Field> = [],
+  cases: List<Case> = [],
+) -> Definition {
+  payment = Case.holding("paid", :record([Field.required("amount", :number)] + paid))
+  :variant_sharing("Event", id_and_at + shared, [payment, Case.bare("ping")] + cases)
+}
+
+pub fn with_old_tags(take style: Style, variant: Str, case: Str, tags: List<Text>) -> Style {
+  style.old_tags[(variant, case)] = tags
+  style
+}
+
+// Returns the words that a document is rejected with.
+pub fn complaint(schema: Schema, source: Style, document: Str) -> Text {
+  _ = Converter.new(schema, source, wrapper).convert(document) catch e { return "{e}" }
+  "none"
+}
 
 pub fn tree(text: Str) -> Tree { Tree.read_json(text) else panic("a test's JSON is valid") }

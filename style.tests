@@ -1,8 +1,5 @@
-import ./helpers { tree }
+import ./helpers { event, id_and_at, inner, tree, type_and_data, untagged, with_old_tags, wrapper }
 import ./schema { Case, Definition, Field, Shape }
-
-const inner = Style { tagging: :inner("type") }
-const untagged = Style { tagging: :untagged }
 
 // Tries a style on a variant V with these cases.
 fn try_style(style: Style, cases: List<Case>, others: List<Definition> = []) {
@@ -164,19 +161,16 @@ test "a null is found at the end of a long chain of variants" {
   try_style(untagged, cases, links_to(:text))
 }
 
-const wrapper = Style { tagging: :wrapper }
-const side_by_side = Style { tagging: :side_by_side("type", "data") }
-const id_and_at: List<Field> = [:required("id", :text), :optional("at", :integer)]
-
-// Tries a style on the ticket's Event, with more fields for `paid` and more cases.
+// Tries a style on a list of nullable Events, with more fields for `paid` and more cases.
 fn try_event(style: Style, fields: List<Field> = [], more: List<Case> = []) {
-  paid = Case.holding("paid", :record([Field.required("amount", :number)] + fields))
-  event = Definition.variant_sharing("Event", id_and_at, [paid, Case.bare("ping")] + more)
-  _ = Layout.new(Schema.new(:list(:nullable(:named("Event"))), [event]), style)
+  _ = Layout.new(
+    Schema.new(:list(:nullable(:named("Event"))), [event(paid: fields, cases: more)]),
+    style,
+  )
 }
 
 test "a variant with shared fields may be nullable in any style" {
-  try_event(each(wrapper, inner, side_by_side, untagged))
+  try_event(each(wrapper, inner, type_and_data, untagged))
 }
 
 test "a shared field can't have the name of the tag field or the contents field" {
@@ -193,7 +187,7 @@ test "a shared field can't have the name of the tag field or the contents field"
 test "a shared field can have the name of a case's tag, except under a wrapper" {
   tags: Map<(Text, Text), Text> = Map.of_pairs([(("Event", "paid"), "id")])
   expect try_event(Style { ..wrapper, tags }) fails Refusal.shared_is_tag("Event", "paid", "id")
-  try_event(Style { ..each(inner, side_by_side, untagged), tags })
+  try_event(Style { ..each(inner, type_and_data, untagged), tags })
 
   expect try_event(wrapper, more: [:bare("at")]) fails Refusal.shared_is_tag("Event", "at", "at")
   try_event(Style { ..wrapper, tags: Map.of_pairs([(("Event", "at"), "At")]) }, more: [:bare("at")])
@@ -206,7 +200,7 @@ test "a case's field can have a shared field's name only if they're in different
     "paid",
     "id",
   )
-  try_event(each(wrapper, side_by_side), [own])
+  try_event(each(wrapper, type_and_data), [own])
 }
 
 test "unlisted fields clash with each shared field that isn't ruled absent" {
@@ -221,7 +215,7 @@ test "untagged cases overlap as whole objects, with their required shared fields
   note = Case.holding("note", :record([:optional("memo", :text)]))
   expect try_event(untagged, more: [note]) fails Refusal(refusal)
     and refusal == Refusal.overlap("Event", "ping", "note", tree(`{"id":""}`))
-  try_event(each(wrapper, inner, side_by_side), more: [note])
+  try_event(each(wrapper, inner, type_and_data), more: [note])
 
   refund = Case.holding("refund", :record([:required("amount", :integer)]))
   expect try_event(untagged, more: [refund]) fails Refusal(refusal)
@@ -249,7 +243,7 @@ test "a case needs an object if it's written among the shared fields" {
   note = Case.holding("note", each(Shape.text, :anything, :nullable(:record([]))))
   expect try_event(inner, more: [note]) fails Refusal.not_an_object("Event", "note")
   expect try_event(untagged, more: [note]) fails Refusal.shared_needs_object("Event", "note")
-  try_event(each(wrapper, side_by_side), more: [note])
+  try_event(each(wrapper, type_and_data), more: [note])
 }
 
 test "a held variant's tag and shared fields clash with its holder's, even if it has no value" {
@@ -273,9 +267,9 @@ test "a held variant's tag and shared fields clash with its holder's, even if it
   )
 }
 
-fn with_tags(message: Str, event: Str) -> Style {
+fn with_tags(outer: Str, held: Str) -> Style {
   overrides: Map<Text, Tagging> =
-    Map.of_pairs([("Message", Tagging.inner(message)), ("Event", Tagging.inner(event))])
+    Map.of_pairs([("Message", Tagging.inner(outer)), ("Event", Tagging.inner(held))])
   Style { ..untagged, overrides }
 }
 
@@ -283,7 +277,7 @@ test "a variant can't hold itself in the object that has its shared fields" {
   others: List<Case> = each([], [Case.bare("end")])
   again = Definition.variant_sharing("W", id_and_at, [Case.holding("again", :named("W"))] + others)
   expect try_style(untagged, [], [again]) fails Refusal.shared_is_field("W", "again", "id")
-  try_style(each(wrapper, side_by_side), [], [again])
+  try_style(each(wrapper, type_and_data), [], [again])
 }
 
 test "a refusal over a shared field names the variant, the case and the field" {
@@ -320,15 +314,11 @@ test "a refusal over a name, a tag or null says what's wrong" {
   expect Layout.new(schema, style) fails refusal and "{refusal}" == message
 }
 
-fn Style.with_old(take self, variant: Str, case: Str, tags: List<Text>) -> Style {
-  @old_tags[(variant, case)] = tags
-  self
-}
-
 test "an old tag can't be another case's tag, current or old, unless they're untagged" {
   cases: List<Case> = [:bare("a"), :holding("b", :record([]))]
   (for_a, for_b, tag) = each(("b", "y", "b"), ("x", "a", "a"), ("x", "x", "x"))
-  style = each(wrapper, inner, side_by_side).with_old("V", "a", [for_a]).with_old("V", "b", [for_b])
+  partly = with_old_tags(each(wrapper, inner, type_and_data), "V", "a", [for_a])
+  style = with_old_tags(partly, "V", "b", [for_b])
   expect try_style(style, cases) fails Refusal(refusal)
     and refusal == Refusal.same_tag("V", "a", "b", tag)
   try_style(Style { ..style, tagging: :untagged }, cases)
@@ -336,20 +326,20 @@ test "an old tag can't be another case's tag, current or old, unless they're unt
 
 test "an old tag can be the name of a case that's been renamed" {
   renamed = Style { ..wrapper, tags: Map.of_pairs([(("V", "b"), "B")]) }
-  try_style(renamed.with_old("V", "a", ["b"]), [:bare("a"), :bare("b")])
+  try_style(with_old_tags(renamed, "V", "a", ["b"]), [:bare("a"), :bare("b")])
 }
 
 test "a shared field can have the name of an old tag, except under a wrapper" {
-  expect try_event(wrapper.with_old("Event", "paid", ["payed", "at"])) fails Refusal(refusal)
+  expect try_event(with_old_tags(wrapper, "Event", "paid", ["payed", "at"])) fails Refusal(refusal)
     and refusal == Refusal.shared_is_tag("Event", "paid", "at")
-  try_event(each(inner, side_by_side, untagged).with_old("Event", "paid", ["at"]))
+  try_event(with_old_tags(each(inner, type_and_data, untagged), "Event", "paid", ["at"]))
 }
 
 // Tries a style on an untagged V, whose case `a` holds a W and whose case `b` holds the rival.
 fn try_beside(tagging: Tagging, old_tags: List<Text>, rival: Shape) {
   style = Style { ..untagged, overrides: Map.of_pairs([("W", tagging)]) }
   try_style(
-    style.with_old("W", "open", old_tags),
+    with_old_tags(style, "W", "open", old_tags),
     [:holding("a", :named("W")), :holding("b", rival)],
     [:variant("W", [:bare("open")])],
   )
@@ -372,11 +362,11 @@ test "a held wrapper's old tag is in the way of an inner tag or a shared field" 
   held = Definition.variant("W", [:holding("x", :text)])
   cases = [Case.holding("a", :named("W"))]
   style = Style { ..inner, overrides: Map.of_pairs([("W", Tagging.wrapper)]) }
-  try_style(style.with_old("W", "x", ["id"]), cases, [held])
-  expect try_style(style.with_old("W", "x", ["type"]), cases, [held]) fails Refusal(refusal)
+  try_style(with_old_tags(style, "W", "x", ["id"]), cases, [held])
+  expect try_style(with_old_tags(style, "W", "x", ["type"]), cases, [held]) fails Refusal(refusal)
     and refusal == Refusal.tag_is_field("V", "a", "type")
 
   sharer = Definition.variant_sharing("Sharer", id_and_at, cases)
-  expect try_style(style.with_old("W", "x", ["id"]), [], [held, sharer]) fails Refusal(clash)
+  expect try_style(with_old_tags(style, "W", "x", ["id"]), [], [held, sharer]) fails Refusal(clash)
     and clash == Refusal.shared_is_field("Sharer", "a", "id")
 }

@@ -1,7 +1,6 @@
-const wrapper = Style { tagging: :wrapper }
-const inner = Style { tagging: :inner("type") }
-const side_by_side = Style { tagging: :side_by_side("t", "c") }
-const untagged = Style { tagging: :untagged }
+import ./helpers {
+  complaint, event, inner, side_by_side, type_and_data, untagged, with_old_tags, wrapper,
+}
 
 fn drawings() -> Schema {
   Schema.new(:list(:named("Figure")), [
@@ -35,11 +34,6 @@ const samples: List<(Style, Text)> = [
 
 fn convert(document: Str, source: Style, target: Style = wrapper) -> Text {
   Converter.new(drawings(), source, target).convert(document)
-}
-
-fn complaint(document: Str, source: Style) -> Text {
-  _ = convert(document, source) catch e { return "{e}" }
-  "none"
 }
 
 test "a drawing converts from any style to any other, and back" {
@@ -76,13 +70,14 @@ test "a bare case may have null for its contents" {
 test "a style can rename tags" {
   renamed = Style { ..inner, tags: Map.of_pairs([(("Figure", "blank"), "Empty")]) }
   expect convert(`["blank"]`, wrapper, renamed) == `[{"type":"Empty"}]`
-  expect complaint(`[{"type":"blank"}]`, renamed)
+  expect complaint(drawings(), renamed, `[{"type":"blank"}]`)
     == `"/0" has the tag "blank", which isn't a case of Figure`
 }
 
 test "a rejection's path has the tag as the document spells it" {
   renamed = Style { ..wrapper, tags: Map.of_pairs([(("Figure", "circle"), "Round")]) }
-  expect complaint(`[{"Round":{"radius":"1"}}]`, renamed) == `"/0/Round/radius" must be a number`
+  expect complaint(drawings(), renamed, `[{"Round":{"radius":"1"}}]`)
+    == `"/0/Round/radius" must be a number`
 }
 
 test "a refusal says which style it's about" {
@@ -115,17 +110,21 @@ test "of several problems with the styles, the source's first one is given" {
 }
 
 test "a document that doesn't fit is rejected, with the place in it" {
-  expect complaint("1", wrapper) == "the document must be an array"
-  expect complaint(`["circle"]`, wrapper) == `"/0" must have contents for Figure.circle`
-  expect complaint(`[{"circle":{}}]`, wrapper) == `"/0/circle" must have the field "radius"`
-  expect complaint(`[{"line":{"to":[1]}}]`, wrapper) == `"/0/line/to" must have 2 items`
-  expect complaint(`[{"line":{"to":[1,2,3]}}]`, wrapper) == `"/0/line/to/2" isn't allowed`
-  expect complaint(`[{"t":"line","c":{"to":[1,2.5]}}]`, side_by_side)
+  expect complaint(drawings(), wrapper, "1") == "the document must be an array"
+  expect complaint(drawings(), wrapper, `["circle"]`) == `"/0" must have contents for Figure.circle`
+  expect complaint(drawings(), wrapper, `[{"circle":{}}]`)
+    == `"/0/circle" must have the field "radius"`
+  expect complaint(drawings(), wrapper, `[{"line":{"to":[1]}}]`) == `"/0/line/to" must have 2 items`
+  expect complaint(drawings(), wrapper, `[{"line":{"to":[1,2,3]}}]`)
+    == `"/0/line/to/2" isn't allowed`
+  expect complaint(drawings(), side_by_side, `[{"t":"line","c":{"to":[1,2.5]}}]`)
     == `"/0/c/to/1" must be an integer`
-  expect complaint(`[{"type":"circle","radius":1,"a/~":2}]`, inner) == `"/0/a~1~0" isn't allowed`
-  expect complaint(`[{"type":"blank","x":1}]`, inner)
+  expect complaint(drawings(), inner, `[{"type":"circle","radius":1,"a/~":2}]`)
+    == `"/0/a~1~0" isn't allowed`
+  expect complaint(drawings(), inner, `[{"type":"blank","x":1}]`)
     == `"/0" must have no contents for Figure.blank, but has the field "x"`
-  expect complaint(`["blank"]`, inner) == `"/0" must be an object with a tag in "type", for Figure`
+  expect complaint(drawings(), inner, `["blank"]`)
+    == `"/0" must be an object with a tag in "type", for Figure`
 }
 
 test "a string that isn't listed is rejected, with those that are" {
@@ -141,7 +140,7 @@ test "text that a JSON parser would read with a loss is rejected" {
     ..,
   }
 
-  expect complaint(`[{"circle":{"radius":1,"note":"\ud83d"}}]`, wrapper)
+  expect complaint(drawings(), wrapper, `[{"circle":{"radius":1,"note":"\ud83d"}}]`)
     == "the document has half a surrogate pair, at byte 31"
 }
 
@@ -208,9 +207,9 @@ test "text with a repeated key or half a pair never panics, whichever byte is da
 }
 
 test "an untagged value is rejected at the place in its case, if only one case is possible" {
-  expect complaint(`[{"radius":"1"}]`, untagged)
+  expect complaint(drawings(), untagged, `[{"radius":"1"}]`)
     == `"/0/radius" must be a number, assuming that the untagged value is Figure.circle`
-  expect complaint(`[{"side":1}]`, untagged) == `"/0" fits no case of Figure`
+  expect complaint(drawings(), untagged, `[{"side":1}]`) == `"/0" fits no case of Figure`
 }
 
 fn measures() -> Definition {
@@ -423,15 +422,8 @@ test "an untagged variant that only holds itself is rejected where it's needed" 
   }
 }
 
-const type_and_data = Style { tagging: :side_by_side("type", "data") }
-
-// The ticket's Event, with more shared fields and more fields for `paid`.
-fn event(shared: List<Field> = [], paid: List<Field> = []) -> Definition {
-  :variant_sharing(
-    "Event",
-    [Field.required("id", :text), Field.optional("at", :integer)] + shared,
-    [:holding("paid", :record([Field.required("amount", :number)] + paid)), :bare("ping")],
-  )
+fn event_log() -> Schema {
+  Schema.new(:list(:named("Event")), [event(paid: [:optional("note", :text)])])
 }
 
 fn events(source: Style, target: Style, root: Shape = :named("Event")) -> Converter {
@@ -509,17 +501,11 @@ test "an event that doesn't fit is rejected, with the place in it" {
     and e == Mismatch { path, reason }
 }
 
-fn complaint_about_events(source: Style, document: Str) -> Text {
-  schema = Schema.new(:list(:named("Event")), [event(paid: [:optional("note", :text)])])
-  _ = Converter.new(schema, source, wrapper).convert(document) catch e { return "{e}" }
-  "none"
-}
-
 test "a repeated key is named, and it and half a surrogate pair are placed by their bytes" {
   start = `[{"id":"e1","type":"ping"},{"id":"e2","type":"paid","data":{"amount":5,`
-  expect complaint_about_events(type_and_data, start + `"amount":6}}]`)
+  expect complaint(event_log(), type_and_data, start + `"amount":6}}]`)
     == "has a duplicate key in an object: amount, at byte 71"
-  expect complaint_about_events(type_and_data, start + `"note":"\ud83d"}}]`)
+  expect complaint(event_log(), type_and_data, start + `"note":"\ud83d"}}]`)
     == "the document has half a surrogate pair, at byte 79"
 }
 
@@ -542,7 +528,7 @@ test "a stray field is named" {
     ),
   )
 
-  expect complaint_about_events(source, document)
+  expect complaint(event_log(), source, document)
     == `"/0" ` + problem + `, but has the field "traceparent"`
 }
 
@@ -637,14 +623,14 @@ fn statuses(source: Style, target: Style, root: Shape = :named("Status")) -> Con
   Converter.new(Schema.new(root, [status()]), source, target)
 }
 
-fn with_old_tags(take style: Style, for_open: List<Text> = ["new"]) -> Style {
-  style.old_tags[("Status", "cancelled")] = ["canceled", "void"]
-  style.old_tags[("Status", "open")] = for_open
-  style
+// The style, with old tags for both of Status's cases.
+fn respelled(style: Style, for_open: List<Text> = ["new"]) -> Style {
+  partly = with_old_tags(style, "Status", "cancelled", ["canceled", "void"])
+  with_old_tags(partly, "Status", "open", for_open)
 }
 
 test "old tags are read as their cases, which come back with their current tags" {
-  converter = statuses(with_old_tags(wrapper), inner, :list(:named("Status")))
+  converter = statuses(respelled(wrapper), inner, :list(:named("Status")))
   before = `[{"canceled":{"reason":"void"}},{"void":{"reason":"x"}},"new",{"new":null},"open"]`
   after = `[{"type":"cancelled","reason":"void"},{"type":"cancelled","reason":"x"},`
     + `{"type":"open"},{"type":"open"},{"type":"open"}]`
@@ -654,7 +640,7 @@ test "old tags are read as their cases, which come back with their current tags"
 }
 
 test "converting from a style to itself updates the old tags that match exactly" {
-  converter = statuses(with_old_tags(inner), with_old_tags(inner))
+  converter = statuses(respelled(inner), respelled(inner))
   expect converter.convert(`{"reason":"x","type":"void"}`) == `{"type":"cancelled","reason":"x"}`
   expect converter.convert(`{"type":"Void","reason":"x"}`) fails Mismatch(e)
     and e == Mismatch { reason: `has the tag "Void", which isn't a case of Status` }
@@ -662,7 +648,7 @@ test "converting from a style to itself updates the old tags that match exactly"
 
 test "old tags are read beside shared fields" {
   schema = Schema.new(:named("Status"), [status([:required("id", :text)])])
-  converter = Converter.new(schema, with_old_tags(type_and_data), with_old_tags(wrapper))
+  converter = Converter.new(schema, respelled(type_and_data), respelled(wrapper))
   expect converter.convert(`{"id":"e1","type":"canceled","data":{"reason":"x"}}`)
     == `{"id":"e1","cancelled":{"reason":"x"}}`
   expect converter.reversed().convert(`{"new":null,"id":"e2"}`) == `{"type":"open","id":"e2"}`
@@ -680,12 +666,12 @@ test "a rejection's path has an old tag as the document spells it" {
     ),
   )
 
-  expect statuses(with_old_tags(wrapper), inner).convert(document) fails Mismatch(e)
+  expect statuses(respelled(wrapper), inner).convert(document) fails Mismatch(e)
     and e == Mismatch { path, reason }
 }
 
 test "the target's old tags are read only on the way back" {
-  converter = statuses(wrapper, with_old_tags(inner))
+  converter = statuses(wrapper, respelled(inner))
   expect converter.convert(`"new"`) fails Mismatch(e)
     and e == Mismatch { reason: `has the tag "new", which isn't a case of Status` }
   expect converter.reversed().convert(`{"type":"new"}`) == `"open"`
@@ -693,7 +679,7 @@ test "the target's old tags are read only on the way back" {
 
 test "a renamed case keeps its old tags, and its name isn't one of them" {
   renamed = Style { ..wrapper, tags: Map.of_pairs([(("Status", "open"), "OPEN")]) }
-  converter = statuses(with_old_tags(renamed), inner)
+  converter = statuses(respelled(renamed), inner)
   expect converter.convert(each(`"new"`, `"OPEN"`)) == `{"type":"open"}`
   expect converter.reversed().convert(`{"type":"open"}`) == `"OPEN"`
   expect converter.convert(`"open"`) fails Mismatch(e)
@@ -701,7 +687,7 @@ test "a renamed case keeps its old tags, and its name isn't one of them" {
 }
 
 test "a case may list an old tag twice, or list its current tag" {
-  converter = statuses(with_old_tags(wrapper, ["new", "new", "open"]), with_old_tags(untagged))
+  converter = statuses(respelled(wrapper, ["new", "new", "open"]), respelled(untagged))
   expect converter.convert(`"new"`) == "null"
   expect converter.convert(`{"void":{"reason":"x"}}`) == `{"reason":"x"}`
   expect converter.reversed().convert(`"new"`) fails Mismatch(e)
@@ -727,7 +713,7 @@ test "a string or a field that's spelled like an old tag stays as it is" {
     :others(:anything),
   ])
 
-  expect statuses(with_old_tags(wrapper), with_old_tags(wrapper), root)
+  expect statuses(respelled(wrapper), respelled(wrapper), root)
       .convert(`{"void":"new","new":"new","canceled":{"void":{"reason":"new"}}}`)
     == `{"void":"open","new":"new","canceled":{"void":{"reason":"new"}}}`
 }
@@ -750,7 +736,7 @@ test "an old tag tells which untagged case holds it, and belongs to its own vari
     ),
   )
 
-  var source = with_old_tags(Style { tagging })
+  var source = respelled(Style { tagging })
   source.overrides["Update"] = :untagged
   source.old_tags[("Door", "open")] = ["ajar"]
   converter = Converter.new(schema, source, wrapper)
