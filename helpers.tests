@@ -8,6 +8,17 @@ pub const side_by_side = Style { tagging: :side_by_side("t", "c") }
 pub const type_and_data = Style { tagging: :side_by_side("type", "data") }
 pub const untagged = Style { tagging: :untagged }
 
+pub fn drawings() -> Schema {
+  Schema.new(:list(:named("Figure")), [
+    :variant("Figure", [
+      :holding("circle", :record([:required("radius", :number), :optional("note", :anything)])),
+      :holding("line", :record([:required("to", :tuple([:integer, :integer]))])),
+      :holding("group", :record([:required("parts", :record([:others(:named("Figure"))]))])),
+      :bare("blank"),
+    ]),
+  ])
+}
+
 pub const id_and_at: List<Field> = [:required("id", :text), :optional("at", :integer)]
 
 // A variant whose cases share an `id` and an optional `at`. It's a `paid` with an `amount`, or a
@@ -19,6 +30,10 @@ pub fn event(
 ) -> Definition {
   payment = Case.holding("paid", :record([Field.required("amount", :number)] + paid))
   :variant_sharing("Event", id_and_at + shared, [payment, Case.bare("ping")] + cases)
+}
+
+pub fn event_log() -> Schema {
+  Schema.new(:list(:named("Event")), [event(paid: [:optional("note", :text)])])
 }
 
 pub fn with_old_tags(take style: Style, variant: Str, case: Str, tags: List<Text>) -> Style {

@@ -1,16 +1,6 @@
 import ./helpers {
-  complaint, event, inner, side_by_side, type_and_data, untagged, with_old_tags, wrapper,
-}
-
-fn drawings() -> Schema {
-  Schema.new(:list(:named("Figure")), [
-    :variant("Figure", [
-      :holding("circle", :record([:required("radius", :number), :optional("note", :anything)])),
-      :holding("line", :record([:required("to", :tuple([:integer, :integer]))])),
-      :holding("group", :record([:required("parts", :record([:others(:named("Figure"))]))])),
-      :bare("blank"),
-    ]),
-  ])
+  complaint, drawings, event, event_log, inner, side_by_side, type_and_data, untagged,
+  with_old_tags, wrapper,
 }
 
 // The same drawing in each style.
@@ -134,78 +124,6 @@ test "a string that isn't listed is rejected, with those that are" {
   expect converter.convert(`"of"`) fails Mismatch(e) and e.reason == reason
 }
 
-test "text that a JSON parser would read with a loss is rejected" {
-  expect convert(`[{"type":"line","type":"blank"}]`, inner) fails json.Error {
-    cause: :duplicate_name,
-    ..,
-  }
-
-  expect complaint(drawings(), wrapper, `[{"circle":{"radius":1,"note":"\ud83d"}}]`)
-    == "the document has half a surrogate pair, at byte 31"
-}
-
-test "a syntax error comes before a repeated key, then half a pair, and then a mismatch" {
-  (document, message) = each(
-    (`[{"a":1,"a":2},]`, "must be JSON, but has a syntax error at byte 15"),
-    (`["\ud83d",{"a":1,"a":2}]`, "has a duplicate key in an object: a, at byte 17"),
-    (`[true,"\ud83d"]`, "the document has half a surrogate pair, at byte 7"),
-  )
-
-  converter = Converter.new(Schema.new(:list(:integer), []), wrapper, inner)
-  expect converter.convert(document) fails e and "{e}" == message
-}
-
-fn pass_on(document: [u8]) -> Text {
-  Converter.new(Schema.new(:anything, []), wrapper, inner).convert(document)
-}
-
-// Strings that look like keys, braces or half a pair, for a careless reader to trip on.
-const decoys =
-  `["\"","\\","}","{","a\":","\\ud83d","\ud83d\ude00","\ufffd",{"a":{"a":1},"b":"b"},{"a":1}]`
-
-test "a repeated key is found wherever it is, and however it's spelled" (
-  sample: json.Sample,
-  name: Text,
-) {
-  (first, again, shown) = each(
-    (json.quote(name), json.quote(name), name),
-    (`"a"`, `"\u0061"`, "a"),
-    (`"\ud83d"`, `"\ud83e"`, "\u{fffd}"),
-  )
-
-  other = "[{decoys},{sample.tree().json()}]"
-  start = each("", "\u{feff} ") + "[{other},\{{first}:{other},\n"
-  reason: LogLine = "has a duplicate key in an object: {shown}, at byte {start.size}"
-  expect pass_on("{start}{again}{each("", " \t\r\n")}:{other},{again}:1}]") fails json.Error(e)
-    and e.cause is :duplicate_name
-    and e.offset == start.size
-    and "{e.reason}" == "{reason}"
-}
-
-test "half a surrogate pair is found wherever it is" (sample: json.Sample, text: Text) {
-  half =
-    each(`\ud83d`, `\uDE00`, `\ud83d\u0061`, `\ud83d\ud83d\ude00`, `\ude00\ud83d`, `\ud83d\\ude00`)
-  (opening, closing) = each(("", ""), (`{"a":`, "}"), ("\{", ":1}"))
-  unclosed = json.quote(text).trim_suffix("\"") + each("", `\\`, `\ud83d\ude00`)
-  start = each("", "\u{feff} ") + "[{decoys},{sample.tree().json()},{opening}{unclosed}"
-  expect pass_on("{start}{half}\"{closing}]") fails Mismatch(e)
-    and e == Mismatch { reason: "has half a surrogate pair, at byte {start.size}" }
-}
-
-// Finding a place relies on the parser to have refused any text that isn't JSON.
-test "text with a repeated key or half a pair never panics, whichever byte is damaged" {
-  var document =
-    copy each(`[{"b\u00e9":"\"é","a":[1],"a":2},"\\"]`, `{"\u00e9":"\ud83d\ude00\ud83d"}`).bytes
-  at = each(0..document.size)
-  match each(0..3) {
-    0 => document[at] = each(u8('"'), '\\', '{', '}', ':', 'u', 0xff)
-    1 => _ = document.remove(at)
-    else => document.truncate(at)
-  }
-
-  expect (pass_on(document) catch _ { "rejected" }).size > 0
-}
-
 test "an untagged value is rejected at the place in its case, if only one case is possible" {
   expect complaint(drawings(), untagged, `[{"radius":"1"}]`)
     == `"/0/radius" must be a number, assuming that the untagged value is Figure.circle`
@@ -274,136 +192,6 @@ test "variants in one document can be tagged in different ways" {
   expect converter.convert(before) == after and converter.reversed().convert(after) == before
 }
 
-// Two cases that are told apart only by what comes after a nested value.
-fn chains() -> Schema {
-  Schema.new(:named("Chain"), [
-    :variant("Chain", [
-      :bare("end"),
-      :holding("a", :tuple([:named("Chain"), :integer])),
-      :holding("b", :tuple([:named("Chain"), :text])),
-    ]),
-  ])
-}
-
-const too_nested = Mismatch { reason: "has shapes nested over 4096 deep" }
-
-fn chain(links: Size) -> Text { "[".repeat(links) + "null" + `,""]`.repeat(links) }
-
-test "nested untagged values are read without backtracking, as deep as the limit" {
-  converter = Converter.new(chains(), untagged, wrapper)
-  wrapped = converter.convert(chain(2047))
-  expect wrapped == `{"b":[`.repeat(2047) + `"end"` + `,""]}`.repeat(2047)
-  expect converter.reversed().convert(wrapped) == chain(2047)
-  expect converter.convert(chain(2048)) fails Mismatch {
-    reason: "has shapes nested over 4096 deep",
-    ..,
-  }
-}
-
-test "the limit on nesting is the same in every style, so what's converted can come back" {
-  schema = Schema.new(:named("Chain"), [
-    :variant("Chain", [
-      :bare("end"),
-      :holding("link", :record([:required("to", :named("Chain"))])),
-    ]),
-  ])
-
-  (style, start, end, close) = each(
-    (wrapper, `{"link":{"to":`, `"end"`, "}}"),
-    (inner, `{"type":"link","to":`, `{"type":"end"}`, "}"),
-    (side_by_side, `{"t":"link","c":{"to":`, `{"t":"end"}`, "}}"),
-    (untagged, `{"to":`, "null", "}"),
-  )
-
-  converter = Converter.new(schema, style, each(wrapper, inner, side_by_side, untagged))
-  longest = start.repeat(2047) + end + close.repeat(2047)
-  expect converter.reversed().convert(converter.convert(longest)) == longest
-  expect converter.convert(start + longest + close) fails Mismatch(e) and e == too_nested
-}
-
-test "untagged cases that differ only at the bottom of the deepest JSON don't overflow the stack" {
-  schema = Schema.new(:named("Top"), [
-    :variant("Top", [:holding("a", :named("A")), :holding("b", :named("B"))]),
-    :variant("A", [:holding("end", :integer), :holding("more", :tuple([:named("A")]))]),
-    :variant("B", [:holding("end", :text), :holding("more", :tuple([:named("B")]))]),
-  ])
-
-  converter = Converter.new(schema, untagged, wrapper)
-  expect converter.convert(`[""]`) == `{"b":{"more":[{"end":""}]}}`
-  deepest = "[".repeat(10_000) + "1" + "]".repeat(10_000)
-  expect converter.convert(deepest) fails Mismatch {
-    reason: "has shapes nested over 4096 deep",
-    ..,
-  }
-}
-
-test "a result that would be too deep to convert back is rejected" {
-  schema = Schema.new(:named("Box"), [:variant("Box", [:holding("box", :anything)])])
-  converter = Converter.new(schema, untagged, wrapper)
-  deep = "[".repeat(9999) + "]".repeat(9999)
-  expect converter.reversed().convert(converter.convert(deep)) == deep
-  expect converter.convert("[{deep}]") fails Mismatch { .. }
-}
-
-test "a tree that's too deep is rejected, even if its result wouldn't be" {
-  schema = Schema.new(:named("Box"), [:variant("Box", [:holding("box", :anything)])])
-  var deep = Tree.null
-  for _ in 0..10_000 { deep = :list([deep]) }
-  boxed = json.from_members([("box", deep)])
-  expect Converter.new(schema, wrapper, untagged).convert_tree(boxed) fails e
-    and e
-      == Mismatch { reason: "must be under 1 GiB and at most 10000 levels deep, in both styles" }
-}
-
-test "a caller's limit on depth holds for levels in both styles and for shapes, both ways" {
-  schema = Schema.new(:named("Box"), [
-    :variant("Box", [
-      :holding("box", :record([:others(:anything)])),
-      :holding("row", :list(:named("Box"))),
-    ]),
-  ])
-
-  wrap = Converter.new(schema, untagged, wrapper, max_depth: 4)
-  expect wrap.convert(`{"a":[[]]}`) == `{"box":{"a":[[]]}}`
-  expect wrap.reversed().convert(`{"box":{"a":[[]]}}`) == `{"a":[[]]}`
-  expect wrap.convert(`{"a":[[[]]]}`) fails Mismatch(e)
-    and e.reason == "must be under 1 GiB and at most 4 levels deep, in both styles"
-  expect wrap.reversed().convert(`{"box":{"a":[[[]]]}}`) fails json.Error { cause: :too_deep, .. }
-  expect wrap.convert("[[]]") == `{"row":[{"row":[]}]}`
-  expect wrap.convert("[[[]]]") fails Mismatch(e) and e.reason == "has shapes nested over 4 deep"
-}
-
-test "the lowest limits count a list as one level, and each of its items as a shape" {
-  schema = Schema.new(:list(:integer), [])
-  expect Converter.new(schema, wrapper, inner, max_depth: 2).convert("[1]") == "[1]"
-
-  flat = Converter.new(schema, wrapper, inner, max_depth: 1)
-  expect flat.convert("[]") == "[]"
-  expect flat.convert("[1]") fails Mismatch(e)
-    and "{e}" == "the document has shapes nested over 1 deep"
-  expect Converter.new(schema, wrapper, inner, max_depth: 0).convert("[]") fails json.Error {
-    cause: :too_deep,
-    ..,
-  }
-}
-
-fn thread(replies: Size) -> Text { `{"to":`.repeat(replies) + "null" + "}".repeat(replies) }
-
-test "a caller's limit of over 4,096 lowers only the limit on levels" {
-  schema = Schema.new(:named("Message"), [
-    :variant("Message", [
-      :bare("post"),
-      :holding("reply", :record([:required("to", :named("Message"))])),
-    ]),
-  ])
-
-  converter = Converter.new(schema, untagged, wrapper, max_depth: 5000)
-  expect converter.reversed().convert(converter.convert(thread(2047))) == thread(2047)
-  expect converter.convert(thread(2048)) fails Mismatch(e)
-    and "{e}" == "the document has shapes nested over 4096 deep"
-  expect converter.convert(thread(5001)) fails json.Error { cause: :too_deep, .. }
-}
-
 test "a variant with no finite value is accepted, but fits no document" {
   cases: List<Case> = each([], [Case.holding("again", :named("Never"))])
   schema = Schema.new(:list(:named("Never")), [:variant("Never", cases)])
@@ -420,10 +208,6 @@ test "an untagged variant that only holds itself is rejected where it's needed" 
     path: "/0",
     reason: "fits no case of Never",
   }
-}
-
-fn event_log() -> Schema {
-  Schema.new(:list(:named("Event")), [event(paid: [:optional("note", :text)])])
 }
 
 fn events(source: Style, target: Style, root: Shape = :named("Event")) -> Converter {
@@ -501,14 +285,6 @@ test "an event that doesn't fit is rejected, with the place in it" {
     and e == Mismatch { path, reason }
 }
 
-test "a repeated key is named, and it and half a surrogate pair are placed by their bytes" {
-  start = `[{"id":"e1","type":"ping"},{"id":"e2","type":"paid","data":{"amount":5,`
-  expect complaint(event_log(), type_and_data, start + `"amount":6}}]`)
-    == "has a duplicate key in an object: amount, at byte 71"
-  expect complaint(event_log(), type_and_data, start + `"note":"\ud83d"}}]`)
-    == "the document has half a surrogate pair, at byte 79"
-}
-
 test "a stray field is named" {
   (source, document, problem) = each(
     (
@@ -584,32 +360,6 @@ test "two variants can have their tags and their shared fields in one object" {
   before = `{"seq":1,"event":{"id":"e1","ping":null}}`
   expect converter.convert(before) == `{"kind":"event","seq":1,"type":"ping","id":"e1"}`
   expect converter.reversed().convert(`{"id":"e1","type":"ping","seq":1,"kind":"event"}`) == before
-}
-
-test "variants nest through a shared field as deep as the limit, in every style" {
-  schema = Schema.new(:named("Chain"), [
-    :variant_sharing("Chain", [:optional("to", :named("Chain"))], [:bare("link")]),
-  ])
-
-  converter = Converter.new(schema, untagged, each(wrapper, inner, side_by_side, untagged))
-  longest = `{"to":`.repeat(4095) + `{}` + "}".repeat(4095)
-  expect converter.reversed().convert(converter.convert(longest)) == longest
-  expect converter.convert(`{"to":` + longest + "}") fails Mismatch(e) and e == too_nested
-}
-
-test "variants with shared fields nest through their cases as deep as the limit" {
-  schema = Schema.new(:named("Chain"), [
-    :variant_sharing(
-      "Chain",
-      [:optional("id", :text)],
-      [:holding("to", :named("Chain")), :bare("end")],
-    ),
-  ])
-
-  converter = Converter.new(schema, wrapper, side_by_side)
-  longest = `{"to":`.repeat(4095) + `{"end":null}` + "}".repeat(4095)
-  expect converter.reversed().convert(converter.convert(longest)) == longest
-  expect converter.convert(`{"to":` + longest + "}") fails Mismatch(e) and e == too_nested
 }
 
 fn status(shared: List<Field> = []) -> Definition {
