@@ -8,6 +8,10 @@ pub const side_by_side = Style { tagging: :side_by_side("t", "c") }
 pub const type_and_data = Style { tagging: :side_by_side("type", "data") }
 pub const untagged = Style { tagging: :untagged }
 
+pub fn text_or_bare() -> Schema {
+  Schema.new(:named("V"), [:variant("V", [:holding("a", :text), :bare("b")])])
+}
+
 pub fn drawings() -> Schema {
   Schema.new(:list(:named("Figure")), [
     :variant("Figure", [
@@ -36,9 +40,22 @@ pub fn event_log() -> Schema {
   Schema.new(:list(:named("Event")), [event(paid: [:optional("note", :text)])])
 }
 
+pub fn status(shared: List<Field> = []) -> Definition {
+  :variant_sharing("Status", shared, [
+    :holding("cancelled", :record([:required("reason", :text)])),
+    :bare("open"),
+  ])
+}
+
 pub fn with_old_tags(take style: Style, variant: Str, case: Str, tags: List<Text>) -> Style {
   style.old_tags[(variant, case)] = tags
   style
+}
+
+// The style, with old tags for both of Status's cases.
+pub fn respelled(style: Style, for_open: List<Text> = ["new"]) -> Style {
+  partly = with_old_tags(style, "Status", "cancelled", ["canceled", "void"])
+  with_old_tags(partly, "Status", "open", for_open)
 }
 
 // Returns the words that a document is rejected with.

@@ -1,4 +1,6 @@
-import ./helpers { event, id_and_at, inner, tree, type_and_data, untagged, with_old_tags, wrapper }
+import ./helpers {
+  event, id_and_at, inner, status, tree, type_and_data, untagged, with_old_tags, wrapper,
+}
 import ./schema { Case, Definition, Field, Shape }
 
 // Tries a style on a variant V with these cases.
@@ -73,6 +75,18 @@ test "a style can't name what the schema doesn't have" {
 
   renaming = Style { ..inner, tags: Map.of_pairs([(("V", "x"), "X")]) }
   expect try_style(renaming, [:bare("a")]) fails Refusal.unknown_case("V", "x")
+}
+
+test "old tags can't be listed for what the schema doesn't have, but an empty list is none" {
+  (variant, refusal): (Text, Refusal) =
+    each(("Status", :unknown_case("Status", "closed")), ("Order", :unknown_variant("Order")))
+  schema = Schema.new(:named("Status"), [status()])
+  var style = each(wrapper, untagged)
+  style.old_tags[(variant, "closed")] = ["done"]
+  expect Layout.new(schema, style) fails e and e == refusal
+
+  style.old_tags[(variant, "closed")] = []
+  _ = Layout.new(schema, style)
 }
 
 test "untagged cases that overlap are refused, with a value that fits both" {
