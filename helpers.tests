@@ -1,6 +1,6 @@
 // The styles, schemas and helpers that several files of tests use.
 import json { Tree }
-import ./variants { Case, Converter, Definition, Field, Schema, Style }
+import ./variants { Case, Converter, Definition, Field, Schema, Shape, Style, check_style }
 
 pub const wrapper = Style { tagging: :wrapper }
 pub const inner = Style { tagging: :inner("type") }
@@ -47,6 +47,14 @@ pub fn status(shared: List<Field> = []) -> Definition {
   ])
 }
 
+// Untagged variants, from Link0 on, that each hold the next, and the last of which holds `end`.
+// Each is defined before the one that it holds, so the grammar takes a round for each.
+pub fn links_to(end: Shape) -> List<Definition> {
+  List.filled_by(100, index => Definition.variant("Link{index}", [
+    :holding("next", if index < 99 { :named("Link{index + 1}") } else { end }),
+  ]))
+}
+
 pub fn with_old_tags(take style: Style, variant: Str, case: Str, tags: List<Text>) -> Style {
   style.old_tags[(variant, case)] = tags
   style
@@ -56,6 +64,19 @@ pub fn with_old_tags(take style: Style, variant: Str, case: Str, tags: List<Text
 pub fn respelled(style: Style, for_open: List<Text> = ["new"]) -> Style {
   partly = with_old_tags(style, "Status", "cancelled", ["canceled", "void"])
   with_old_tags(partly, "Status", "open", for_open)
+}
+
+// Tries a style on a variant V with these cases.
+pub fn try_style(style: Style, cases: List<Case>, others: List<Definition> = []) {
+  check_style(Schema.new(:named("V"), [Definition.variant("V", cases)] + others), style)
+}
+
+// Tries a style on a list of nullable Events, with more fields for `paid` and more cases.
+pub fn try_event(style: Style, fields: List<Field> = [], more: List<Case> = []) {
+  check_style(
+    Schema.new(:list(:nullable(:named("Event"))), [event(paid: fields, cases: more)]),
+    style,
+  )
 }
 
 // Returns the words that a document is rejected with.
