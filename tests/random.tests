@@ -7,8 +7,11 @@ import ./model { Meaning, Model, case_name, field_shape, may_enter }
 
 const words: List<Text> = ["a", "b", "c", "~/"]
 
-// Shared fields and old tags have two more names, or few styles would be accepted.
-const shared_words: List<Text> = words + ["s", "t"]
+// Shared fields and old tags can also be two more words, or few styles would be accepted. It's the
+// same two for both, so that an old tag can collide with a shared field.
+const all_words: List<Text> = words + ["s", "t"]
+const shared_names: List<Text> = all_words
+const old_tag_words: List<Text> = all_words
 
 fn word(edit rng: Rng) -> Text { words[rng.below(words.size)] }
 
@@ -89,7 +92,7 @@ fn add_old_tags(edit rng: Rng, edit style: Style, definitions: [Definition]) {
     for case in cases {
       if rng.below(3) == 0 { continue }
       style.old_tags[(name, case_name(case))] =
-        List.filled_by(rng.below(3), _ => shared_words[rng.below(shared_words.size)])
+        List.filled_by(rng.below(3), _ => old_tag_words[rng.below(old_tag_words.size)])
     }
   }
 }
@@ -131,7 +134,7 @@ fn add_shared_fields(edit rng: Rng, edit definitions: List<Definition>) {
   for edit definition in definitions {
     :variant(name, cases) = copy definition else continue
     if name != "V" and name != "W" and rng.below(6) > 0 { continue }
-    var names = copy shared_words
+    var names = copy shared_names
     rng.shuffle(edit names)
     fields = names.first_items(rng.below(3)).map(field => if rng.below(2) == 0 {
       Field.required(field, random_shape(edit rng, 1))
@@ -150,6 +153,32 @@ fn random_root(edit rng: Rng) -> Shape {
     2 => random_shape(edit rng, 2)
     else => :named("V")
   }
+}
+
+// What a trial's schema and styles may have.
+table Features  | has_shared_fields: Bool | has_old_tags: Bool {
+  plain         | false                   | false
+  shared_fields | true                    | false
+  old_tags      | false                   | true
+  both          | true                    | true
+}
+
+// A schema, with a model for each of several styles. Its documents are drawn up to `depth` deep,
+// and are damaged at fields with these `names`.
+data Trial { root: Shape, schema: Schema, models: List<Model>, depth: Int, names: List<Text> }
+
+fn random_trial(edit rng: Rng, links: Size, features: Features) -> Trial {
+  var definitions = random_definitions(edit rng, links)
+  if features.has_shared_fields { add_shared_fields(edit rng, edit definitions) }
+  root = random_root(edit rng)
+  models = List.filled_by(6, _ => {
+    var style = random_style(edit rng, definitions)
+    if features.has_old_tags { add_old_tags(edit rng, edit style, definitions) }
+    Model { definitions, style }
+  })
+
+  names = if features is :plain { words } else { all_words }
+  Trial { root, schema: Schema.new(root, definitions), models, depth: 7 + links, names }
 }
 
 // Returns none if the value has grown too deep, as it must if the shape has no finite one.
@@ -190,7 +219,7 @@ fn random_meaning(edit rng: Rng, model: Model, shape: Shape, depth: Int) -> Mean
 
         shared = model.shared(name)
         if shared.is_empty() { return chosen }
-        var names = copy shared_words
+        var names = copy shared_names
         rng.shuffle(edit names)
         :sharing(try random_members(edit rng, model, shared, names, depth), chosen)
       }
@@ -296,7 +325,7 @@ fn is_justified(model: Model, refusal: Refusal) -> Bool {
       and model.tagging(variant) is :inner(_) | :untagged
       and is_in_the_way(model, variant, model.case(variant, case), field)
     :shared_needs_object(variant, case) => model.tagging(variant) is :untagged
-      and shared_words.any(
+      and shared_names.any(
         field => model.shares(variant, field)
           and is_in_the_way(model, variant, model.case(variant, case), field)
       )
@@ -320,7 +349,7 @@ fn is_in_the_way(model: Model, variant: Str, case: Case, field: Str) -> Bool {
 fn has_clashing_shared_field(model: Model) -> Bool {
   model.definitions.any(
     definition => definition is :variant_sharing(name, _, cases)
-      and shared_words.any(
+      and shared_names.any(
         field => model.shares(name, field)
           and (is_reserved(model.tagging(name), field)
             or cases.any(case => is_in_the_way(model, name, case, field)))
@@ -328,108 +357,162 @@ fn has_clashing_shared_field(model: Model) -> Bool {
   )
 }
 
-// Tries one random schema, and counts what happened.
-fn try_schema(
-  seed: Int,
-  links: Size,
-  edit seen: Map<Text, Int>,
-  is_sharing: Bool = false,
-  has_old_tags: Bool = false,
-) {
+// Something that a trial came across. A tagging is V's, and it and a refusal go by their names.
+type Outcome =
+  | refused(Text)
+  | converted(source: Text, target: Text)
+  | converted_with_shared_fields(source: Text, target: Text)
+  | read_old_tags(source: Text)
+  | damaged_and_rejected
+  | damaged_and_still_valid
+
+type Tally = Map<Outcome, Int>
+
+// Checks each of a random schema's styles, and converts documents between those that are accepted.
+fn try_schema(seed: Int, links: Size, features: Features, edit seen: Tally) {
   var rng = random.new(seed)
-  var definitions = random_definitions(edit rng, links)
-  if is_sharing { add_shared_fields(edit rng, edit definitions) }
-  root = random_root(edit rng)
-  schema = Schema.new(root, definitions)
-  var accepted = List<Model>()
-  for _ in 0..6 {
-    var model = Model { definitions, style: random_style(edit rng, definitions) }
-    if has_old_tags { add_old_tags(edit rng, edit model.style, definitions) }
-    variants.check_style(schema, model.style) catch refusal {
-      expect is_justified(model, refusal)
-      seen.increment(refusal.name)
-      continue
-    }
-
-    expect not has_clashing_shared_field(model)
-    accepted.push(model)
-  }
-
+  trial = random_trial(edit rng, links, features)
+  accepted = trial.models.filter(model => is_accepted(trial.schema, model, edit seen))
   for index, source in accepted {
     target = accepted[(index + 1) % accepted.size]
-    converter = Converter.new(schema, source.style, target.style)
+    converter = Converter.new(trial.schema, source.style, target.style)
+    route = Route { root: trial.root, source, target, converter }
     for _ in 0..6 {
-      meaning = random_meaning(edit rng, source, root, 7 + links) else continue
-      var document = source.write(meaning)
-      expect source.read(root, document) == [meaning]
-      expect converter.convert_tree(document) == target.write(meaning)
-      expect converter.reversed().convert_tree(target.write(meaning)) == document
-      expect converter.convert(document.json()) == target.write(meaning).json()
-      if not is_sharing or meaning is :sharing(_, _) {
-        seen.increment("from {source.tagging("V").name} to {target.tagging("V").name}")
-      }
+      meaning = random_meaning(edit rng, source, trial.root, trial.depth) else continue
+      route.check_round_trip(meaning, edit seen)
 
-      older = older_sender(edit rng, source).write(meaning)
-      if older != document {
-        document = older
-        expect source.read(root, document) == [meaning]
-        expect converter.convert_tree(document) == target.write(meaning)
-        seen.increment("old tags, from {source.tagging("V").name}")
-      }
+      var document = older_sender(edit rng, source).write(meaning)
+      if document != source.write(meaning) { route.check_old_tags(document, meaning, edit seen) }
 
-      damage(edit rng, edit document, if is_sharing or has_old_tags { shared_words } else { words })
-      meanings = source.read(root, document)
-      if meanings.is_empty() {
-        expect converter.convert_tree(document) fails mismatch
-          and source.faults(root, document).any(fault => fault.is_told_by(mismatch))
-        seen.increment("damaged and rejected")
-      } else {
-        expect meanings is [only] and converter.convert_tree(document) == target.write(only)
-        seen.increment("damaged and still valid")
-      }
+      damage(edit rng, edit document, trial.names)
+      route.check_damaged(document, edit seen)
     }
   }
+}
+
+// Returns the package's verdict on a style, once the model has borne it out.
+fn is_accepted(schema: Schema, model: Model, edit seen: Tally) -> Bool {
+  variants.check_style(schema, model.style) catch refusal {
+    expect is_justified(model, refusal)
+    seen.increment(:refused(refusal.name))
+    return false
+  }
+
+  expect not has_clashing_shared_field(model)
+  true
+}
+
+// A converter, and the models of its two styles.
+data Route { root: Shape, source: Model, target: Model, converter: Converter }
+
+fn Route.check_round_trip(self, meaning: Meaning, edit seen: Tally) {
+  (before, after) = (@source.write(meaning), @target.write(meaning))
+  expect @source.read(@root, before) == [meaning]
+  expect @converter.convert_tree(before) == after
+  expect @converter.reversed().convert_tree(after) == before
+  expect @converter.convert(before.json()) == after.json()
+
+  (source, target) = (@source.tagging("V").name, @target.tagging("V").name)
+  seen.increment(
+    if meaning is :sharing(_, _) {
+      :converted_with_shared_fields(source, target)
+    } else {
+      :converted(source, target)
+    }
+  )
+}
+
+fn Route.check_old_tags(self, document: Tree, meaning: Meaning, edit seen: Tally) {
+  expect @source.read(@root, document) == [meaning]
+  expect @converter.convert_tree(document) == @target.write(meaning)
+  seen.increment(:read_old_tags(@source.tagging("V").name))
+}
+
+fn Route.check_damaged(self, document: Tree, edit seen: Tally) {
+  meanings = @source.read(@root, document)
+  if meanings.is_empty() {
+    expect @converter.convert_tree(document) fails mismatch
+      and @source.faults(@root, document).any(fault => fault.is_told_by(mismatch))
+    seen.increment(:damaged_and_rejected)
+  } else {
+    expect meanings is [only] and @converter.convert_tree(document) == @target.write(only)
+    seen.increment(:damaged_and_still_valid)
+  }
+}
+
+const taggings: List<Text> = ["wrapper", "inner", "side_by_side", "untagged"]
+
+const refusals: List<Text> = [
+  "same_tag", "tag_is_content", "tag_is_field", "not_an_object", "overlap", "null_overlap",
+]
+
+const shared_refusals: List<Text> = [
+  "shared_is_reserved", "shared_is_tag", "shared_is_field", "shared_needs_object",
+]
+
+// All that trials with these features can come across.
+fn Features.outcomes(self) -> List<Outcome> {
+  var outcomes: List<Outcome> = [:damaged_and_rejected, :damaged_and_still_valid]
+  for refusal in refusals { outcomes.push(:refused(refusal)) }
+  if @has_shared_fields {
+    for refusal in shared_refusals { outcomes.push(:refused(refusal)) }
+  }
+
+  for source in taggings {
+    if @has_old_tags { outcomes.push(:read_old_tags(source)) }
+    for target in taggings {
+      outcomes.push(:converted(source, target))
+      if @has_shared_fields { outcomes.push(:converted_with_shared_fields(source, target)) }
+    }
+  }
+
+  outcomes
+}
+
+// Trials that seldom reach an outcome say little about it, so this fails with those that were
+// missed.
+fn expect_every_outcome(seen: Tally, features: Features, at_least: Int) {
+  expected = features.outcomes()
+  expect expected.filter(outcome => (seen.get(outcome) else 0) < at_least) == []
+  expect seen.keys().filter(outcome => not expected.has(outcome)) == []
 }
 
 test "the package agrees with the model, in every pair of styles and every kind of refusal" {
   set_time_limit(120s)
-  var seen = Map<Text, Int>()
-  for seed in 0..12_000 { try_schema(seed, 0, edit seen) }
-
-  // There are 16 pairs of styles, 6 kinds of refusal and 2 results of damage.
-  expect seen.size == 24 and seen.all((_, count) => count >= 100)
+  var seen = Tally()
+  for seed in 0..12_000 { try_schema(seed, 0, :plain, edit seen) }
+  expect_every_outcome(seen, :plain, at_least: 100)
 }
 
 test "the package agrees with the model on long chains of variants that hold each other" {
   set_time_limit(120s)
-  var seen = Map<Text, Int>()
-  for seed in 0..2000 { try_schema(seed, 1 + seed % 12, edit seen) }
-  expect seen.size == 24
+  var seen = Tally()
+  for seed in 0..2000 { try_schema(seed, 1 + seed % 12, :plain, edit seen) }
+  expect_every_outcome(seen, :plain, at_least: 1)
 }
 
 test "the package agrees with the model on variants with shared fields" {
   set_time_limit(120s)
-  var seen = Map<Text, Int>()
+  var seen = Tally()
   for seed in 0..12_000 {
-    try_schema(seed, max(seed % 16 - 12, 0), edit seen, is_sharing: true)
+    try_schema(seed, max(seed % 16 - 12, 0), :shared_fields, edit seen)
   }
 
-  // Shared fields add 4 kinds of refusal.
-  expect seen.size == 28 and seen.all((_, count) => count >= 100)
+  expect_every_outcome(seen, :shared_fields, at_least: 100)
 }
 
 test "the package agrees with the model on styles with old tags" {
   set_time_limit(120s)
-  var seen = Map<Text, Int>()
+  var seen = Tally()
   for seed in 0..12_000 {
-    try_schema(seed, max(seed % 16 - 12, 0), edit seen, seed % 3 > 0, has_old_tags: true)
+    features: Features = if seed % 3 > 0 { :both } else { :old_tags }
+    try_schema(seed, max(seed % 16 - 12, 0), features, edit seen)
   }
 
-  // Documents with old tags are counted under each of the 4 taggings.
-  expect seen.size == 32 and seen.all((_, count) => count >= 100)
+  expect_every_outcome(seen, :both, at_least: 100)
 }
 
 test "the package agrees with the model on fresh seeds" (seed: Int) {
-  var seen = Map<Text, Int>()
-  try_schema(seed, each(0, 8), edit seen, each(false, true), each(false, true))
+  var seen = Tally()
+  try_schema(seed, each(0, 8), each(Features.all), edit seen)
 }
