@@ -20,10 +20,11 @@ There are none.
 - A wrapped bare case is also read from `{"tag":null}`, and a side-by-side one with null contents. Both spellings count in the search for overlaps.
 - Renamed tags have no effect on an untagged variant.
 - A definition that has no finite value is allowed. A document that needs one is rejected.
+- An inner tag isn't refused for clashing with a held variant's tag if that variant has no cases, or has an inner tag and holds only itself, since nothing is ever written there.
 - Untagged cases don't overlap if one of their required shared fields has no finite value, since no whole object fits them.
 - A style is checked against every definition in the schema, even one that the root doesn't use. The target's old tags are checked too, since any converter can be reversed.
 - A refusal gives only the first problem that's found. The source style is checked before the target, and a name that the schema doesn't have comes before any other problem in its style.
 - A rejection gives only the first problem too. A syntax error comes first, then a repeated key, then half a surrogate pair, and then the first mismatch. A variant's shared fields are checked before its tag and its case, wherever they are in the object.
 - A rejection names the untagged case that it assumed even if that's the variant's only one. One for a limit names none, since it blames no field.
-- Of several stray fields, a rejection names the first, or the second tag of a wrapper that has only tags. Its path is their object's.
+- Of several stray fields, a rejection names the first, or the second tag of a wrapper that has only tags. Beside a wrapper's tag, side-by-side contents or a bare case, its path is their object's.
 - The offset for a repeated key is that of the second key's opening quote, and for half a surrogate pair, that of its backslash. A key is shown as a log would show it, so one of over 1,000 bytes is cut short.
